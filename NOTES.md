@@ -1,0 +1,19 @@
+# Notes
+
+## Open questions
+- **Can a value be negative?** The spec says "small integers" and "five-bit values". We took them
+  to be unsigned, so any Int from 0 up can be stored, and a negative one is refused.
+- **Where does addition saturate?** The spec doesn't say. We stop at the largest value that the
+  wider array's lanes hold. That depends on what the arrays have held, so a caller may name a cap
+  in its place.
+
+## Rules that must always hold
+1. I get back exactly the values that I stored, however often they've been repacked.
+2. Every comparison, sum and total is what I'd get by working on the values one at a time.
+3. One value never affects another: no carry or borrow leaks into a neighbor.
+4. A lane that holds none of my values never appears in a match, a count or a total.
+5. Lanes widen only when a value to be stored doesn't fit, and only as far as it needs.
+6. A call that's refused changes nothing.
+
+## Other rules
+- Where each value lies in memory is private, and isn't a format for saving.
