@@ -1,0 +1,61 @@
+// Arithmetic on all the lanes of one 64-bit word at once.
+//
+// A lane is `width` bits of value with a guard bit above them. At width 5 a word has ten lanes:
+//
+//     ....  g vvvvv  …  g vvvvv  g vvvvv
+//     spare  lane 9      lane 1   lane 0
+//
+// A word is *clean* if its guard bits and spare bits are zero, as those of every stored word are.
+// A carry or a borrow then ends in its own lane's guard bit.
+
+// With its guard bit, the widest lane fills a word, and holds any Int that isn't negative.
+pub const max_width = 63
+
+pub type Width = Int where 1 <= it <= max_width
+pub type Value = Int where it >= 0
+
+// The position in a word of a lane's lowest bit.
+pub type Shift = Int where 0 <= it < 64
+
+pub data Layout { width: Width }
+
+// Returns the narrowest layout that holds a value.
+pub fn Layout.fitting(value: Value) -> Layout { Layout { width: max(value.bit_width(), 1) } }
+
+// The distance in bits from one lane to the next.
+pub inline fn Layout.stride(self) -> Int { @width + 1 }
+
+pub inline fn Layout.lane_count(self) -> Int { 64 / @stride() }
+
+pub inline fn Layout.largest(self) -> Value { Int.max_value() >> (max_width - @width) }
+
+const ones_by_width: List<u64> = List.filled_by(max_width + 1, width => ones_every(width + 1))
+
+fn ones_every(stride: Int) -> u64 {
+  var ones = u64(0)
+  for lane in 0..64 / stride { ones |= u64(1) << (lane * stride) }
+  ones
+}
+
+// The word with a 1 in every lane.
+pub inline fn Layout.ones(self) -> u64 { ones_by_width[@width] }
+
+// The word with just its guard bits set.
+pub inline fn Layout.guards(self) -> u64 { @ones() <<% @width }
+
+// Returns the word with the same value in every lane.
+pub inline fn Layout.repeated(self, value: Value) -> u64 {
+  require value <= @largest()
+
+  @ones() * u64(value)
+}
+
+pub inline fn Layout.lane_at(self, word: u64, shift: Shift) -> Value {
+  Int((word >> shift) & u64(@largest()))
+}
+
+pub inline fn Layout.with_lane(self, word: u64, shift: Shift, value: Value) -> u64 {
+  require value <= @largest(), shift + @stride() <= 64
+
+  (word & ~(u64(@largest()) << shift)) | (u64(value) << shift)
+}

@@ -1,0 +1,25 @@
+const five_bits = Layout { width: 5 }
+
+test "a word of five-bit lanes, worked by hand" {
+  // Each lane and its guard bit are two octal digits.
+  expect five_bits.lane_count() == 10 and five_bits.largest() == 31
+  expect five_bits.guards() == 0o40_40_40_40_40_40_40_40_40_40
+  expect five_bits.repeated(0o27) == 0o27_27_27_27_27_27_27_27_27_27
+  expect five_bits.lane_at(0o37_12_37, 6) == 0o12
+  expect five_bits.with_lane(0o37_12_37, 6, 0o05) == 0o37_05_37
+}
+
+test "the widest lane fills its word" {
+  widest = Layout { width: max_width }
+  expect widest.lane_count() == 1 and widest.largest() == Int.max_value()
+  expect widest.guards() == u64(1) << 63
+}
+
+test "a value gets the narrowest lanes that hold it" {
+  expect Layout.fitting(0).width == 1
+  for width in 1..=max_width {
+    smallest = 1 << (width - 1)
+    expect Layout.fitting(smallest).width == width
+    expect Layout.fitting(smallest + (smallest - 1)).width == width
+  }
+}
