@@ -1,0 +1,35 @@
+// Inputs for the tests. Generated lists are short, and seldom suit one particular width.
+import random
+
+pub type Width = Int where 1 <= it <= 63
+
+// Enough values to fill several blocks at any width.
+pub type SampleSize = Int where 0 <= it <= 1600
+
+pub fn largest_of(width: Width) -> Int { (2.pow(width - 1) - 1) * 2 + 1 }
+
+// The fewest bits that hold all the values.
+pub fn width_of(values: [Int]) -> Int {
+  largest = values.max() else 0
+  var width = 1
+  while largest > largest_of(width) { width += 1 }
+  width
+}
+
+// Sizes that end at and around the edges of a group, a block and a selection's row.
+pub fn edge_sizes(width: Width) -> List<Int> {
+  block = 8 * (64 / (width + 1)) * (width + 1)
+  [0, 1, 7, 8, 9, block - 1, block, block + 1, 512, 513, 3 * block + 5]
+}
+
+// Values of up to `width` bits. Half are at the ends of that range, where carries and borrows
+// start.
+pub fn sample(width: Width, size: Size, seed: Int = 1) -> List<Int> {
+  largest = largest_of(width)
+  extremes = [0, 1, largest - 1, largest]
+  var rng = random.new(seed)
+  List.filled_by(size, _ => {
+    if rng.below(2) == 0 { return extremes[rng.below(4)] }
+    ((rng.below(1 << 31) << 32) | rng.below(1 << 32)) & largest
+  })
+}
