@@ -17,3 +17,5 @@
 
 ## Other rules
 - Where each value lies in memory is private, and isn't a format for saving.
+- An empty array, and one of only zeros, have a width of 1.
+- If a list has several negative values, the failure names the first.

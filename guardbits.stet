@@ -15,12 +15,15 @@ NegativeValue is Shown {
   fn text(self) -> Text { "{@value} can't be packed, because it's negative" }
 }
 
+pub fn PackedInts.new() -> PackedInts {
+  PackedInts { layout: Layout { width: 1 }, rows: [], size: 0 }
+}
+
 // Packs values into the narrowest lanes that hold them all.
 pub fn PackedInts.of(values: [Int]) -> PackedInts fails NegativeValue {
-  layout = layout_for(values)
-  var rows = List.filled(storage.rows_needed(layout, values.size), zero_row)
-  storage.pack(layout, edit rows, 0, values)
-  PackedInts { layout, rows, size: values.size }
+  var packed = PackedInts.new()
+  packed.extend(values)
+  packed
 }
 
 // The bits in a lane, from 1 to 63, not counting its guard bit.
@@ -34,6 +37,43 @@ pub fn PackedInts.get(self, position: Int) -> Int? {
 }
 
 pub fn PackedInts.to_list(self) -> List<Int> { storage.unpack(@layout, @rows, @size) }
+
+// Replaces a value, and widens the lanes if the new one doesn't fit. They never narrow again.
+pub fn PackedInts.set(edit self, position: Int, value: Int) fails NegativeValue {
+  require 0 <= position < @size
+
+  if value < 0 { fail NegativeValue { value } }
+  @widen_to(Layout.fitting(value))
+  storage.store(@layout, edit @rows, position, value)
+}
+
+// Adds a value at the end, and widens the lanes if it doesn't fit.
+pub fn PackedInts.push(edit self, value: Int) fails NegativeValue {
+  if value < 0 { fail NegativeValue { value } }
+  @widen_to(Layout.fitting(value))
+  @grow_by(1)
+  storage.store(@layout, edit @rows, @size - 1, value)
+}
+
+// Adds values at the end, much faster than `push` does. If one is negative, none is added.
+pub fn PackedInts.extend(edit self, values: [Int]) fails NegativeValue {
+  @widen_to(layout_for(values))
+  @grow_by(values.size)
+  storage.pack(@layout, edit @rows, @size - values.size, values)
+}
+
+// Repacks the values, unless their lanes are wide enough already.
+fn PackedInts.widen_to(edit self, needed: Layout) {
+  if needed.width <= @layout.width { return }
+  @rows = storage.repacked(@layout, @rows, @size, needed)
+  @layout = needed
+}
+
+// Adds zeros at the end.
+fn PackedInts.grow_by(edit self, count: Size) {
+  @size += count
+  @rows.grow_to(storage.rows_needed(@layout, @size), zero_row)
+}
 
 // Returns the narrowest layout that holds all the values, or fails with the first negative one.
 simd fn layout_for(values: [Int]) -> Layout fails NegativeValue {

@@ -101,3 +101,24 @@ pub simd fn unpack(layout: Layout, rows: [Row], size: Size) -> List<Int> {
   values.truncate(size)
   values
 }
+
+// Returns the same values in wider lanes.
+pub simd fn repacked(layout: Layout, rows: [Row], size: Size, wider: Layout) -> List<Row> {
+  require wider.width >= layout.width
+
+  var wider_rows = List.filled(rows_needed(wider, size), zero_row)
+  var source = Place {}, target = Place {}
+  for _ in 0..size by columns {
+    source_row = rows[source.row()]
+    var row = wider_rows[target.row()]
+    for k in 0..columns {
+      row[k] |= u64(layout.lane_at(source_row[k], source.shift)) <<% target.shift
+    }
+
+    wider_rows[target.row()] = row
+    source.advance(layout)
+    target.advance(wider)
+  }
+
+  wider_rows
+}
