@@ -3,11 +3,16 @@
 
 pub module
 
+import ./core/selection
 import ./core/storage { Row, zero_row }
 import ./core/word { Layout }
 
 // An array of integers from 0 up. Each takes `width()` bits and a guard bit.
 pub type PackedInts { layout: Layout, rows: List<Row>, pub readonly size: Size }
+
+// A set of an array's positions, such as those that passed a test. It can be used with any array of
+// the same size, whatever its width.
+pub type Selection = selection.Selection
 
 pub data NegativeValue { value: Int }
 

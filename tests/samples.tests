@@ -33,3 +33,14 @@ pub fn sample(width: Width, size: Size, seed: Int = 1) -> List<Int> {
     ((rng.below(1 << 31) << 32) | rng.below(1 << 32)) & largest
   })
 }
+
+// The positions below `size` that pass a test, found one at a time.
+pub fn positions_where(size: Size, passes: fn(Int) -> Bool) -> List<Int> {
+  List.filled_by(size, position => position).filter(position => passes(position))
+}
+
+// About half of the positions below `size`.
+pub fn sample_positions(size: Size, seed: Int = 1) -> List<Int> {
+  var rng = random.new(seed)
+  positions_where(size, _ => rng.below(2) == 0)
+}

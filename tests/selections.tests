@@ -1,0 +1,29 @@
+import guardbits { Selection }
+import ./samples { SampleSize, positions_where, sample_positions }
+
+test "positions may be given in any order, and more than once" {
+  chosen = Selection.of(1000, [999, 3, 512, 3])
+  expect chosen.size == 1000 and chosen.count() == 3
+  expect chosen.positions() == [3, 512, 999]
+}
+
+test "a selection has just the positions that it was given" (size: SampleSize, seed: Int) {
+  positions = sample_positions(size, seed)
+  chosen = Selection.of(size, positions)
+  expect chosen.positions() == positions and chosen.count() == positions.size
+  expect positions_where(size + 600, position => chosen.has(position)) == positions
+  expect not chosen.has(-1)
+}
+
+test "selections combine as sets do" (size: SampleSize, seed: Int, other_seed: Int) {
+  a = Selection.of(size, sample_positions(size, seed))
+  b = Selection.of(size, sample_positions(size, other_seed))
+  expect a.intersection(b).positions() == positions_where(size, i => a.has(i) and b.has(i))
+  expect a.union(b).positions() == positions_where(size, i => a.has(i) or b.has(i))
+  expect a.complement().positions() == positions_where(size, i => not a.has(i))
+  expect a.complement().complement() == a
+}
+
+test "a complement stops at the array's end, wherever that is in a row" {
+  for size in 0..=1025 { expect Selection.of(size, []).complement().count() == size }
+}
