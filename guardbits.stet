@@ -3,6 +3,7 @@
 
 pub module
 
+import ./core/scan
 import ./core/selection
 import ./core/storage { Row, zero_row }
 import ./core/word { Layout }
@@ -66,6 +67,26 @@ pub fn PackedInts.extend(edit self, values: [Int]) fails NegativeValue {
   @grow_by(values.size)
   storage.pack(@layout, edit @rows, @size - values.size, values)
 }
+
+// Selects the values from `low` to `high`, including both. Here and in the five calls below, a
+// bound can be any Int, and needn't fit in a lane.
+pub fn PackedInts.between(self, low: Int, high: Int) -> Selection {
+  // Only the part of the range that a lane can hold could match.
+  lowest = max(low, 0)
+  highest = min(high, @layout.largest())
+  if lowest > highest { return Selection.of(@size, []) }
+  scan.between(@layout, @rows, @size, lowest, highest)
+}
+
+pub fn PackedInts.equal_to(self, value: Int) -> Selection { @between(value, value) }
+
+pub fn PackedInts.at_least(self, low: Int) -> Selection { @between(low, Int.max_value()) }
+
+pub fn PackedInts.at_most(self, high: Int) -> Selection { @between(0, high) }
+
+pub fn PackedInts.below(self, limit: Int) -> Selection { @at_least(limit).complement() }
+
+pub fn PackedInts.above(self, limit: Int) -> Selection { @at_most(limit).complement() }
 
 // Repacks the values, unless their lanes are wide enough already.
 fn PackedInts.widen_to(edit self, needed: Layout) {

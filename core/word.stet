@@ -59,3 +59,13 @@ pub inline fn Layout.with_lane(self, word: u64, shift: Shift, value: Value) -> u
 
   (word & ~(u64(@largest()) << shift)) | (u64(value) << shift)
 }
+
+// Sets the guard bit of each lane in which `a` is at least `b`. Both have to be clean.
+//
+// A lane's subtraction borrows its guard bit just when `b` is the larger.
+pub inline fn at_least(a: u64, b: u64, guards: u64) -> u64 { ((a | guards) -% b) & guards }
+
+// Sets the guard bit of each lane in which `word` is from `lows` to `highs`. All have to be clean.
+pub inline fn between(word: u64, lows: u64, highs: u64, guards: u64) -> u64 {
+  at_least(word, lows, guards) & at_least(highs, word, guards)
+}
