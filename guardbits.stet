@@ -11,6 +11,13 @@ import ./core/word { Layout }
 // An array of integers from 0 up. Each takes `width()` bits and a guard bit.
 pub type PackedInts { layout: Layout, rows: List<Row>, pub readonly size: Size }
 
+// Two arrays are equal if they have the same values, whatever their widths.
+PackedInts is Equal {
+  fn equals(self, other: PackedInts) -> Bool {
+    @size == other.size and @matching(other).count() == @size
+  }
+}
+
 // A set of an array's positions, such as those that passed a test. It can be used with any array of
 // the same size, whatever its width.
 pub type Selection = selection.Selection
@@ -88,10 +95,37 @@ pub fn PackedInts.below(self, limit: Int) -> Selection { @at_least(limit).comple
 
 pub fn PackedInts.above(self, limit: Int) -> Selection { @at_most(limit).complement() }
 
+// Selects the positions at which two arrays have the same value.
+pub fn PackedInts.matching(self, other: PackedInts) -> Selection {
+  require other.size == @size
+
+  at_same_width(self, other, (layout, a, b) => scan.equal(layout, a, b, @size))
+}
+
+// Calls `combine` with two arrays' rows in one layout, so that their lanes line up. If one array is
+// narrower, that takes a wider copy of it.
+fn at_same_width<Result: Owned>(
+  a: PackedInts,
+  b: PackedInts,
+  combine: fn(Layout, [Row], [Row]) -> Result,
+) -> Result {
+  if a.width() < b.width() {
+    combine(b.layout, a.rows_in(b.layout), b.rows)
+  } else if b.width() < a.width() {
+    combine(a.layout, a.rows, b.rows_in(a.layout))
+  } else {
+    combine(a.layout, a.rows, b.rows)
+  }
+}
+
+fn PackedInts.rows_in(self, wider: Layout) -> List<Row> {
+  storage.repacked(@layout, @rows, @size, wider)
+}
+
 // Repacks the values, unless their lanes are wide enough already.
 fn PackedInts.widen_to(edit self, needed: Layout) {
   if needed.width <= @layout.width { return }
-  @rows = storage.repacked(@layout, @rows, @size, needed)
+  @rows = @rows_in(needed)
   @layout = needed
 }
 

@@ -10,6 +10,13 @@ pub simd fn between(layout: Layout, rows: [Row], size: Size, low: Value, high: V
   gather(layout, rows.size, size, (row, k) => word.between(rows[row][k], lows, highs, guards))
 }
 
+pub simd fn equal(layout: Layout, a: [Row], b: [Row], size: Size) -> Selection {
+  require a.size == b.size
+
+  guards = layout.guards()
+  gather(layout, a.size, size, (row, k) => word.equal(a[row][k], b[row][k], guards))
+}
+
 // `matches(row, k)` returns the guard bits of the lanes that pass, in the word k of a row.
 inline fn gather(
   layout: Layout,

@@ -69,3 +69,7 @@ pub inline fn at_least(a: u64, b: u64, guards: u64) -> u64 { ((a | guards) -% b)
 pub inline fn between(word: u64, lows: u64, highs: u64, guards: u64) -> u64 {
   at_least(word, lows, guards) & at_least(highs, word, guards)
 }
+
+// Sets the guard bit of each lane in which two clean words are equal. Their bits differ nowhere in
+// such a lane, and only a lane of 0 is at most 0.
+pub inline fn equal(a: u64, b: u64, guards: u64) -> u64 { at_least(0, a ^ b, guards) }

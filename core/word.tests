@@ -28,3 +28,5 @@ test "one subtraction compares every lane, and no borrow reaches a neighbor" {
   expect at_least(0o00_00_37_07, 0o00_37_00_07, 0o40_40_40_40) == 0o40_00_40_40
   expect between(0o02_03_11_12, 0o03_03_03_03, 0o11_11_11_11, 0o40_40_40_40) == 0o00_40_40_00
 }
+
+expect equal(0o00_37_20_01, 0o00_37_00_00, 0o40_40_40_40) == 0o40_40_00_00
