@@ -6,6 +6,7 @@ pub module
 import ./core/scan
 import ./core/selection
 import ./core/storage { Row, zero_row }
+import ./core/total
 import ./core/word { Layout }
 
 // An array of integers from 0 up. Each takes `width()` bits and a guard bit.
@@ -100,6 +101,16 @@ pub fn PackedInts.matching(self, other: PackedInts) -> Selection {
   require other.size == @size
 
   at_same_width(self, other, (layout, a, b) => scan.equal(layout, a, b, @size))
+}
+
+// Adds up all the values. No total is too large for an i128.
+pub fn PackedInts.total(self) -> i128 { total.of_all(@layout, @rows) }
+
+// Adds up the values at the selected positions.
+pub fn PackedInts.total_at(self, selected: Selection) -> i128 {
+  require selected.size == @size
+
+  total.of_selected(@layout, @rows, selected)
 }
 
 // Calls `combine` with two arrays' rows in one layout, so that their lanes line up. If one array is

@@ -40,13 +40,28 @@ internal fn Selection.trimmed(take rows: List<Row>, size: Size) -> Selection {
   Selection { rows, size }
 }
 
-internal fn rows_needed(size: Size) -> Size { size.ceil_div(positions_per_row) }
+fn rows_needed(size: Size) -> Size { size.ceil_div(positions_per_row) }
 
 fn bit_of(position: Size) -> u64 { u64(1) << (position / columns % 64) }
 
 pub fn Selection.has(self, position: Int) -> Bool {
   if position < 0 or position >= @size { return false }
   @rows[position / positions_per_row][position % columns] & bit_of(position) != 0
+}
+
+// Returns the bits of 64 groups, starting with the given one.
+internal inline fn Selection.bits_from(self, group: Size) -> Row {
+  first = @rows[group / 64]
+  second = if group / 64 + 1 < @rows.size { @rows[group / 64 + 1] } else { zero_row }
+  shift = group % 64
+  var bits = zero_row
+
+  // The second row takes two shifts, since one can't be by 64.
+  for k in 0..columns {
+    bits[k] = (first[k] >> shift) | ((second[k] <<% 1) <<% (63 - shift))
+  }
+
+  bits
 }
 
 // How many positions are selected.

@@ -73,3 +73,19 @@ pub inline fn between(word: u64, lows: u64, highs: u64, guards: u64) -> u64 {
 // Sets the guard bit of each lane in which two clean words are equal. Their bits differ nowhere in
 // such a lane, and only a lane of 0 is at most 0.
 pub inline fn equal(a: u64, b: u64, guards: u64) -> u64 { at_least(0, a ^ b, guards) }
+
+// The value bits of lanes 0, 2, 4 and so on.
+pub fn Layout.even_lanes(self) -> u64 {
+  var bits = u64(0)
+  for lane in 0..@lane_count() by 2 { bits |= u64(@largest()) << (lane * @stride()) }
+  bits
+}
+
+// Adds each odd lane of a clean word to the even lane below it, and leaves the odd lane empty.
+pub inline fn Layout.pair_sums(self, word: u64, even_lanes: u64) -> u64 {
+  // A shift can't be by 64, but at that stride there's no odd lane to move.
+  (word & even_lanes) +% ((word & ~even_lanes) >> min(@stride(), 63))
+}
+
+// Turns each lane that holds 1 into a mask of its value bits. The other lanes have to hold 0.
+pub inline fn Layout.mask_of(self, flags: u64) -> u64 { (flags <<% @width) -% flags }

@@ -1,0 +1,32 @@
+import guardbits { PackedInts, Selection }
+import ./samples { edge_sizes, largest_of, sample, sample_positions }
+
+test "one array's matches select from another, of a different width" {
+  hours = PackedInts.of([8, 23, 9, 17])
+  cents = PackedInts.of([250, 9000, 1200, 75])
+  expect cents.total_at(hours.between(9, 17)) == 1275
+  expect cents.total_at(hours.above(23)) == 0
+  expect cents.total() == 10_525
+}
+
+test "a total matches adding each value, at every width" {
+  width = each(1..=63)
+  for size in edge_sizes(width) + [5000] {
+    values = sample(width, size)
+    positions = sample_positions(size)
+    packed = PackedInts.of(values)
+    expect packed.total() == values.sum(value => i128(value))
+    expect packed.total_at(Selection.of(size, positions)) == positions.sum(i => i128(values[i]))
+  }
+}
+
+test "a long array of the largest value loses no carry" {
+  width = each(1..=63)
+
+  // This is over two of the longest runs.
+  size = 17_000 * (64 / (width + 1))
+  packed = PackedInts.of(List.filled(size, largest_of(width)))
+  expected = i128(largest_of(width)) * size
+  expect packed.total() == expected
+  expect packed.total_at(packed.at_least(0)) == expected
+}
