@@ -3,6 +3,7 @@
 
 pub module
 
+import ./core/add
 import ./core/scan
 import ./core/selection
 import ./core/storage { Row, zero_row }
@@ -22,6 +23,8 @@ PackedInts is Equal {
 // A set of an array's positions, such as those that passed a test. It can be used with any array of
 // the same size, whatever its width.
 pub type Selection = selection.Selection
+
+pub type Cap = Int where it >= 0
 
 pub data NegativeValue { value: Int }
 
@@ -101,6 +104,19 @@ pub fn PackedInts.matching(self, other: PackedInts) -> Selection {
   require other.size == @size
 
   at_same_width(self, other, (layout, a, b) => scan.equal(layout, a, b, @size))
+}
+
+// Adds two arrays position by position, and stops each sum at `cap`. By default, that's the largest
+// value that the wider array's lanes hold. The result has that array's width, and one bit more only
+// if a higher cap lets a sum outgrow it.
+pub fn PackedInts.saturating_add(self, other: PackedInts, cap: Cap? = none) -> PackedInts {
+  require other.size == @size
+
+  (layout, rows) = at_same_width(self, other, (common, a, b) => {
+    add.saturating(common, a, b, @size, cap else common.largest())
+  })
+
+  PackedInts { layout, rows, size: @size }
 }
 
 // Adds up all the values. No total is too large for an i128.

@@ -89,3 +89,15 @@ pub inline fn Layout.pair_sums(self, word: u64, even_lanes: u64) -> u64 {
 
 // Turns each lane that holds 1 into a mask of its value bits. The other lanes have to hold 0.
 pub inline fn Layout.mask_of(self, flags: u64) -> u64 { (flags <<% @width) -% flags }
+
+// Adds two clean words, lane by lane, and stops each sum at that lane of `caps`.
+pub inline fn Layout.capped_sums(self, a: u64, b: u64, caps: u64) -> u64 {
+  guards = @guards()
+  sums = a +% b
+  low_bits = sums & ~guards
+
+  // A sum has reached its cap if it carried into the guard bit, or if the rest of it is that large.
+  reached = (sums & guards) | at_least(low_bits, caps, guards)
+  capped = @mask_of(reached >> @width)
+  (low_bits & ~capped) | (caps & capped)
+}
