@@ -68,15 +68,15 @@ pub fn PackedInts.set(edit self, position: Int, value: Int) fails NegativeValue 
 pub fn PackedInts.push(edit self, value: Int) fails NegativeValue {
   if value < 0 { fail NegativeValue { value } }
   @widen_to(Layout.fitting(value))
-  @grow_by(1)
-  storage.store(@layout, edit @rows, @size - 1, value)
+  storage.append(@layout, edit @rows, @size, value)
+  @size += 1
 }
 
 // Adds values at the end, much faster than `push` does. If one is negative, none is added.
 pub fn PackedInts.extend(edit self, values: [Int]) fails NegativeValue {
   @widen_to(layout_for(values))
-  @grow_by(values.size)
-  storage.pack(@layout, edit @rows, @size - values.size, values)
+  storage.append_all(@layout, edit @rows, @size, values)
+  @size += values.size
 }
 
 // Selects the values from `low` to `high`, including both. Here and in the five calls below, a
@@ -150,16 +150,10 @@ fn PackedInts.rows_in(self, wider: Layout) -> List<Row> {
 }
 
 // Repacks the values, unless their lanes are wide enough already.
-fn PackedInts.widen_to(edit self, needed: Layout) {
+inline fn PackedInts.widen_to(edit self, needed: Layout) {
   if needed.width <= @layout.width { return }
   @rows = @rows_in(needed)
   @layout = needed
-}
-
-// Adds zeros at the end.
-fn PackedInts.grow_by(edit self, count: Size) {
-  @size += count
-  @rows.grow_to(storage.rows_needed(@layout, @size), zero_row)
 }
 
 // Returns the narrowest layout that holds all the values, or fails with the first negative one.

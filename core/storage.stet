@@ -29,12 +29,9 @@ pub const zero_row: Row = [0; columns]
 type Place { block_start: Size = 0, row_in_block: Size = 0, shift: Shift = 0 }
 
 inline fn Place.of_group(layout: Layout, group: Size) -> Place {
-  lanes_before = group / layout.stride()
-  Place {
-    block_start: lanes_before / layout.lane_count() * layout.stride(),
-    row_in_block: group % layout.stride(),
-    shift: lanes_before % layout.lane_count() * layout.stride(),
-  }
+  (block, in_block) = divide(group, groups_per_block(layout))
+  (_, row_in_block) = divide(in_block, layout.stride())
+  Place { block_start: block * layout.stride(), row_in_block, shift: in_block - row_in_block }
 }
 
 inline fn Place.row(self) -> Int { @block_start + @row_in_block }
@@ -53,9 +50,21 @@ inline fn Place.advance(edit self, layout: Layout) {
   }
 }
 
-pub inline fn groups_per_block(layout: Layout) -> Int { 64 - 64 % layout.stride() }
+type Divisor = Int where 2 <= it <= 64
 
-pub fn rows_needed(layout: Layout, size: Size) -> Size {
+// 2^64 divided by each Divisor, rounded up.
+const reciprocals: List<u64> = List.filled_by(63, i => u64.max_value() / u64(i + 2) + 1)
+
+// Returns the quotient and the remainder, several times faster than a division does. The rounding
+// adds less than 1/256 to the quotient of any Size, which can't take it to the next whole number.
+inline fn divide(number: Size, divisor: Divisor) -> (Size, Size) {
+  quotient = Int(u64(number).mul_high(reciprocals[divisor - 2]))
+  (quotient, number - quotient * divisor)
+}
+
+pub inline fn groups_per_block(layout: Layout) -> Int { layout.lane_count() * layout.stride() }
+
+fn rows_needed(layout: Layout, size: Size) -> Size {
   size.ceil_div(columns * groups_per_block(layout)) * layout.stride()
 }
 
@@ -70,12 +79,23 @@ pub fn store(layout: Layout, edit rows: [Row], position: Size, value: Value) {
   target = layout.with_lane(target, place.shift, value)
 }
 
-// Stores values from the position `start` on. They all have to fit, and their lanes to be unused.
-pub simd fn pack(layout: Layout, edit rows: [Row], start: Size, values: [Int]) {
-  var done = min(start.round_up(columns) - start, values.size)
-  for i in 0..done { store(layout, edit rows, start + i, values[i]) }
+// Stores a value after the `size` that are there, in a new block if the last is full.
+pub inline fn append(layout: Layout, edit rows: List<Row>, size: Size, value: Value) {
+  place = Place.of_group(layout, size / columns)
+  if place.block_start == rows.size { rows.grow_by(layout.stride(), zero_row) }
+  edit target = rows[place.row()][size % columns]
+  target = layout.with_lane(target, place.shift, value)
+}
 
-  var place = Place.of_group(layout, (start + done) / columns)
+// Stores values after the `size` that are there, a group at a time. They all have to fit.
+pub simd fn append_all(layout: Layout, edit rows: List<Row>, size: Size, values: [Int]) {
+  rows.grow_to(rows_needed(layout, size + values.size), zero_row)
+
+  // Finish the last group first.
+  var done = min(size.round_up(columns) - size, values.size)
+  for i in 0..done { store(layout, edit rows, size + i, values[i]) }
+
+  var place = Place.of_group(layout, (size + done) / columns)
   while done + columns <= values.size {
     var row = rows[place.row()]
     for k in 0..columns { row[k] |= u64.wrap(values[done + k]) <<% place.shift }
@@ -84,7 +104,7 @@ pub simd fn pack(layout: Layout, edit rows: [Row], start: Size, values: [Int]) {
     done += columns
   }
 
-  for i in done..values.size { store(layout, edit rows, start + i, values[i]) }
+  for i in done..values.size { store(layout, edit rows, size + i, values[i]) }
 }
 
 pub simd fn unpack(layout: Layout, rows: [Row], size: Size) -> List<Int> {

@@ -25,7 +25,7 @@ pub fn Layout.fitting(value: Value) -> Layout { Layout { width: max(value.bit_wi
 // The distance in bits from one lane to the next.
 pub inline fn Layout.stride(self) -> Int { @width + 1 }
 
-pub inline fn Layout.lane_count(self) -> Int { 64 / @stride() }
+pub inline fn Layout.lane_count(self) -> Int { @ones().count_ones() }
 
 pub inline fn Layout.largest(self) -> Value { Int.max_value() >> (max_width - @width) }
 
