@@ -1,0 +1,102 @@
+// Laws of the arithmetic on one word, for every width, every lane and all values. Each gives what
+// happens in a lane in terms of that lane alone, so no neighbor can affect it.
+//
+// This file is only here for its proofs, and the package's users can't import it.
+part proofs/steps
+
+import ./core/word { Layout, Shift, Value }
+
+spec fn starts_lane(layout: Layout, shift: Shift) -> Bool {
+  shift % (layout.width + 1) == 0 and shift + layout.width < 64
+}
+
+spec fn value_mask(layout: Layout) -> u64 { (u64(1) << layout.width) - 1 }
+
+spec fn lane(layout: Layout, packed: u64, shift: Shift) -> u64 {
+  (packed >> shift) & value_mask(layout)
+}
+
+spec fn is_guard_set(layout: Layout, packed: u64, shift: Shift) -> Bool {
+  ((packed >> shift) >> layout.width) & 1 == 1
+}
+
+// `storing` shows that this rules out no word that can be made by storing values in a word of 0.
+spec fn is_clean(layout: Layout, packed: u64) -> Bool {
+  packed & ~(layout.guards() -% layout.ones()) == 0
+}
+
+// The width that's chosen for a value holds it, and no narrower one does.
+pub proof fn fitting(value: Value, layout: Layout) {
+  claim (Layout.fitting(value).width <= layout.width) == (value <= value_mask(layout))
+}
+
+// A stored value reads back, and no bit outside its lane changes.
+pub proof fn storing(layout: Layout, packed: u64, value: Value, shift: Shift) {
+  require starts_lane(layout, shift), is_clean(layout, packed), value <= value_mask(layout)
+
+  spec stored = layout.with_lane(packed, shift, value)
+  claim is_clean(layout, stored) by bits
+  claim lane(layout, stored, shift) == value by bits
+  claim layout.lane_at(stored, shift) == value by bits
+  claim (stored ^ packed) & ~(value_mask(layout) <<% shift) == 0 by bits
+}
+
+// A range test marks a lane exactly when its value is in the range.
+pub proof fn range_test(layout: Layout, packed: u64, low: Value, high: Value, shift: Shift) {
+  require starts_lane(layout, shift), is_clean(layout, packed)
+  require low <= value_mask(layout), high <= value_mask(layout)
+
+  spec lows = layout.repeated(low)
+  spec highs = layout.repeated(high)
+  spec found = word.between(packed, lows, highs, layout.guards())
+  claim is_guard_set(layout, found, shift) == (low <= lane(layout, packed, shift) <= high)
+
+  repetition(layout, low, shift)
+  repetition(layout, high, shift)
+  comparison(layout, packed, lows, shift)
+  comparison(layout, highs, packed, shift)
+  spec high_enough = word.at_least(packed, lows, layout.guards())
+  spec low_enough = word.at_least(highs, packed, layout.guards())
+  both_guards(layout, high_enough, low_enough, shift)
+}
+
+// An equality test marks a lane exactly when its two values are the same.
+pub proof fn equality(layout: Layout, a: u64, b: u64, shift: Shift) {
+  require starts_lane(layout, shift), is_clean(layout, a), is_clean(layout, b)
+
+  spec is_marked = is_guard_set(layout, word.equal(a, b, layout.guards()), shift)
+  claim is_marked == (lane(layout, a, shift) == lane(layout, b, shift)) by bits
+}
+
+// Addition gives a lane the lesser of its sum and its cap, and leaves no carry behind.
+pub proof fn addition(layout: Layout, a: u64, b: u64, cap: Value, shift: Shift) {
+  require starts_lane(layout, shift), is_clean(layout, a), is_clean(layout, b)
+  require cap <= value_mask(layout)
+
+  spec caps = layout.repeated(cap)
+  spec sums = layout.capped_sums(a, b, caps)
+  claim is_clean(layout, sums)
+  claim lane(layout, sums, shift) == min(lane(layout, a, shift) + lane(layout, b, shift), u64(cap))
+
+  spec guards = layout.guards()
+  spec low_bits = (a +% b) & ~guards
+  spec large = word.at_least(low_bits, caps, guards)
+  spec reached = ((a +% b) & guards) | large
+  repetition(layout, cap, shift)
+  sums_are_clean(layout, a, b, caps)
+  carry_ends_in_guard(layout, a, b, shift)
+  without_guards(layout, a, b, shift)
+  comparison(layout, low_bits, caps, shift)
+  either_guard(layout, a +% b, large, shift)
+  prove reached & ~guards == 0 by bits
+  guard_to_mask(layout, reached, shift)
+  blending(layout, layout.mask_of(reached >> layout.width), low_bits, caps, shift)
+}
+
+// The mask that a total uses keeps all of a selected lane, and none of any other.
+pub proof fn masking(layout: Layout, bits: u64, shift: Shift) {
+  require starts_lane(layout, shift)
+
+  spec mask = lane(layout, layout.mask_of(bits & layout.ones()), shift)
+  claim mask == (if (bits >> shift) & 1 == 1 { value_mask(layout) } else { 0 }) by bits
+}
