@@ -38,6 +38,9 @@ pub fn PackedInts.new() -> PackedInts {
 
 // Packs values into the narrowest lanes that hold them all.
 pub fn PackedInts.of(values: [Int]) -> PackedInts fails NegativeValue {
+  claim fails == values.any(value => value < 0)
+  claim if succeeds { widens_as_needed(1, result.width(), values) }
+
   var packed = PackedInts.new()
   packed.extend(values)
   packed
@@ -59,6 +62,10 @@ pub fn PackedInts.to_list(self) -> List<Int> { storage.unpack(@layout, @rows, @s
 pub fn PackedInts.set(edit self, position: Int, value: Int) fails NegativeValue {
   require 0 <= position < @size
 
+  claim fails == (value < 0)
+  claim if fails { identical(self, old self) }
+  claim if succeeds { widens_as_needed(old @width(), @width(), [value]) }
+
   if value < 0 { fail NegativeValue { value } }
   @widen_to(Layout.fitting(value))
   storage.store(@layout, edit @rows, position, value)
@@ -66,6 +73,10 @@ pub fn PackedInts.set(edit self, position: Int, value: Int) fails NegativeValue 
 
 // Adds a value at the end, and widens the lanes if it doesn't fit.
 pub fn PackedInts.push(edit self, value: Int) fails NegativeValue {
+  claim fails == (value < 0)
+  claim if fails { identical(self, old self) }
+  claim if succeeds { widens_as_needed(old @width(), @width(), [value]) }
+
   if value < 0 { fail NegativeValue { value } }
   @widen_to(Layout.fitting(value))
   storage.append(@layout, edit @rows, @size, value)
@@ -74,6 +85,10 @@ pub fn PackedInts.push(edit self, value: Int) fails NegativeValue {
 
 // Adds values at the end, much faster than `push` does. If one is negative, none is added.
 pub fn PackedInts.extend(edit self, values: [Int]) fails NegativeValue {
+  claim fails == values.any(value => value < 0)
+  claim if fails { identical(self, old self) }
+  claim if succeeds { widens_as_needed(old @width(), @width(), values) }
+
   @widen_to(layout_for(values))
   storage.append_all(@layout, edit @rows, @size, values)
   @size += values.size
@@ -158,12 +173,35 @@ inline fn PackedInts.widen_to(edit self, needed: Layout) {
 
 // Returns the narrowest layout that holds all the values, or fails with the first negative one.
 simd fn layout_for(values: [Int]) -> Layout fails NegativeValue {
+  claim fails == values.any(value => value < 0)
+  claim if succeeds { widens_as_needed(1, result.width, values) }
+
   var all_bits = 0
-  for value in values { all_bits |= value }
+  for at, value in values {
+    invariant (all_bits < 0) == values[..at].any(seen => seen < 0)
+    invariant if all_bits >= 0 {
+      widens_as_needed(1, max(all_bits.bit_width(), 1), values[..at])
+    }
+
+    prove if all_bits >= 0 and value >= 0 {
+      (all_bits | value).bit_width() == max(all_bits.bit_width(), value.bit_width())
+    } by bits
+
+    all_bits |= value
+  }
+
   if all_bits < 0 {
     value = values.first_where(value => value < 0) else panic("a value has the sign bit")
     fail NegativeValue { value }
   }
 
   Layout.fitting(all_bits)
+}
+
+// Whether lanes that went from `before` bits to `after` hold the values, and grew no more than one
+// of them needed.
+pub spec fn widens_as_needed(before: Int, after: Int, values: [Int]) -> Bool {
+  after >= before
+    and (every value in values { value >= 0 and value.bit_width() <= after })
+    and (after == before or any value in values { value >= 0 and value.bit_width() == after })
 }
