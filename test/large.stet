@@ -1,0 +1,51 @@
+// Checks every operation against plain loops, on ten million values.
+import guardbits { PackedInts }
+import random
+
+// It isn't a round number, so the last word has unused lanes.
+const size = 10_000_003
+
+data Mismatch { operation: Text }
+
+fn verify(operation: Str, is_right: Bool) {
+  if not is_right { fail Mismatch { operation } }
+}
+
+fn positions_where(passes: fn(Int) -> Bool) -> List<Int> {
+  var positions = List<Int>()
+  for position in 0..size {
+    if passes(position) { positions.push(position) }
+  }
+
+  positions
+}
+
+fn verify_all(a: [Int], b: [Int], limit: Int) {
+  var packed_a = PackedInts.of(a)
+  packed_b = PackedInts.of(b)
+  verify("to_list", packed_a.to_list() == a)
+  verify("total", packed_b.total() == b.sum(value => i128(value)))
+
+  small = packed_a.at_most(limit)
+  expected = positions_where(i => a[i] <= limit)
+  verify("at_most", small.positions() == expected and small.count() == expected.size)
+  verify("total_at", packed_b.total_at(small) == expected.sum(i => i128(b[i])))
+  verify("matching", packed_a.matching(packed_b).positions() == positions_where(i => a[i] == b[i]))
+
+  cap = 3 * limit
+  sums = List.filled_by(size, i => min(a[i] + b[i], cap))
+  verify("saturating_add", packed_a.saturating_add(packed_b, cap).to_list() == sums)
+
+  packed_a.push(Int.max_value())
+  verify("push", packed_a.to_list() == a + [Int.max_value()])
+}
+
+fn main() {
+  var rng = random.new(1)
+  for (a_width, b_width) in [(1, 1), (5, 5), (5, 21), (62, 62)] {
+    Console.print("widths {a_width} and {b_width}")
+    a = List.filled_by(size, _ => rng.below(1 << a_width))
+    b = List.filled_by(size, _ => rng.below(1 << b_width))
+    verify_all(a, b, 1 << (a_width - 1))
+  }
+}
