@@ -1,4 +1,103 @@
 # guardbits
 
-A Stet package that packs small integers many to a word, and compares, adds and totals them
-without unpacking them. SPEC.md says what it's to do.
+A Stet package that packs small integers many to a word, and compares, adds and totals them without
+unpacking them. Each value has a *lane* of bits, with a guard bit above it that catches carries and
+borrows, so one subtraction compares a whole word. Five-bit values go ten to a word.
+
+An array holds any Int from 0 up. It picks its lane width from the data, and repacks when a new
+value outgrows it.
+
+## Using it
+
+Add it to your project, where DIR is this folder:
+
+    stet add DIR local/guardbits
+
+```stet
+import local/guardbits { PackedInts }
+
+fn main() {
+  var hours = PackedInts.of([8, 23, 9, 17])
+  cents = PackedInts.of([250, 9000, 1200, 75])
+
+  daytime = hours.between(9, 17)
+  Console.print("{daytime.positions()}")  // [2, 3]
+  Console.print("{cents.total_at(daytime)}")  // 1275
+
+  later = hours.saturating_add(PackedInts.of([2, 2, 0, 9]), cap: 23)
+  Console.print("{later.to_list()}")  // [10, 23, 9, 23]
+  Console.print("{later.matching(hours).count()}")  // 2
+
+  hours.push(100)
+  Console.print("{hours.width()}")  // 7, up from 5
+}
+```
+
+demo/main.stet is a longer example, on a million rows. Run it with `stet run demo/main.stet`.
+
+| PackedInts | What it does |
+|-|-|
+| `new()`, `of(values)` | Makes an empty array, or packs a list. |
+| `size`, `width()`, `byte_size()` | The number of values, the bits in a lane, and the packed words' bytes. |
+| `get(position)`, `to_list()` | Reads values back. `get` returns none outside the array. |
+| `set(position, value)`, `push(value)`, `extend(values)` | Stores values, and widens the lanes if one doesn't fit. |
+| `between(low, high)` | Selects the values in a range, including both ends. A bound can be any Int. |
+| `equal_to(n)`, `below(n)`, `at_most(n)`, `at_least(n)`, `above(n)` | Selects the values that compare so with `n`. |
+| `matching(other)` | Selects the positions at which two arrays have the same value. |
+| `a == b` | Says whether two arrays have the same values, whatever their widths. |
+| `saturating_add(other, cap)` | Returns an array of the sums, each stopped at `cap`. |
+| `total()`, `total_at(selection)` | Adds up all the values, or the selected ones, exactly, as an i128. |
+
+A `Selection` is a set of positions, at one bit each, and works with any array of its `size`. It has
+`count()`, `has(position)`, `positions()`, `intersection(other)`, `union(other)` and
+`complement()`. `Selection.of(size, positions)` makes one by hand.
+
+- **Give `cap` if your data has a real limit.** Without it, sums stop at the most that the wider
+  array's lanes hold, such as 31 for five bits. The result has the wider array's width, and one bit
+  more if a higher cap lets a sum outgrow that.
+- **Lanes never narrow.** `PackedInts.of(packed.to_list())` makes the narrowest copy.
+- **Two arrays may differ in width.** The call then works on a widened copy of the narrower one, and
+  making that takes several times as long as the rest.
+- **Storing a negative value fails** with `NegativeValue`.
+- **A caller's mistake panics.** That's combining arrays or selections of different sizes, setting or
+  selecting a position outside the array, or giving a negative cap.
+
+## Speed
+
+These times are for ten million five-bit values, which take 8 MB packed and 80 MB as a `List<Int>`,
+on one core of an x86-64 server with AVX-512.
+
+| | A loop over a `List<Int>` | Packed |
+|-|-:|-:|
+| Count the values in a range | 2.1 ms | 0.13 ms |
+| Count the equal pairs in two arrays | 4.5 ms | 0.23 ms |
+| Select from one array, and total another | 4.6 ms | 0.36 ms |
+| Add two arrays | 8.8 ms | 0.34 ms |
+
+Packing them takes 5 ms, or 60 ms by `push`, and widening them takes 2 ms. The gain shrinks as lanes
+widen, and from 32 bits on, a word holds only one value. To time it yourself:
+
+    stet build bench/main.stet -o tmp/bench && tmp/bench
+
+core/word.stet has the arithmetic on one word, and core/storage.stet describes where each value lies.
+
+## What's proved
+
+For one word, at every width, in every lane and for all values (proved.stet):
+- A range test, an equality test and a saturating addition give each lane the answer for its own
+  values alone, so no carry or borrow leaks into a neighbor.
+- A stored value reads back, and changes no other lane.
+- Those hold for a word whose guard bits and spare bits are clear, and storing and adding keep them so.
+
+For a whole array, in every call that doesn't panic:
+- `of`, `set`, `push` and `extend` widen the lanes only when a new value doesn't fit, and only as far
+  as it needs.
+- They fail exactly when a value is negative, and then change nothing.
+
+## What's only tested
+
+The loops that apply that arithmetic to whole arrays aren't proved. That covers finding a value's
+lane, packing a list, repacking, selections, totals and their carries, the width of an array of sums,
+and keeping unused lanes out of matches and counts. They're compared with plain lists at all 63
+widths, through generated series of changes, and on ten million values. Some of their indexes and
+sums are checked at run time.
