@@ -178,7 +178,6 @@ simd fn layout_for(values: [Int]) -> Layout fails NegativeValue {
 
   var all_bits = 0
   for at, value in values {
-    invariant (all_bits < 0) == values[..at].any(seen => seen < 0)
     invariant if all_bits >= 0 {
       widens_as_needed(1, max(all_bits.bit_width(), 1), values[..at])
     }

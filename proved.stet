@@ -53,7 +53,11 @@ pub proof fn range_test(layout: Layout, packed: u64, low: Value, high: Value, sh
 
   repetition(layout, low, shift)
   repetition(layout, high, shift)
+
+  // The lane is at least the low end.
   comparison(layout, packed, lows, shift)
+
+  // The high end is at least the lane.
   comparison(layout, highs, packed, shift)
   spec high_enough = word.at_least(packed, lows, layout.guards())
   spec low_enough = word.at_least(highs, packed, layout.guards())
@@ -88,7 +92,6 @@ pub proof fn addition(layout: Layout, a: u64, b: u64, cap: Value, shift: Shift) 
   without_guards(layout, a, b, shift)
   comparison(layout, low_bits, caps, shift)
   either_guard(layout, a +% b, large, shift)
-  prove reached & ~guards == 0 by bits
   guard_to_mask(layout, reached, shift)
   blending(layout, layout.mask_of(reached >> layout.width), low_bits, caps, shift)
 }

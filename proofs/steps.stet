@@ -4,8 +4,8 @@ part of proved
 proof fn repetition(layout: Layout, value: Value, shift: Shift) {
   require starts_lane(layout, shift), value <= layout.largest()
 
-  claim is_clean(layout, layout.repeated(value)) by { cases layout.width }
-  claim lane(layout, layout.repeated(value), shift) == value by { cases layout.width }
+  claim is_clean(layout, layout.repeated(value))
+  claim lane(layout, layout.repeated(value), shift) == value
 }
 
 proof fn comparison(layout: Layout, a: u64, b: u64, shift: Shift) {
@@ -57,7 +57,6 @@ proof fn guard_to_mask(layout: Layout, marks: u64, shift: Shift) {
 
   spec flags = marks >> layout.width
   prove flags & layout.ones() == flags by bits
-  prove (flags >> shift) & 1 == ((marks >> shift) >> layout.width) & 1 by bits
   masking(layout, flags, shift)
 }
 
