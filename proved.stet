@@ -25,6 +25,12 @@ spec fn is_clean(layout: Layout, packed: u64) -> Bool {
   packed & ~(layout.guards() -% layout.ones()) == 0
 }
 
+// The code and `is_clean` share these two masks, so this says what they are.
+pub proof fn lane_masks(layout: Layout, shift: Shift) {
+  claim ((layout.ones() >> shift) & 1 == 1) == starts_lane(layout, shift) by bits
+  claim layout.guards() == layout.ones() <<% layout.width
+}
+
 // The width that's chosen for a value holds it, and no narrower one does.
 pub proof fn fitting(value: Value, layout: Layout) {
   claim (Layout.fitting(value).width <= layout.width) == (value <= value_mask(layout))
