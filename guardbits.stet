@@ -6,7 +6,7 @@ pub module
 import ./core/add
 import ./core/scan
 import ./core/selection
-import ./core/storage { Row, zero_row }
+import ./core/storage { Row }
 import ./core/total
 import ./core/word { Layout }
 
