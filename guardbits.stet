@@ -5,13 +5,14 @@ pub module
 
 import ./core/add
 import ./core/scan
+import ./core/segments
 import ./core/selection
-import ./core/storage { Row }
+import ./core/storage { Segment }
 import ./core/total
 import ./core/word { Layout }
 
 // An array of integers from 0 up. Each takes `width()` bits and a guard bit.
-pub type PackedInts { layout: Layout, rows: List<Row>, pub readonly size: Size }
+pub type PackedInts { layout: Layout, segments: List<Segment>, pub readonly size: Size }
 
 // Two arrays are equal if they have the same values, whatever their widths.
 PackedInts is Equal {
@@ -33,7 +34,7 @@ NegativeValue is Shown {
 }
 
 pub fn PackedInts.new() -> PackedInts {
-  PackedInts { layout: Layout { width: 1 }, rows: [], size: 0 }
+  PackedInts { layout: Layout { width: 1 }, segments: [], size: 0 }
 }
 
 // Packs values into the narrowest lanes that hold them all.
@@ -49,14 +50,25 @@ pub fn PackedInts.of(values: [Int]) -> PackedInts fails NegativeValue {
 // The bits in a lane, from 1 to 63, not counting its guard bit.
 pub fn PackedInts.width(self) -> Int { @layout.width }
 
-// The bytes that the packed words take up.
-pub fn PackedInts.byte_size(self) -> Int { @rows.size * storage.columns * 8 }
-
-pub fn PackedInts.get(self, position: Int) -> Int? {
-  if 0 <= position < @size { storage.value_at(@layout, @rows, position) } else { none }
+// The bytes that the packed words take up, not counting any room to spare.
+pub fn PackedInts.byte_size(self) -> Int {
+  storage.rows_needed(@layout, @size) * storage.columns * 8
 }
 
-pub fn PackedInts.to_list(self) -> List<Int> { storage.unpack(@layout, @rows, @size) }
+pub fn PackedInts.get(self, position: Int) -> Int? {
+  if position < 0 or position >= @size { return none }
+  storage.value_at(@layout, @segments[segments.index_of(position)], segments.offset_of(position))
+}
+
+pub fn PackedInts.to_list(self) -> List<Int> {
+  var values = List<Int>()
+  values.reserve(@size.round_up(storage.columns))
+  for index, rows in @segments {
+    storage.unpack(@layout, rows, segments.size_of(index, @size), edit values)
+  }
+
+  values
+}
 
 // Replaces a value, and widens the lanes if the new one doesn't fit. They never narrow again.
 pub fn PackedInts.set(edit self, position: Int, value: Int) fails NegativeValue {
@@ -68,7 +80,8 @@ pub fn PackedInts.set(edit self, position: Int, value: Int) fails NegativeValue 
 
   if value < 0 { fail NegativeValue { value } }
   @widen_to(Layout.fitting(value))
-  storage.store(@layout, edit @rows, position, value)
+  edit rows = @segments[segments.index_of(position)]
+  storage.store(@layout, edit rows, segments.offset_of(position), value)
 }
 
 // Adds a value at the end, and widens the lanes if it doesn't fit.
@@ -79,7 +92,9 @@ pub fn PackedInts.push(edit self, value: Int) fails NegativeValue {
 
   if value < 0 { fail NegativeValue { value } }
   @widen_to(Layout.fitting(value))
-  storage.append(@layout, edit @rows, @size, value)
+  offset = segments.offset_of(@size)
+  if offset == 0 { @start_segment() }
+  storage.append(@layout, edit @segments[segments.index_of(@size)], offset, value)
   @size += 1
 }
 
@@ -90,8 +105,15 @@ pub fn PackedInts.extend(edit self, values: [Int]) fails NegativeValue {
   claim if succeeds { widens_as_needed(old @width(), @width(), values) }
 
   @widen_to(layout_for(values))
-  storage.append_all(@layout, edit @rows, @size, values)
-  @size += values.size
+  var done = 0
+  while done < values.size {
+    offset = segments.offset_of(@size)
+    if offset == 0 { @start_segment() }
+    piece = values[done..].first_items(segments.full_size - offset)
+    storage.append_all(@layout, edit @segments[segments.index_of(@size)], offset, piece)
+    @size += piece.size
+    done += piece.size
+  }
 }
 
 // Selects the values from `low` to `high`, including both. Here and in the five calls below, a
@@ -101,7 +123,10 @@ pub fn PackedInts.between(self, low: Int, high: Int) -> Selection {
   lowest = max(low, 0)
   highest = min(high, @layout.largest())
   if lowest > highest { return Selection.of(@size, []) }
-  scan.between(@layout, @rows, @size, lowest, highest)
+  selection.by_segment(
+    @size,
+    (i, size) => scan.between(@layout, @segments[i], size, lowest, highest),
+  )
 }
 
 pub fn PackedInts.equal_to(self, value: Int) -> Selection { @between(value, value) }
@@ -118,7 +143,9 @@ pub fn PackedInts.above(self, limit: Int) -> Selection { @at_most(limit).complem
 pub fn PackedInts.matching(self, other: PackedInts) -> Selection {
   require other.size == @size
 
-  at_same_width(self, other, (layout, a, b) => scan.equal(layout, a, b, @size))
+  at_same_width(self, other, (layout, a, b) => {
+    selection.by_segment(@size, (i, size) => scan.equal(layout, a[i], b[i], size))
+  })
 }
 
 // Adds two arrays position by position, and stops each sum at `cap`. By default, that's the largest
@@ -127,21 +154,28 @@ pub fn PackedInts.matching(self, other: PackedInts) -> Selection {
 pub fn PackedInts.saturating_add(self, other: PackedInts, cap: Cap? = none) -> PackedInts {
   require other.size == @size
 
-  (layout, rows) = at_same_width(self, other, (common, a, b) => {
+  (layout, sums) = at_same_width(self, other, (common, a, b) => {
     add.saturating(common, a, b, @size, cap else common.largest())
   })
 
-  PackedInts { layout, rows, size: @size }
+  PackedInts { layout, segments: sums, size: @size }
 }
 
 // Adds up all the values. No total is too large for an i128.
-pub fn PackedInts.total(self) -> i128 { total.of_all(@layout, @rows) }
+pub fn PackedInts.total(self) -> i128 {
+  segments.map(@size, (i, _) => total.of_all(@layout, @segments[i])).sum()
+}
 
 // Adds up the values at the selected positions.
 pub fn PackedInts.total_at(self, selected: Selection) -> i128 {
   require selected.size == @size
 
-  total.of_selected(@layout, @rows, selected)
+  segments
+    .map(
+      @size,
+      (i, _) => total.of_selected(@layout, @segments[i], selection.bitmaps_of(selected)[i]),
+    )
+    .sum()
 }
 
 // Calls `combine` with two arrays' rows in one layout, so that their lanes line up. If one array is
@@ -149,26 +183,43 @@ pub fn PackedInts.total_at(self, selected: Selection) -> i128 {
 fn at_same_width<Result: Owned>(
   a: PackedInts,
   b: PackedInts,
-  combine: fn(Layout, [Row], [Row]) -> Result,
+  combine: fn(Layout, [Segment], [Segment]) -> Result,
 ) -> Result {
   if a.width() < b.width() {
-    combine(b.layout, a.rows_in(b.layout), b.rows)
+    combine(b.layout, a.rows_in(b.layout), b.segments)
   } else if b.width() < a.width() {
-    combine(a.layout, a.rows, b.rows_in(a.layout))
+    combine(a.layout, a.segments, b.rows_in(a.layout))
   } else {
-    combine(a.layout, a.rows, b.rows)
+    combine(a.layout, a.segments, b.segments)
   }
 }
 
-fn PackedInts.rows_in(self, wider: Layout) -> List<Row> {
-  storage.repacked(@layout, @rows, @size, wider)
+fn PackedInts.rows_in(self, wider: Layout) -> List<Segment> {
+  segments.map(@size, (i, size) => storage.repacked(@layout, @segments[i], size, wider))
 }
 
 // Repacks the values, unless their lanes are wide enough already.
 inline fn PackedInts.widen_to(edit self, needed: Layout) {
   if needed.width <= @layout.width { return }
-  @rows = @rows_in(needed)
+  repack(edit @segments, @layout, @size, needed)
   @layout = needed
+}
+
+fn repack(edit parts: [Segment], layout: Layout, size: Size, wider: Layout) {
+  parts.parallel_each((index, edit rows) => {
+    rows = storage.repacked(layout, rows, segments.size_of(index, size), wider)
+  })
+}
+
+// The first segment grows as it fills, so that a small array stays small. The others start with all
+// the room that they'll need.
+fn PackedInts.start_segment(edit self) {
+  var rows: Segment = []
+  if @size > 0 {
+    rows.reserve_exact(storage.rows_needed(@layout, segments.full_size))
+  }
+
+  @segments.push(rows)
 }
 
 // Returns the narrowest layout that holds all the values, or fails with the first negative one.

@@ -1,16 +1,23 @@
-// Tests all of an array's lanes, and gathers the answers from their guard bits into a Selection.
-import ./selection { Selection }
+// Tests all of a segment's lanes, and gathers the answers from their guard bits into a Bitmap.
+import ./bitmap { Bitmap }
+import ./segments { SegmentSize }
 import ./storage { Row, columns, zero_row }
 import ./word { Layout, Value }
 
-pub simd fn between(layout: Layout, rows: [Row], size: Size, low: Value, high: Value) -> Selection {
+pub simd fn between(
+  layout: Layout,
+  rows: [Row],
+  size: SegmentSize,
+  low: Value,
+  high: Value,
+) -> Bitmap {
   lows = layout.repeated(low)
   highs = layout.repeated(high)
   guards = layout.guards()
   gather(layout, rows.size, size, (row, k) => word.between(rows[row][k], lows, highs, guards))
 }
 
-pub simd fn equal(layout: Layout, a: [Row], b: [Row], size: Size) -> Selection {
+pub simd fn equal(layout: Layout, a: [Row], b: [Row], size: SegmentSize) -> Bitmap {
   require a.size == b.size
 
   guards = layout.guards()
@@ -21,9 +28,9 @@ pub simd fn equal(layout: Layout, a: [Row], b: [Row], size: Size) -> Selection {
 inline fn gather(
   layout: Layout,
   row_count: Size,
-  size: Size,
+  size: SegmentSize,
   matches: fn(Int, Int) -> u64,
-) -> Selection {
+) -> Bitmap {
   block_bits = storage.groups_per_block(layout)
   var bitmap = List<Row>()
   bitmap.reserve(row_count / layout.stride() + 1)
@@ -49,5 +56,5 @@ inline fn gather(
   }
 
   bitmap.push(pending)
-  Selection.trimmed(bitmap, size)
+  Bitmap.trimmed(bitmap, size)
 }

@@ -1,4 +1,4 @@
-// Where each value lies in an array's words, and how values get there and back.
+// Where each value lies in a segment's words, and how values get there and back.
 //
 // Eight words make a *row*, which the processor handles as a vector. Eight consecutive values make
 // a *group*, which takes the same lane in each word of one row.
@@ -16,7 +16,7 @@
 // slide a block's guard bits together into a bitmap that's in order, with one shift for each row.
 // The idea comes from Li and Patel's BitWeaving/H.
 //
-// An array has a whole number of blocks, and its unused lanes hold 0.
+// A segment has a whole number of blocks, and its unused lanes hold 0.
 import ./word { Layout, Shift, Value }
 
 pub const columns = 8
@@ -24,6 +24,8 @@ pub const columns = 8
 pub type Row = [u64; columns]
 
 pub const zero_row: Row = [0; columns]
+
+pub type Segment = List<Row>
 
 // Where a group lies.
 type Place { block_start: Size = 0, row_in_block: Size = 0, shift: Shift = 0 }
@@ -64,7 +66,7 @@ inline fn divide(number: Size, divisor: Divisor) -> (Size, Size) {
 
 pub inline fn groups_per_block(layout: Layout) -> Int { layout.lane_count() * layout.stride() }
 
-fn rows_needed(layout: Layout, size: Size) -> Size {
+pub fn rows_needed(layout: Layout, size: Size) -> Size {
   size.ceil_div(columns * groups_per_block(layout)) * layout.stride()
 }
 
@@ -107,9 +109,10 @@ pub simd fn append_all(layout: Layout, edit rows: List<Row>, size: Size, values:
   for i in done..values.size { store(layout, edit rows, size + i, values[i]) }
 }
 
-pub simd fn unpack(layout: Layout, rows: [Row], size: Size) -> List<Int> {
-  var values = List<Int>(), place = Place {}
-  values.reserve(size.round_up(columns))
+// Adds a segment's values to a list. That briefly takes room for all of the last group.
+pub simd fn unpack(layout: Layout, rows: [Row], size: Size, edit values: List<Int>) {
+  end = values.size + size
+  var place = Place {}
   for _ in 0..size by columns {
     row = rows[place.row()]
     var group = [0; columns]
@@ -118,8 +121,7 @@ pub simd fn unpack(layout: Layout, rows: [Row], size: Size) -> List<Int> {
     place.advance(layout)
   }
 
-  values.truncate(size)
-  values
+  values.truncate(end)
 }
 
 // Returns the same values in wider lanes.

@@ -1,9 +1,9 @@
-// Adds up an array's lanes, a word at a time.
+// Adds up a segment's lanes, a word at a time.
 //
 // A lane has no room for a long sum, so neighbors are first added in pairs. That leaves each pair a
 // *field* of two lanes, in which a run of many rows can be summed. The fields are only taken apart
 // at the end of each run.
-import ./selection { Selection }
+import ./bitmap { Bitmap }
 import ./storage { Row, columns, zero_row }
 import ./word { Layout }
 
@@ -14,7 +14,7 @@ pub simd fn of_all(layout: Layout, rows: [Row]) -> i128 {
   sum_runs(layout, rows, _ => zero_row, (packed, _) => packed)
 }
 
-pub simd fn of_selected(layout: Layout, rows: [Row], selected: Selection) -> i128 {
+pub simd fn of_selected(layout: Layout, rows: [Row], selected: Bitmap) -> i128 {
   groups = storage.groups_per_block(layout)
   ones = layout.ones()
   sum_runs(

@@ -1,0 +1,124 @@
+// A set of one segment's positions, at one bit each.
+//
+// Its layout doesn't depend on any lane width, so one array's matches can select from another.
+import masks
+import ./segments { Offset, SegmentSize }
+import ./storage { Row, columns, zero_row }
+
+const positions_per_row = 64 * columns
+
+// A row covers 64 groups, and bit g of its word k stands for the value k of the group g. No bit is
+// set for a position beyond the segment's end.
+pub type Bitmap { rows: List<Row> }
+
+Bitmap is Equal
+
+pub fn Bitmap.empty(size: SegmentSize) -> Bitmap {
+  Bitmap { rows: List.filled(rows_needed(size), zero_row) }
+}
+
+// Makes a bitmap of the rows, without their bits for positions from `size` on. An unused lane holds
+// 0, and can pass a test like any other, so this is what keeps it out of a match.
+pub fn Bitmap.trimmed(take rows: List<Row>, size: SegmentSize) -> Bitmap {
+  rows.truncate(rows_needed(size))
+  in_last_row = size % positions_per_row
+  if in_last_row > 0 {
+    edit last = rows[size / positions_per_row]
+    for k in 0..columns {
+      used_bits = (in_last_row + columns - 1 - k) / columns
+      if used_bits < 64 { last[k] &= (u64(1) << used_bits) - 1 }
+    }
+  }
+
+  Bitmap { rows }
+}
+
+fn rows_needed(size: SegmentSize) -> Size { size.ceil_div(positions_per_row) }
+
+fn bit_of(offset: Offset) -> u64 { u64(1) << (offset / columns % 64) }
+
+pub fn Bitmap.add(edit self, offset: Offset) {
+  @rows[offset / positions_per_row][offset % columns] |= bit_of(offset)
+}
+
+pub fn Bitmap.has(self, offset: Offset) -> Bool {
+  @rows[offset / positions_per_row][offset % columns] & bit_of(offset) != 0
+}
+
+// Returns the bits of 64 groups, starting with the given one.
+pub inline fn Bitmap.bits_from(self, group: Size) -> Row {
+  first = @rows[group / 64]
+  second = if group / 64 + 1 < @rows.size { @rows[group / 64 + 1] } else { zero_row }
+  shift = group % 64
+  var bits = zero_row
+
+  // The second row takes two shifts, since one can't be by 64.
+  for k in 0..columns {
+    bits[k] = (first[k] >> shift) | ((second[k] <<% 1) <<% (63 - shift))
+  }
+
+  bits
+}
+
+// How many positions are selected.
+pub simd fn Bitmap.count(self) -> Int {
+  var count = 0
+  for row in @rows {
+    for bits in row { count += bits.count_ones() }
+  }
+
+  count
+}
+
+// Adds the selected positions to a list, in rising order. The segment begins at `start`.
+pub fn Bitmap.list(self, start: Size, edit positions: List<Int>) {
+  for index, row in @rows {
+    for part, part_bits in in_order(row) {
+      var bits = part_bits
+      while bits != 0 {
+        positions.push(start + index * positions_per_row + part * 64 + masks.first_set_bit(bits))
+        bits = masks.clear_first_set_bit(bits)
+      }
+    }
+  }
+}
+
+// Rearranges a row so that bit b of its word w stands for its position 64 * w + b.
+simd fn in_order(row: Row) -> Row {
+  var ordered = zero_row
+  for k in 0..columns {
+    for part in 0..columns {
+      ordered[part] |= one_bit_per_byte(row[k] >> (8 * part)) <<% k
+    }
+  }
+
+  ordered
+}
+
+// Moves each bit n of a word's lowest byte to bit 8 * n.
+inline fn one_bit_per_byte(word: u64) -> u64 {
+  byte = word & 0xff
+  fours = (byte | (byte <<% 28)) & 0x0000_000f_0000_000f
+  pairs = (fours | (fours <<% 14)) & 0x0003_0003_0003_0003
+  (pairs | (pairs <<% 7)) & 0x0101_0101_0101_0101
+}
+
+pub simd fn Bitmap.intersect(edit self, other: Bitmap) {
+  for index, row in other.rows {
+    for k in 0..columns { @rows[index][k] &= row[k] }
+  }
+}
+
+pub simd fn Bitmap.unite(edit self, other: Bitmap) {
+  for index, row in other.rows {
+    for k in 0..columns { @rows[index][k] |= row[k] }
+  }
+}
+
+pub simd fn Bitmap.invert(edit self, size: SegmentSize) {
+  for edit row in @rows {
+    for k in 0..columns { row[k] = ~row[k] }
+  }
+
+  self = Bitmap.trimmed(@rows.take(), size)
+}
