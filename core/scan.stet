@@ -14,39 +14,51 @@ pub simd fn between(
   lows = layout.repeated(low)
   highs = layout.repeated(high)
   guards = layout.guards()
-  gather(layout, rows.size, size, (row, k) => word.between(rows[row][k], lows, highs, guards))
+  gather(layout, rows.size, size, index => {
+    storage.read_ahead(rows, index)
+    var row = rows[index]
+    for k in 0..columns { row[k] = word.between(row[k], lows, highs, guards) }
+    row
+  })
 }
 
 pub simd fn equal(layout: Layout, a: [Row], b: [Row], size: SegmentSize) -> Bitmap {
   require a.size == b.size
 
   guards = layout.guards()
-  gather(layout, a.size, size, (row, k) => word.equal(a[row][k], b[row][k], guards))
+  gather(layout, a.size, size, index => {
+    storage.read_ahead(a, index)
+    storage.read_ahead(b, index)
+    var row = a[index]
+    for k in 0..columns { row[k] = word.equal(row[k], b[index][k], guards) }
+    row
+  })
 }
 
-// `matches(row, k)` returns the guard bits of the lanes that pass, in the word k of a row.
+// `matches(index)` returns the guard bits of the lanes that pass, in one row.
 inline fn gather(
   layout: Layout,
   row_count: Size,
   size: SegmentSize,
-  matches: fn(Int, Int) -> u64,
+  matches: fn(Int) -> Row,
 ) -> Bitmap {
   block_bits = storage.groups_per_block(layout)
-  var bitmap = List<Row>()
-  bitmap.reserve(row_count / layout.stride() + 1)
+  var rows = List<Row>()
+  rows.reserve_exact(row_count * layout.lane_count() / 64 + 1)
 
   // A block may give fewer than 64 bits for each column, so they wait here until they fill a row.
   var pending = zero_row, pending_bits = 0
   for block_start in 0..row_count by layout.stride() {
     // Each row's guard bits slide down as the later rows come in, and end at their groups' numbers.
     var found = zero_row
-    for row in block_start..block_start + layout.stride() {
-      for k in 0..columns { found[k] = (found[k] >> 1) | matches(row, k) }
+    for index in block_start..block_start + layout.stride() {
+      passed = matches(index)
+      for k in 0..columns { found[k] = (found[k] >> 1) | passed[k] }
     }
 
     for k in 0..columns { pending[k] |= found[k] <<% pending_bits }
     if pending_bits + block_bits >= 64 {
-      bitmap.push(pending)
+      rows.push(pending)
 
       // Keep what didn't fit. That takes two shifts, since one can't be by 64.
       for k in 0..columns { pending[k] = (found[k] >> 1) >> (63 - pending_bits) }
@@ -55,6 +67,6 @@ inline fn gather(
     pending_bits = (pending_bits + block_bits) % 64
   }
 
-  bitmap.push(pending)
-  Bitmap.trimmed(bitmap, size)
+  rows.push(pending)
+  Bitmap.trimmed(rows, size)
 }

@@ -27,6 +27,12 @@ pub const zero_row: Row = [0; columns]
 
 pub type Segment = List<Row>
 
+// A scan waits for memory, and the processor's own prefetching stops at the end of each page.
+const prefetch_rows = 48
+
+// Call this for each row that a loop reads, so that the later ones are there in time.
+pub inline fn read_ahead(rows: [Row], index: Size) { rows.prefetch(index + prefetch_rows) }
+
 // Where a group lies.
 type Place { block_start: Size = 0, row_in_block: Size = 0, shift: Shift = 0 }
 
