@@ -9,6 +9,7 @@ import ./core/segments
 import ./core/selection
 import ./core/storage { Segment }
 import ./core/total
+import ./core/widen { Plan, Reader }
 import ./core/word { Layout }
 
 // An array of integers from 0 up. Each takes `width()` bits and a guard bit.
@@ -143,9 +144,11 @@ pub fn PackedInts.above(self, limit: Int) -> Selection { @at_most(limit).complem
 pub fn PackedInts.matching(self, other: PackedInts) -> Selection {
   require other.size == @size
 
-  at_same_width(self, other, (layout, a, b) => {
-    selection.by_segment(@size, (i, size) => scan.equal(layout, a[i], b[i], size))
-  })
+  pair = Pair.new(self, other, common_layout(self, other))
+  selection.by_segment(
+    @size,
+    (i, size) => scan.equal(pair.layout, pair.first(i), pair.second(i), size),
+  )
 }
 
 // Adds two arrays position by position, and stops each sum at `cap`. By default, that's the largest
@@ -154,11 +157,17 @@ pub fn PackedInts.matching(self, other: PackedInts) -> Selection {
 pub fn PackedInts.saturating_add(self, other: PackedInts, cap: Cap? = none) -> PackedInts {
   require other.size == @size
 
-  (layout, sums) = at_same_width(self, other, (common, a, b) => {
-    add.saturating(common, a, b, @size, cap else common.largest())
+  var pair = Pair.new(self, other, common_layout(self, other))
+  limit = cap else pair.layout.largest()
+  if limit > pair.layout.largest() and pair.has_carry() {
+    pair = Pair.new(self, other, Layout { width: pair.layout.width + 1 })
+  }
+
+  sums = segments.map(@size, (i, size) => {
+    add.capped_sums(pair.layout, pair.first(i), pair.second(i), size, limit)
   })
 
-  PackedInts { layout, segments: sums, size: @size }
+  PackedInts { layout: pair.layout, segments: sums, size: @size }
 }
 
 // Adds up all the values. No total is too large for an i128.
@@ -178,37 +187,32 @@ pub fn PackedInts.total_at(self, selected: Selection) -> i128 {
     .sum()
 }
 
-// Calls `combine` with two arrays' rows in one layout, so that their lanes line up. If one array is
-// narrower, that takes a wider copy of it.
-fn at_same_width<Result: Owned>(
-  a: PackedInts,
-  b: PackedInts,
-  combine: fn(Layout, [Segment], [Segment]) -> Result,
-) -> Result {
-  if a.width() < b.width() {
-    combine(b.layout, a.rows_in(b.layout), b.segments)
-  } else if b.width() < a.width() {
-    combine(a.layout, a.segments, b.rows_in(a.layout))
-  } else {
-    combine(a.layout, a.segments, b.segments)
-  }
+fn common_layout(a: PackedInts, b: PackedInts) -> Layout {
+  Layout { width: max(a.layout.width, b.layout.width) }
 }
 
-fn PackedInts.rows_in(self, wider: Layout) -> List<Segment> {
-  segments.map(@size, (i, size) => storage.repacked(@layout, @segments[i], size, wider))
+// Two arrays of the same size that are read in one layout, so that their lanes line up.
+type Pair { layout: Layout, a: read PackedInts, b: read PackedInts, a_plan: Plan, b_plan: Plan }
+
+fn Pair.new(a: PackedInts, b: PackedInts, layout: Layout) -> Pair {
+  a_plan = Plan.new(a.layout, layout, a.size)
+  b_plan = Plan.new(b.layout, layout, b.size)
+  Pair { layout, a, b, a_plan, b_plan }
+}
+
+fn Pair.first(self, segment: Size) -> Reader { @a_plan.reader(@a.segments[segment]) }
+
+fn Pair.second(self, segment: Size) -> Reader { @b_plan.reader(@b.segments[segment]) }
+
+fn Pair.has_carry(self) -> Bool {
+  segments.any(@a.size, (i, size) => add.has_carry(@layout, @first(i), @second(i), size))
 }
 
 // Repacks the values, unless their lanes are wide enough already.
 inline fn PackedInts.widen_to(edit self, needed: Layout) {
   if needed.width <= @layout.width { return }
-  repack(edit @segments, @layout, @size, needed)
+  widen.repack(edit @segments, @size, @layout, needed)
   @layout = needed
-}
-
-fn repack(edit parts: [Segment], layout: Layout, size: Size, wider: Layout) {
-  parts.parallel_each((index, edit rows) => {
-    rows = storage.repacked(layout, rows, segments.size_of(index, size), wider)
-  })
 }
 
 // The first segment grows as it fills, so that a small array stays small. The others start with all

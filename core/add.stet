@@ -1,56 +1,39 @@
-// Adds two arrays of the same size and layout, a word at a time.
-import ./segments
-import ./storage { Row, Segment, columns, zero_row }
+// Adds two segments of the same size, a word at a time. Both are read in the given layout.
+import ./segments { SegmentSize }
+import ./storage { Segment, columns, zero_row }
+import ./widen { Reader }
 import ./word { Layout, Value }
 
-// Returns the sums, each stopped at `cap`, and their layout. That's one bit wider than the given
-// layout if a sum needs it.
-pub fn saturating(
-  layout: Layout,
-  a: [Segment],
-  b: [Segment],
-  size: Size,
-  cap: Value,
-) -> (Layout, List<Segment>) {
-  if cap <= layout.largest()
-      or not segments.map(size, (i, _) => has_carry(layout, a[i], b[i])).has(true) {
-    return (layout, segments.map(size, (i, _) => capped_sums(layout, a[i], b[i], cap)))
-  }
-
-  wider = Layout { width: layout.width + 1 }
-  sums = segments.map(size, (i, segment_size) => {
-    wider_a = storage.repacked(layout, a[i], segment_size, wider)
-    wider_b = storage.repacked(layout, b[i], segment_size, wider)
-    capped_sums(wider, wider_a, wider_b, cap)
-  })
-
-  (wider, sums)
-}
+// If there's a carry at all, there's usually one early on, so the search stops to look this often.
+const rows_per_look = 32
 
 // Whether any sum is too large for its lane.
-simd fn has_carry(layout: Layout, a: [Row], b: [Row]) -> Bool {
-  require a.size == b.size
-
+pub simd fn has_carry(layout: Layout, take a: Reader, take b: Reader, size: SegmentSize) -> Bool {
   var all_bits = zero_row
-  for index in 0..a.size {
-    for k in 0..columns { all_bits[k] |= a[index][k] +% b[index][k] }
+  for rows_left in reverse 0..storage.rows_needed(layout, size) {
+    (a_row, b_row) = (a.next(), b.next())
+    for k in 0..columns { all_bits[k] |= a_row[k] +% b_row[k] }
+    if rows_left % rows_per_look == 0 and all_bits.any(bits => bits & layout.guards() != 0) {
+      return true
+    }
   }
 
-  all_bits.any(bits => bits & layout.guards() != 0)
+  false
 }
 
-// The cap may be too large for a lane only if no sum is.
-simd fn capped_sums(layout: Layout, a: [Row], b: [Row], cap: Value) -> List<Row> {
-  require a.size == b.size
-
+// Returns the sums, each stopped at `cap`. That may be too large for a lane only if no sum is.
+pub simd fn capped_sums(
+  layout: Layout,
+  take a: Reader,
+  take b: Reader,
+  size: SegmentSize,
+  cap: Value,
+) -> Segment {
   caps = layout.repeated(min(cap, layout.largest()))
-  var rows = List<Row>()
-  rows.reserve_exact(a.size)
-  for index in 0..a.size {
-    var row = zero_row
-    for k in 0..columns { row[k] = layout.capped_sums(a[index][k], b[index][k], caps) }
-    rows.push(row)
-  }
-
-  rows
+  storage.filled_by(layout, size, () => {
+    var row = a.next()
+    b_row = b.next()
+    for k in 0..columns { row[k] = layout.capped_sums(row[k], b_row[k], caps) }
+    row
+  })
 }

@@ -2,6 +2,7 @@
 import ./bitmap { Bitmap }
 import ./segments { SegmentSize }
 import ./storage { Row, columns, zero_row }
+import ./widen { Reader }
 import ./word { Layout, Value }
 
 pub simd fn between(
@@ -22,20 +23,17 @@ pub simd fn between(
   })
 }
 
-pub simd fn equal(layout: Layout, a: [Row], b: [Row], size: SegmentSize) -> Bitmap {
-  require a.size == b.size
-
+pub simd fn equal(layout: Layout, take a: Reader, take b: Reader, size: SegmentSize) -> Bitmap {
   guards = layout.guards()
-  gather(layout, a.size, size, index => {
-    storage.read_ahead(a, index)
-    storage.read_ahead(b, index)
-    var row = a[index]
-    for k in 0..columns { row[k] = word.equal(row[k], b[index][k], guards) }
+  gather(layout, storage.rows_needed(layout, size), size, _ => {
+    var row = a.next()
+    b_row = b.next()
+    for k in 0..columns { row[k] = word.equal(row[k], b_row[k], guards) }
     row
   })
 }
 
-// `matches(index)` returns the guard bits of the lanes that pass, in one row.
+// `matches(index)` returns the guard bits of the lanes that pass, in each row in turn.
 inline fn gather(
   layout: Layout,
   row_count: Size,

@@ -31,18 +31,18 @@ pub type Segment = List<Row>
 const prefetch_rows = 48
 
 // Call this for each row that a loop reads, so that the later ones are there in time.
-pub inline fn read_ahead(rows: [Row], index: Size) { rows.prefetch(index + prefetch_rows) }
+pub inline fn read_ahead(rows: [Row], index: Int) { rows.prefetch(index + prefetch_rows) }
 
 // Where a group lies.
-type Place { block_start: Size = 0, row_in_block: Size = 0, shift: Shift = 0 }
+pub data Place { block_start: Size = 0, row_in_block: Size = 0, shift: Shift = 0 }
 
-inline fn Place.of_group(layout: Layout, group: Size) -> Place {
+pub inline fn Place.of_group(layout: Layout, group: Size) -> Place {
   (block, in_block) = divide(group, groups_per_block(layout))
   (_, row_in_block) = divide(in_block, layout.stride())
   Place { block_start: block * layout.stride(), row_in_block, shift: in_block - row_in_block }
 }
 
-inline fn Place.row(self) -> Int { @block_start + @row_in_block }
+pub inline fn Place.row(self) -> Int { @block_start + @row_in_block }
 
 // Moves to the next group, without the divisions that `of_group` takes.
 inline fn Place.advance(edit self, layout: Layout) {
@@ -130,23 +130,11 @@ pub simd fn unpack(layout: Layout, rows: [Row], size: Size, edit values: List<In
   values.truncate(end)
 }
 
-// Returns the same values in wider lanes.
-pub simd fn repacked(layout: Layout, rows: [Row], size: Size, wider: Layout) -> List<Row> {
-  require wider.width >= layout.width
-
-  var wider_rows = List.filled(rows_needed(wider, size), zero_row)
-  var source = Place {}, target = Place {}
-  for _ in 0..size by columns {
-    source_row = rows[source.row()]
-    var row = wider_rows[target.row()]
-    for k in 0..columns {
-      row[k] |= u64(layout.lane_at(source_row[k], source.shift)) <<% target.shift
-    }
-
-    wider_rows[target.row()] = row
-    source.advance(layout)
-    target.advance(wider)
-  }
-
-  wider_rows
+// Makes a segment of `size` values from its rows, in order.
+pub inline fn filled_by(layout: Layout, size: Size, next_row: fn() -> Row) -> Segment {
+  count = rows_needed(layout, size)
+  var rows: Segment = []
+  rows.reserve_exact(count)
+  for _ in 0..count { rows.push(next_row()) }
+  rows
 }

@@ -30,6 +30,20 @@ test "repacking keeps every value, from any width to any wider one" {
   }
 }
 
+test "repacking keeps every value after its moves have begun to repeat" {
+  set_time_limit(120s)
+
+  // The longest period is that of blocks of 63 and 64 groups.
+  narrow = each(1..63)
+  values = sample(narrow, 8 * 63 * 64 + 531)
+  original = PackedInts.of(values)
+  for wide in [narrow + 1, min(narrow + 3, 63), min(2 * narrow + 1, 63)] {
+    var packed = copy original
+    packed.push(largest_of(wide))
+    expect packed.to_list() == values + [largest_of(wide)]
+  }
+}
+
 test "setting a value leaves its neighbors alone" {
   largest = largest_of(each(1..=63))
   var packed = PackedInts.of(List.filled(600, largest))
