@@ -2,19 +2,21 @@
 //
 // Its layout doesn't depend on any lane width, so one array's matches can select from another.
 import masks
+import cpu/simd512
 import ./segments { Offset, SegmentSize }
 import ./storage { Row, columns, zero_row }
 
 const positions_per_row = 64 * columns
 
 // A row covers 64 groups, and bit g of its word k stands for the value k of the group g. No bit is
-// set for a position beyond the segment's end.
-pub type Bitmap { rows: List<Row> }
+// set for a position beyond the segment's end. The bits are counted whenever they change,
+// since they're in the nearest cache then.
+pub type Bitmap { rows: List<Row>, pub readonly count: Size }
 
 Bitmap is Equal
 
 pub fn Bitmap.empty(size: SegmentSize) -> Bitmap {
-  Bitmap { rows: List.filled(rows_needed(size), zero_row) }
+  Bitmap { rows: List.filled(rows_needed(size), zero_row), count: 0 }
 }
 
 // Makes a bitmap of the rows, without their bits for positions from `size` on. An unused lane holds
@@ -30,7 +32,8 @@ pub fn Bitmap.trimmed(take rows: List<Row>, size: SegmentSize) -> Bitmap {
     }
   }
 
-  Bitmap { rows }
+  count = count_ones(rows)
+  Bitmap { rows, count }
 }
 
 fn rows_needed(size: SegmentSize) -> Size { size.ceil_div(positions_per_row) }
@@ -38,6 +41,7 @@ fn rows_needed(size: SegmentSize) -> Size { size.ceil_div(positions_per_row) }
 fn bit_of(offset: Offset) -> u64 { u64(1) << (offset / columns % 64) }
 
 pub fn Bitmap.add(edit self, offset: Offset) {
+  @count += Int(not @has(offset))
   @rows[offset / positions_per_row][offset % columns] |= bit_of(offset)
 }
 
@@ -60,14 +64,16 @@ pub inline fn Bitmap.bits_from(self, group: Size) -> Row {
   bits
 }
 
-// How many positions are selected.
-pub simd fn Bitmap.count(self) -> Int {
-  var count = 0
-  for row in @rows {
-    for bits in row { count += bits.count_ones() }
+simd fn count_ones(rows: [Row]) -> Size {
+  require rows.size <= segments.full_size / positions_per_row
+
+  simd512.enable()
+  var counts = [0; columns]
+  for row in rows {
+    for k in 0..columns { counts[k] += row[k].count_ones() }
   }
 
-  count
+  counts.sum()
 }
 
 // Adds the selected positions to a list, in rising order. The segment begins at `start`.
@@ -105,14 +111,22 @@ inline fn one_bit_per_byte(word: u64) -> u64 {
 
 pub simd fn Bitmap.intersect(edit self, other: Bitmap) {
   for index, row in other.rows {
+    storage.read_ahead(@rows, index)
+    storage.read_ahead(other.rows, index)
     for k in 0..columns { @rows[index][k] &= row[k] }
   }
+
+  @count = count_ones(@rows)
 }
 
 pub simd fn Bitmap.unite(edit self, other: Bitmap) {
   for index, row in other.rows {
+    storage.read_ahead(@rows, index)
+    storage.read_ahead(other.rows, index)
     for k in 0..columns { @rows[index][k] |= row[k] }
   }
+
+  @count = count_ones(@rows)
 }
 
 pub simd fn Bitmap.invert(edit self, size: SegmentSize) {

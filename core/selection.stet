@@ -32,9 +32,7 @@ pub fn Selection.has(self, position: Int) -> Bool {
 }
 
 // How many positions are selected.
-pub fn Selection.count(self) -> Int {
-  segments.map(@size, (index, _) => @bitmaps[index].count()).sum()
-}
+pub fn Selection.count(self) -> Int { @bitmaps.sum(part => part.count) }
 
 // The selected positions, in rising order.
 pub fn Selection.positions(self) -> List<Int> {

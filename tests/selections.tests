@@ -22,6 +22,9 @@ test "selections combine as sets do" (size: SampleSize, seed: Int, other_seed: I
   expect a.union(b).positions() == positions_where(size, i => a.has(i) or b.has(i))
   expect a.complement().positions() == positions_where(size, i => not a.has(i))
   expect a.complement().complement() == a
+  for combined in [a.intersection(b), a.union(b), a.complement()] {
+    expect combined.count() == positions_where(size, i => combined.has(i)).size
+  }
 }
 
 test "a complement stops at the array's end, wherever that is in a row" {
