@@ -51,6 +51,7 @@ pub fn Bitmap.has(self, offset: Offset) -> Bool {
 
 // Returns the bits of 64 groups, starting with the given one.
 pub inline fn Bitmap.bits_from(self, group: Size) -> Row {
+  @rows.prefetch(group / 64 + 8)
   first = @rows[group / 64]
   second = if group / 64 + 1 < @rows.size { @rows[group / 64 + 1] } else { zero_row }
   shift = group % 64

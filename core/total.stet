@@ -1,23 +1,23 @@
 // Adds up a segment's lanes, a word at a time.
 //
-// A lane has no room for a long sum, so neighbors are first added in pairs. That leaves each pair a
-// *field* of two lanes, in which a run of many rows can be summed. The fields are only taken apart
-// at the end of each run.
+// A lane has no room for a long sum, so the odd and the even lanes are summed apart. That gives
+// each a *field* of two lanes, in which a run of many rows can be summed. The fields are only taken
+// apart at the end of each run.
+import cpu/simd512
 import ./bitmap { Bitmap }
 import ./storage { Row, columns, zero_row }
 import ./word { Layout }
 
-// Longer runs would save next to nothing, and tests couldn't afford to reach their ends.
-const max_run_rows = 1024
-
 pub simd fn of_all(layout: Layout, rows: [Row]) -> i128 {
-  sum_runs(layout, rows, _ => zero_row, (packed, _) => packed)
+  simd512.enable()
+  sum_lanes(layout, rows, _ => zero_row, (packed, _) => packed)
 }
 
 pub simd fn of_selected(layout: Layout, rows: [Row], selected: Bitmap) -> i128 {
+  simd512.enable()
   groups = storage.groups_per_block(layout)
   ones = layout.ones()
-  sum_runs(
+  sum_lanes(
     layout,
     rows,
     block => selected.bits_from(block * groups),
@@ -27,64 +27,82 @@ pub simd fn of_selected(layout: Layout, rows: [Row], selected: Bitmap) -> i128 {
 
 // `bits_of(block)` gives a bit for each of a block's values. `keep(packed, bits)` clears the lanes
 // of a word that shouldn't count, and finds each lane's bit at that lane's shift.
-inline fn sum_runs(
+inline fn sum_lanes(
   layout: Layout,
   rows: [Row],
   bits_of: fn(Int) -> Row,
   keep: fn(u64, u64) -> u64,
 ) -> i128 {
-  stride = layout.stride()
-  even_lanes = layout.even_lanes()
-  split = field_width(layout)
-  low_mask = (u64(1) << split) - 1
-  block_count = rows.size / stride
-  run_blocks = rows_per_run(layout) / stride
+  block_count = rows.size / layout.stride()
+  var totals = zero_row
 
-  var total = i128(0)
+  // One-bit lanes would have very short runs, and their total is just a count of bits.
+  if layout.width == 1 {
+    each_kept_row(Layout { width: 1 }, rows, 0, block_count, bits_of, keep, row => {
+      for k in 0..columns { totals[k] +%= u64(row[k].count_ones()) }
+    })
+
+    return totals.sum()
+  }
+
+  // A lane that has its word to itself is summed as two halves.
+  split = min(layout.stride(), 32)
+  even_lanes = layout.even_lanes()
+
+  // A value is below 2^(split - 1), so a field of 2 * split bits has room for this many.
+  run_rows = 2 << split
+  run_blocks = run_rows / layout.stride()
   for run_start in 0..block_count by run_blocks {
-    // A word's top field may be cut short. Summing the lowest apart lets the rest move down.
-    var lows = zero_row, highs = zero_row
-    for block in run_start..min(run_start + run_blocks, block_count) {
-      var bits = bits_of(block)
-      for row in rows[block * stride..(block + 1) * stride] {
-        for k in 0..columns {
-          pairs = layout.pair_sums(keep(row[k], bits[k]), even_lanes)
-          lows[k] +%= pairs & low_mask
-          highs[k] +%= pairs >> split
-          bits[k] >>= 1
-        }
+    // The top lane may have no room above it, so all but the lowest lane move down one.
+    var words = zero_row, upper = zero_row, odd = zero_row
+    run_end = min(run_start + run_blocks, block_count)
+    each_kept_row(layout, rows, run_start, run_end, bits_of, keep, row => {
+      for k in 0..columns {
+        words[k] +%= row[k]
+        upper[k] +%= row[k] >> split
+        odd[k] +%= (row[k] >> split) & even_lanes
+      }
+    })
+
+    // The sum of whole words may have wrapped, but what the lowest lanes gave it hasn't.
+    for k in 0..columns { totals[k] +%= words[k] -% (upper[k] <<% split) }
+
+    // Halves have room for a whole segment, so this is their only run.
+    if layout.stride() > split { return i128(totals.sum()) + i128(upper.sum()) * (1 << 32) }
+
+    field = u64.max_value() >> (64 - 2 * split)
+    for shift in 0..64 - split by 2 * split {
+      for k in 0..columns {
+        even = (upper[k] -% odd[k]) >> split
+        totals[k] +%= ((odd[k] >> shift) & field) +% ((even >> shift) & field)
       }
     }
-
-    total += run_total(layout, lows, highs)
   }
 
-  total
+  totals.sum()
 }
 
-// A word of one or two lanes has a single pair, which is summed as two halves in place of fields.
-inline fn is_halved(layout: Layout) -> Bool { 3 * layout.stride() > 64 }
+// Visits the rows of the blocks from `start` up to `end`, with just the lanes that count.
+inline fn each_kept_row(
+  layout: Layout,
+  rows: [Row],
+  start: Size,
+  end: Size,
+  bits_of: fn(Int) -> Row,
+  keep: fn(u64, u64) -> u64,
+  visit: fn(Row),
+) {
+  for block in start..end {
+    var bits = bits_of(block)
+    for index in block * layout.stride()..(block + 1) * layout.stride() {
+      storage.read_ahead(rows, index)
+      var row = copy rows[index]
+      for k in 0..columns {
+        row[k] = keep(row[k], bits[k])
+        bits[k] >>= 1
+      }
 
-inline fn field_width(layout: Layout) -> Int {
-  if is_halved(layout) { 32 } else { 2 * layout.stride() }
-}
-
-// How many rows can be summed before a field could carry into the next.
-fn rows_per_run(layout: Layout) -> Int {
-  if is_halved(layout) { return max_run_rows }
-  largest_field = (1 << field_width(layout)) - 1
-  min(largest_field / (2 * layout.largest()), max_run_rows)
-}
-
-inline fn run_total(layout: Layout, lows: Row, highs: Row) -> i128 {
-  if is_halved(layout) { return i128(lows.sum()) + i128(highs.sum()) * (1 << 32) }
-
-  width = field_width(layout)
-  mask = (u64(1) << width) - 1
-  var sums = lows
-  for shift in 0..64 - width by width {
-    for k in 0..columns { sums[k] +%= (highs[k] >> shift) & mask }
+      visit(row)
+    }
   }
-
-  sums.sum()
 }

@@ -81,12 +81,6 @@ pub fn Layout.even_lanes(self) -> u64 {
   bits
 }
 
-// Adds each odd lane of a clean word to the even lane below it, and leaves the odd lane empty.
-pub inline fn Layout.pair_sums(self, word: u64, even_lanes: u64) -> u64 {
-  // A shift can't be by 64, but at that stride there's no odd lane to move.
-  (word & even_lanes) +% ((word & ~even_lanes) >> min(@stride(), 63))
-}
-
 // Turns each lane that holds 1 into a mask of its value bits. The other lanes have to hold 0.
 pub inline fn Layout.mask_of(self, flags: u64) -> u64 { (flags <<% @width) -% flags }
 

@@ -30,7 +30,7 @@ test "one subtraction compares every lane, and no borrow reaches a neighbor" {
 }
 
 expect equal(0o00_37_20_01, 0o00_37_00_00, 0o40_40_40_40) == 0o40_40_00_00
-expect five_bits.pair_sums(0o01_02_37_37, five_bits.even_lanes()) == 0o00_03_00_76
+expect five_bits.even_lanes() == 0o00_37_00_37_00_37_00_37_00_37
 expect five_bits.mask_of(0o01_00_01_01) == 0o37_00_37_37
 
 test "a sum stops at its cap, and no carry reaches a neighbor" {

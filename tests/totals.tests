@@ -1,4 +1,5 @@
 import guardbits { PackedInts, Selection }
+import /core/segments
 import ./samples { edge_sizes, largest_of, sample, sample_positions }
 
 test "one array's matches select from another, of a different width" {
@@ -23,8 +24,8 @@ test "a total matches adding each value, at every width" {
 test "a long array of the largest value loses no carry" {
   width = each(1..=63)
 
-  // This is over two of the longest runs.
-  size = 17_000 * (64 / (width + 1))
+  // Wide lanes are summed a whole segment at a time, and narrow ones in many runs.
+  size = segments.full_size + 17_000 * (64 / (width + 1))
   packed = PackedInts.of(List.filled(size, largest_of(width)))
   expected = i128(largest_of(width)) * size
   expect packed.total() == expected
