@@ -52,9 +52,7 @@ pub fn PackedInts.of(values: [Int]) -> PackedInts fails NegativeValue {
 pub fn PackedInts.width(self) -> Int { @layout.width }
 
 // The bytes that the packed words take up, not counting any room to spare.
-pub fn PackedInts.byte_size(self) -> Int {
-  storage.rows_needed(@layout, @size) * storage.columns * 8
-}
+pub fn PackedInts.byte_size(self) -> Int { storage.bytes_needed(@layout, @size) }
 
 pub fn PackedInts.get(self, position: Int) -> Int? {
   if position < 0 or position >= @size { return none }

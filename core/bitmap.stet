@@ -51,7 +51,7 @@ pub fn Bitmap.has(self, offset: Offset) -> Bool {
 
 // Returns the bits of 64 groups, starting with the given one.
 pub inline fn Bitmap.bits_from(self, group: Size) -> Row {
-  @rows.prefetch(group / 64 + 8)
+  @rows.prefetch(group / 64 + 4)
   first = @rows[group / 64]
   second = if group / 64 + 1 < @rows.size { @rows[group / 64 + 1] } else { zero_row }
   shift = group % 64
@@ -91,23 +91,35 @@ pub fn Bitmap.list(self, start: Size, edit positions: List<Int>) {
 }
 
 // Rearranges a row so that bit b of its word w stands for its position 64 * w + b.
+//
+// Call the four bits of a word's number k3 to k0, and the six of a group's g5 to g0. The comments
+// say what picks the word, and then what picks the bit in it.
 simd fn in_order(row: Row) -> Row {
-  var ordered = zero_row
-  for k in 0..columns {
-    for part in 0..columns {
-      ordered[part] |= one_bit_per_byte(row[k] >> (8 * part)) <<% k
-    }
-  }
+  var bits = exchanged(row, 1, 1)
+  bits = exchanged(bits, 2, 2)
+  bits = exchanged(bits, 4, 4)
+  bits = exchanged(bits, 8, 8)  // g3 g2 g1 g0, and g5 g4 k3 k2 k1 k0
+  bits = exchanged(bits, 1, 16)
+  bits = exchanged(bits, 2, 32)  // g3 g2 g5 g4, and g1 g0 k3 k2 k1 k0
 
+  var ordered = zero_row
+  for k in 0..columns { ordered[k] = bits[k % 4 * 4 + k / 4] }
   ordered
 }
 
-// Moves each bit n of a word's lowest byte to bit 8 * n.
-inline fn one_bit_per_byte(word: u64) -> u64 {
-  byte = word & 0xff
-  fours = (byte | (byte <<% 28)) & 0x0000_000f_0000_000f
-  pairs = (fours | (fours <<% 14)) & 0x0003_0003_0003_0003
-  (pairs | (pairs <<% 7)) & 0x0101_0101_0101_0101
+// Swaps the bit of each word's number that's worth `words` with the bit of each position in a word
+// that's worth `bits`.
+inline fn exchanged(row: Row, words: Size, bits: Size) -> Row {
+  low = u64.max_value() / ((u64(1) << bits) + 1)
+  var partner = zero_row, swapped = zero_row
+  for k in 0..columns { partner[k] = row[k ^ words] }
+  for k in 0..columns {
+    kept = if k & words == 0 { low } else { ~low }
+    moved = ((partner[k] & low) <<% bits) | ((partner[k] >> bits) & low)
+    swapped[k] = (row[k] & kept) | (moved & ~kept)
+  }
+
+  swapped
 }
 
 pub simd fn Bitmap.intersect(edit self, other: Bitmap) {

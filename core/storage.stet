@@ -1,7 +1,7 @@
 // Where each value lies in a segment's words, and how values get there and back.
 //
-// Eight words make a *row*, which the processor handles as a vector. Eight consecutive values make
-// a *group*, which takes the same lane in each word of one row.
+// Sixteen words make a *row*, which the processor handles as a few vectors. Sixteen consecutive
+// values make a *group*, which takes the same lane in each word of one row.
 //
 // `stride` rows make a *block*, whose groups fill lane 0 of every row, then lane 1, and so on. At
 // width 5, these are the groups of the first block:
@@ -19,7 +19,7 @@
 // A segment has a whole number of blocks, and its unused lanes hold 0.
 import ./word { Layout, Shift, Value }
 
-pub const columns = 8
+pub const columns = 16
 
 pub type Row = [u64; columns]
 
@@ -28,7 +28,7 @@ pub const zero_row: Row = [0; columns]
 pub type Segment = List<Row>
 
 // A scan waits for memory, and the processor's own prefetching stops at the end of each page.
-const prefetch_rows = 48
+const prefetch_rows = 24
 
 // Call this for each row that a loop reads, so that the later ones are there in time.
 pub inline fn read_ahead(rows: [Row], index: Int) { rows.prefetch(index + prefetch_rows) }
@@ -74,6 +74,12 @@ pub inline fn groups_per_block(layout: Layout) -> Int { layout.lane_count() * la
 
 pub fn rows_needed(layout: Layout, size: Size) -> Size {
   size.ceil_div(columns * groups_per_block(layout)) * layout.stride()
+}
+
+// The bytes that `size` values need. It's rounded up to blocks of eight words a row, whatever
+// `columns` is, so that tuning that doesn't change what users are told.
+pub fn bytes_needed(layout: Layout, size: Size) -> Int {
+  size.ceil_div(8 * groups_per_block(layout)) * layout.stride() * 64
 }
 
 pub fn value_at(layout: Layout, rows: [Row], position: Size) -> Value {

@@ -5,10 +5,10 @@
 // moves repeat wherever both layouts start a block, so they're planned once for the whole array.
 import ./segments { SegmentSize }
 import ./storage { Place, Row, Segment, columns, zero_row }
-import ./word { Layout, Shift }
+import ./word { Layout }
 
 // Rotates a narrow row, and adds its bits under `mask` to the wide row that's being made.
-type Move { row: Size, rotation: Shift, mask: u64, ends_row: Bool = false }
+type Move { mask: u64, row: u32, rotation: u8, ends_row: Bool = false }
 
 // The moves repeat after `period_rows` narrow rows. There are none if the two layouts are the same.
 pub type Plan { narrow: Layout, wide: Layout, moves: List<Move>, period_rows: Size }
@@ -47,8 +47,8 @@ inline fn Plan.add_row(edit self, first_group: Size, end: Int, step: Int) {
         @moves[@moves.size - 1].mask |= mask
       } else {
         @moves.push(Move {
-          row: source.row(),
-          rotation: (shift - source.shift).floor_mod(64),
+          row: u32(source.row()),
+          rotation: u8((shift - source.shift).floor_mod(64)),
           mask,
         })
       }

@@ -29,7 +29,7 @@ test "sums match adding each pair, at every width" {
   width = each(1..=63)
   largest = largest_of(width)
   for cap in [0, 1, largest / 2, largest - 1, largest, largest.saturating_add(1), Int.max_value()] {
-    expect_plain_sums(sample(width, 531, seed: 1), sample(width, 531, seed: 2), cap)
+    expect_plain_sums(sample(width, 1061, seed: 1), sample(width, 1061, seed: 2), cap)
   }
 }
 

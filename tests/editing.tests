@@ -20,7 +20,7 @@ test "lanes widen only when a value doesn't fit, and never narrow" {
 
 test "repacking keeps every value, from any width to any wider one" {
   narrow = each(1..63)
-  values = sample(narrow, 531)
+  values = sample(narrow, 1061)
   original = PackedInts.of(values)
   for wide in narrow + 1..=63 {
     var packed = copy original
@@ -35,7 +35,7 @@ test "repacking keeps every value after its moves have begun to repeat" {
 
   // The longest period is that of blocks of 63 and 64 groups.
   narrow = each(1..63)
-  values = sample(narrow, 8 * 63 * 64 + 531)
+  values = sample(narrow, 16 * 63 * 64 + 531)
   original = PackedInts.of(values)
   for wide in [narrow + 1, min(narrow + 3, 63), min(2 * narrow + 1, 63)] {
     var packed = copy original
@@ -46,13 +46,13 @@ test "repacking keeps every value after its moves have begun to repeat" {
 
 test "setting a value leaves its neighbors alone" {
   largest = largest_of(each(1..=63))
-  var packed = PackedInts.of(List.filled(600, largest))
-  for position in 0..600 by 7 { packed.set(position, 0) }
-  expect packed.to_list() == List.filled_by(600, i => if i % 7 == 0 { 0 } else { largest })
+  var packed = PackedInts.of(List.filled(1200, largest))
+  for position in 0..1200 by 7 { packed.set(position, 0) }
+  expect packed.to_list() == List.filled_by(1200, i => if i % 7 == 0 { 0 } else { largest })
 }
 
 test "values can be added singly or in pieces, across blocks" {
-  values = sample(each(1..=63), 600)
+  values = sample(each(1..=63), 1200)
   var pushed = PackedInts.new(), extended = PackedInts.new()
   for value in values { pushed.push(value) }
   for piece in values.chunks(29) { extended.extend(piece) }

@@ -40,7 +40,7 @@ test "a bound needn't fit in a lane" {
 test "unused lanes don't match 0, wherever the array ends" {
   largest = largest_of(each(1, 5, 21, 32, 63))
   var packed = PackedInts.new()
-  for size in 0..=1025 {
+  for size in 0..=2049 {
     expect packed.equal_to(0).count() == 0 and packed.below(1).count() == 0
     expect packed.at_least(0).count() == size
     packed.push(largest)

@@ -4,7 +4,7 @@ import random
 pub type Width = Int where 1 <= it <= 63
 
 // Enough values to fill several blocks at any width.
-pub type SampleSize = Int where 0 <= it <= 1600
+pub type SampleSize = Int where 0 <= it <= 3200
 
 pub fn largest_of(width: Width) -> Int { (2.pow(width - 1) - 1) * 2 + 1 }
 
@@ -18,8 +18,8 @@ pub fn width_of(values: [Int]) -> Int {
 
 // Sizes that end at and around the edges of a group, a block and a selection's row.
 pub fn edge_sizes(width: Width) -> List<Int> {
-  block = 8 * (64 / (width + 1)) * (width + 1)
-  [0, 1, 7, 8, 9, block - 1, block, block + 1, 512, 513, 3 * block + 5]
+  block = 16 * (64 / (width + 1)) * (width + 1)
+  [0, 1, 7, 8, 9, 15, 16, 17, block - 1, block, block + 1, 512, 513, 1024, 1025, 3 * block + 5]
 }
 
 // Values of up to `width` bits. Half are at the ends of that range, where carries and borrows

@@ -28,5 +28,5 @@ test "selections combine as sets do" (size: SampleSize, seed: Int, other_seed: I
 }
 
 test "a complement stops at the array's end, wherever that is in a row" {
-  for size in 0..=1025 { expect Selection.of(size, []).complement().count() == size }
+  for size in 0..=2049 { expect Selection.of(size, []).complement().count() == size }
 }
