@@ -77,15 +77,37 @@ simd fn count_ones(rows: [Row]) -> Size {
   counts.sum()
 }
 
-// Adds the selected positions to a list, in rising order. The segment begins at `start`.
-pub fn Bitmap.list(self, start: Size, edit positions: List<Int>) {
+// `list` writes this many positions at a time, which saves most of its unpredictable branches.
+const burst = 4
+
+// Fills `positions` with the selected ones, in rising order. The segment begins at `start`.
+pub simd fn Bitmap.list(self, start: Size, edit positions: [Int]) {
+  require positions.size == @count
+
+  var done: Size = 0
   for index, row in @rows {
     for part, part_bits in in_order(row) {
+      first = start + index * positions_per_row + part * 64
+      end = done + part_bits.count_ones()
       var bits = part_bits
-      while bits != 0 {
-        positions.push(start + index * positions_per_row + part * 64 + masks.first_set_bit(bits))
-        bits = masks.clear_first_set_bit(bits)
+
+      // What a burst writes beyond `end` is replaced by the next words' positions.
+      while done < end and done + burst <= positions.size {
+        for at in 0..burst {
+          positions[done + at] = first + masks.first_set_bit(bits)
+          bits = masks.clear_first_set_bit(bits)
+        }
+
+        done += burst
       }
+
+      while bits != 0 {
+        positions[done] = first + masks.first_set_bit(bits)
+        bits = masks.clear_first_set_bit(bits)
+        done += 1
+      }
+
+      done = end
     }
   }
 }
@@ -94,7 +116,7 @@ pub fn Bitmap.list(self, start: Size, edit positions: List<Int>) {
 //
 // Call the four bits of a word's number k3 to k0, and the six of a group's g5 to g0. The comments
 // say what picks the word, and then what picks the bit in it.
-simd fn in_order(row: Row) -> Row {
+inline fn in_order(row: Row) -> Row {
   var bits = exchanged(row, 1, 1)
   bits = exchanged(bits, 2, 2)
   bits = exchanged(bits, 4, 4)

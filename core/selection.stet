@@ -1,4 +1,5 @@
 // A set of an array's positions, as a bitmap for each of its segments.
+import parallel
 import ./bitmap { Bitmap }
 import ./segments { SegmentSize }
 
@@ -36,9 +37,14 @@ pub fn Selection.count(self) -> Int { @bitmaps.sum(part => part.count) }
 
 // The selected positions, in rising order.
 pub fn Selection.positions(self) -> List<Int> {
-  var positions = List<Int>()
-  positions.reserve(@count())
-  for index, part in @bitmaps { part.list(index * segments.full_size, edit positions) }
+  var bounds: List<Int> = [0]
+  for index, part in @bitmaps { bounds.push(bounds[index] + part.count) }
+
+  var positions = List.filled(@count(), 0)
+  parallel.parts(edit positions, bounds, (index, edit part) => {
+    @bitmaps[index].list(index * segments.full_size, edit part)
+  })
+
   positions
 }
 
