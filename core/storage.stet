@@ -17,6 +17,7 @@
 // The idea comes from Li and Patel's BitWeaving/H.
 //
 // A segment has a whole number of blocks, and its unused lanes hold 0.
+import ./segments { Offset, SegmentSize }
 import ./word { Layout, Shift, Value }
 
 pub const columns = 16
@@ -36,15 +37,43 @@ pub inline fn read_ahead(rows: [Row], index: Int) { rows.prefetch(index + prefet
 // Where a group lies.
 pub data Place { block_start: Size = 0, row_in_block: Size = 0, shift: Shift = 0 }
 
-pub inline fn Place.of_group(layout: Layout, group: Size) -> Place {
-  (block, in_block) = divide(group, groups_per_block(layout))
-  (_, row_in_block) = divide(in_block, layout.stride())
-  Place { block_start: block * layout.stride(), row_in_block, shift: in_block - row_in_block }
+const groups_per_segment = segments.full_size / columns
+
+type SmallShift = u8 where it < 64
+type Group = Int where 0 <= it < groups_per_segment
+
+// Finds a group without dividing. Its number times `scale` is the number of blocks before it, with
+// 32 bits of fraction. The top six of those differ for each group of a block, and index the tables.
+type Locator { scale: u32, rows: [u8; 64], shifts: [SmallShift; 64] }
+
+const locators: List<Locator> =
+  List.filled_by(word.max_width, i => Locator.new(Layout { width: i + 1 }))
+
+fn Locator.new(layout: Layout) -> Locator {
+  groups = groups_per_block(layout)
+  var locator = Locator { scale: u32((1 << 32).ceil_div(groups)), rows: [0; 64], shifts: [0; 64] }
+  for group in 0..groups {
+    locator.rows[64 * group / groups] = u8(group % layout.stride())
+    locator.shifts[64 * group / groups] = u8(group.round_down(layout.stride()))
+  }
+
+  locator
+}
+
+pub inline fn Place.of_group(layout: Layout, group: Group) -> Place {
+  locator = locators[layout.width - 1]
+  blocks = group * Int(locator.scale)
+  fraction = (blocks >> 26) & 63
+  Place {
+    block_start: (blocks >> 32) * layout.stride(),
+    row_in_block: locator.rows[fraction],
+    shift: locator.shifts[fraction],
+  }
 }
 
 pub inline fn Place.row(self) -> Int { @block_start + @row_in_block }
 
-// Moves to the next group, without the divisions that `of_group` takes.
+// Moves to the next group.
 inline fn Place.advance(edit self, layout: Layout) {
   @row_in_block += 1
   if @row_in_block < layout.stride() { return }
@@ -56,18 +85,6 @@ inline fn Place.advance(edit self, layout: Layout) {
     @shift = 0
     @block_start += layout.stride()
   }
-}
-
-type Divisor = Int where 2 <= it <= 64
-
-// 2^64 divided by each Divisor, rounded up.
-const reciprocals: List<u64> = List.filled_by(63, i => u64.max_value() / u64(i + 2) + 1)
-
-// Returns the quotient and the remainder, several times faster than a division does. The rounding
-// adds less than 1/256 to the quotient of any Size, which can't take it to the next whole number.
-inline fn divide(number: Size, divisor: Divisor) -> (Size, Size) {
-  quotient = Int(u64(number).mul_high(reciprocals[divisor - 2]))
-  (quotient, number - quotient * divisor)
 }
 
 pub inline fn groups_per_block(layout: Layout) -> Int { layout.lane_count() * layout.stride() }
@@ -82,19 +99,24 @@ pub fn bytes_needed(layout: Layout, size: Size) -> Int {
   size.ceil_div(8 * groups_per_block(layout)) * layout.stride() * 64
 }
 
-pub fn value_at(layout: Layout, rows: [Row], position: Size) -> Value {
+pub inline fn value_at(layout: Layout, rows: [Row], position: Offset) -> Value {
   place = Place.of_group(layout, position / columns)
-  layout.lane_at(rows[place.row()][position % columns], place.shift)
+  row = rows[place.row()]
+
+  // Callers often read rising positions, which jump about in a block too much for the processor to
+  // notice. Counting in words, past the row's end, asks for one cache line and not a whole row.
+  row.prefetch(position % columns + prefetch_rows * columns)
+  layout.lane_at(row[position % columns], place.shift)
 }
 
-pub fn store(layout: Layout, edit rows: [Row], position: Size, value: Value) {
+pub inline fn store(layout: Layout, edit rows: [Row], position: Offset, value: Value) {
   place = Place.of_group(layout, position / columns)
   edit target = rows[place.row()][position % columns]
   target = layout.with_lane(target, place.shift, value)
 }
 
 // Stores a value after the `size` that are there, in a new block if the last is full.
-pub inline fn append(layout: Layout, edit rows: List<Row>, size: Size, value: Value) {
+pub inline fn append(layout: Layout, edit rows: List<Row>, size: Offset, value: Value) {
   place = Place.of_group(layout, size / columns)
   if place.block_start == rows.size { rows.grow_by(layout.stride(), zero_row) }
   edit target = rows[place.row()][size % columns]
@@ -102,12 +124,13 @@ pub inline fn append(layout: Layout, edit rows: List<Row>, size: Size, value: Va
 }
 
 // Stores values after the `size` that are there, a group at a time. They all have to fit.
-pub simd fn append_all(layout: Layout, edit rows: List<Row>, size: Size, values: [Int]) {
+pub simd fn append_all(layout: Layout, edit rows: List<Row>, size: Offset, values: [Int]) {
   rows.grow_to(rows_needed(layout, size + values.size), zero_row)
 
   // Finish the last group first.
   var done = min(size.round_up(columns) - size, values.size)
   for i in 0..done { store(layout, edit rows, size + i, values[i]) }
+  if done == values.size { return }
 
   var place = Place.of_group(layout, (size + done) / columns)
   while done + columns <= values.size {
@@ -122,7 +145,7 @@ pub simd fn append_all(layout: Layout, edit rows: List<Row>, size: Size, values:
 }
 
 // Adds a segment's values to a list. That briefly takes room for all of the last group.
-pub simd fn unpack(layout: Layout, rows: [Row], size: Size, edit values: List<Int>) {
+pub simd fn unpack(layout: Layout, rows: [Row], size: SegmentSize, edit values: List<Int>) {
   end = values.size + size
   var place = Place {}
   for _ in 0..size by columns {
@@ -137,7 +160,7 @@ pub simd fn unpack(layout: Layout, rows: [Row], size: Size, edit values: List<In
 }
 
 // Makes a segment of `size` values from its rows, in order.
-pub inline fn filled_by(layout: Layout, size: Size, next_row: fn() -> Row) -> Segment {
+pub inline fn filled_by(layout: Layout, size: SegmentSize, next_row: fn() -> Row) -> Segment {
   count = rows_needed(layout, size)
   var rows: Segment = []
   rows.reserve_exact(count)

@@ -1,16 +1,7 @@
-test "divide is exact, up to the largest size" {
-  divisor = each(2..=64)
-  for offset in 0..200 {
-    for number in [offset, (1 << 32) - offset, (1 << 56) - offset] {
-      expect divide(number, divisor) == (number / divisor, number % divisor)
-    }
-  }
-}
-
-test "stepping from group to group finds the places that dividing does" {
+test "stepping from group to group finds the places that the tables do" {
   layout = Layout { width: each(1..=63) }
   var place = Place {}
-  for group in 0..200 {
+  for group in 0..groups_per_segment {
     expect place == Place.of_group(layout, group)
     place.advance(layout)
   }
