@@ -4,7 +4,7 @@
 import parallel
 
 // The positions in every segment but the last.
-pub const full_size = 1 << 17
+pub const full_size = 1 << 18
 
 pub type SegmentSize = Int where 0 <= it <= full_size
 
