@@ -77,6 +77,24 @@ simd fn count_ones(rows: [Row]) -> Size {
   counts.sum()
 }
 
+// Visits the selected positions in no particular order. It's quick if few words have any.
+pub inline fn Bitmap.each_unordered(self, visit: fn(Offset)) {
+  for index, row in @rows {
+    storage.read_ahead(@rows, index)
+    var words = u64(masks.bitmask_x16(k => row[k] != 0))
+    while words != 0 {
+      k = masks.first_set_bit(words)
+      var bits = row[k]
+      while bits != 0 {
+        visit(index * positions_per_row + masks.first_set_bit(bits) * columns + k)
+        bits = masks.clear_first_set_bit(bits)
+      }
+
+      words = masks.clear_first_set_bit(words)
+    }
+  }
+}
+
 // `list` writes this many positions at a time, which saves most of its unpredictable branches.
 const burst = 4
 

@@ -5,7 +5,7 @@
 // apart at the end of each run.
 import cpu/simd512
 import ./bitmap { Bitmap }
-import ./storage { Row, columns, zero_row }
+import ./storage { Place, Row, columns, zero_row }
 import ./word { Layout }
 
 pub simd fn of_all(layout: Layout, rows: [Row]) -> i128 {
@@ -13,7 +13,31 @@ pub simd fn of_all(layout: Layout, rows: [Row]) -> i128 {
   sum_lanes(layout, rows, _ => zero_row, (packed, _) => packed)
 }
 
-pub simd fn of_selected(layout: Layout, rows: [Row], selected: Bitmap) -> i128 {
+pub fn of_selected(layout: Layout, rows: [Row], selected: Bitmap) -> i128 {
+  // Fetching two values takes about as long as scanning three rows.
+  if selected.count * 3 < rows.size * 2 {
+    of_few(layout, rows, selected)
+  } else {
+    of_many(layout, rows, selected)
+  }
+}
+
+// Reads only the words that hold a selected value. It asks for them all before it waits for any.
+simd fn of_few(layout: Layout, rows: [Row], selected: Bitmap) -> i128 {
+  var lanes = List<Lane>()
+  lanes.reserve_exact(selected.count)
+  selected.each_unordered(offset => {
+    place = Place.of_group(layout, offset / columns)
+    rows[place.row()].prefetch(offset % columns)
+    lanes.push(Lane { row: u32(place.row()), column: u8(offset % columns), shift: u8(place.shift) })
+  })
+
+  lanes.sum(lane => i128(layout.lane_at(rows[lane.row][lane.column], lane.shift)))
+}
+
+type Lane { row: u32, column: u8, shift: u8 }
+
+simd fn of_many(layout: Layout, rows: [Row], selected: Bitmap) -> i128 {
   simd512.enable()
   groups = storage.groups_per_block(layout)
   ones = layout.ones()

@@ -21,6 +21,20 @@ test "a total matches adding each value, at every width" {
   }
 }
 
+test "a total is right however few positions are selected, at every width" {
+  values = sample(each(1..=63), 20_000)
+  packed = PackedInts.of(values)
+
+  // Positions that are 16 apart share a word of the selection.
+  for step in [1, 16, 37] {
+    for count in [0, 1, 2, 20, 100, 500] {
+      positions = List.filled_by(count, i => values.size - 1 - i * step)
+      selected = Selection.of(values.size, positions)
+      expect packed.total_at(selected) == positions.sum(i => i128(values[i]))
+    }
+  }
+}
+
 test "a long array of the largest value loses no carry" {
   width = each(1..=63)
 
