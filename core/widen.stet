@@ -20,6 +20,8 @@ pub fn Plan.new(narrow: Layout, wide: Layout, size: Size) -> Plan {
   if narrow == wide { return Plan { narrow, wide, moves: [], period_rows: 1 } }
   narrow_block = storage.groups_per_block(narrow)
   wide_block = storage.groups_per_block(wide)
+
+  // This is under 64 * 64 groups, so it fits in one segment.
   period = narrow_block / narrow_block.gcd(wide_block) * wide_block
   groups = min(period, size.ceil_div(columns))
 

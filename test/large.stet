@@ -1,4 +1,5 @@
-// Checks every operation against plain loops, on ten million values.
+// Checks every operation against plain loops, on ten million values. Only a built program
+// like this one runs the segments on several cores at once.
 import guardbits { PackedInts }
 import random
 
@@ -32,6 +33,13 @@ fn verify_all(a: [Int], b: [Int], limit: Int) {
   verify("total_at", packed_b.total_at(small) == expected.sum(i => i128(b[i])))
   verify("matching", packed_a.matching(packed_b).positions() == positions_where(i => a[i] == b[i]))
 
+  few = small.intersection(packed_b.at_most(limit / 1024))
+  both = expected.filter(i => b[i] <= limit / 1024)
+  verify("intersection", few.positions() == both and few.count() == both.size)
+  verify("total_at a few", packed_a.total_at(few) == both.sum(i => i128(a[i])))
+  verify("get", both.all(i => packed_a.get(i) == a[i]))
+  verify("union", few.union(small.complement()).count() == size - expected.size + both.size)
+
   cap = 3 * limit
   sums = List.filled_by(size, i => min(a[i] + b[i], cap))
   verify("saturating_add", packed_a.saturating_add(packed_b, cap).to_list() == sums)
@@ -42,7 +50,7 @@ fn verify_all(a: [Int], b: [Int], limit: Int) {
 
 fn main() {
   var rng = random.new(1)
-  for (a_width, b_width) in [(1, 1), (5, 5), (5, 21), (62, 62)] {
+  for (a_width, b_width) in [(1, 1), (5, 4), (5, 5), (14, 3), (5, 21), (62, 62)] {
     Console.print("widths {a_width} and {b_width}")
     a = List.filled_by(size, _ => rng.below(1 << a_width))
     b = List.filled_by(size, _ => rng.below(1 << b_width))
