@@ -164,6 +164,10 @@ pub inline fn filled_by(layout: Layout, size: SegmentSize, next_row: fn() -> Row
   count = rows_needed(layout, size)
   var rows: Segment = []
   rows.reserve_exact(count)
-  for _ in 0..count { rows.push(next_row()) }
+  for index in 0..count {
+    read_ahead(rows, index)  // A write has to fetch its cache line too.
+    rows.push(next_row())
+  }
+
   rows
 }
