@@ -17,5 +17,7 @@
 
 ## Other rules
 - Where each value lies in memory is private, and isn't a format for saving.
+- `byte_size()` depends only on the size and the width. An array also holds some room to spare: the
+  rest of each segment's last block, and, if it has been added to, room to grow.
 - An empty array, and one of only zeros, have a width of 1.
 - If a list has several negative values, the failure names the first.

@@ -38,7 +38,7 @@ demo/main.stet is a longer example, on a million rows. Run it with `stet run dem
 | PackedInts | What it does |
 |-|-|
 | `new()`, `of(values)` | Makes an empty array, or packs a list. |
-| `size`, `width()`, `byte_size()` | The number of values, the bits in a lane, and the packed words' bytes. |
+| `size`, `width()`, `byte_size()` | The number of values, the bits in a lane, and the packed words' bytes, without any room to spare. |
 | `get(position)`, `to_list()` | Reads values back. `get` returns none outside the array. |
 | `set(position, value)`, `push(value)`, `extend(values)` | Stores values, and widens the lanes if one doesn't fit. |
 | `between(low, high)` | Selects the values in a range, including both ends. A bound can be any Int. |
@@ -56,30 +56,36 @@ A `Selection` is a set of positions, at one bit each, and works with any array o
   array's lanes hold, such as 31 for five bits. The result has the wider array's width, and one bit
   more if a higher cap lets a sum outgrow that.
 - **Lanes never narrow.** `PackedInts.of(packed.to_list())` makes the narrowest copy.
-- **Two arrays may differ in width.** The call then works on a widened copy of the narrower one, and
-  making that takes several times as long as the rest.
+- **Two arrays may differ in width.** The narrower one is widened as it's read, without a copy, which
+  can take up to twice as long.
 - **Storing a negative value fails** with `NegativeValue`.
 - **A caller's mistake panics.** That's combining arrays or selections of different sizes, setting or
   selecting a position outside the array, or giving a negative cap.
+- **Large arrays use all the cores.** Those are arrays of over 262,144 values. The answers are the
+  same on any number of cores, which `STET_CORES` limits. Inside a server's request, Stet uses one.
 
 ## Speed
 
 These times are for ten million five-bit values, which take 8 MB packed and 80 MB as a `List<Int>`,
-on one core of an x86-64 server with AVX-512.
+on an x86-64 server with AVX-512.
 
-| | A loop over a `List<Int>` | Packed |
-|-|-:|-:|
-| Count the values in a range | 2.1 ms | 0.13 ms |
-| Count the equal pairs in two arrays | 4.5 ms | 0.23 ms |
-| Select from one array, and total another | 4.6 ms | 0.36 ms |
-| Add two arrays | 8.8 ms | 0.34 ms |
+| | A loop over a `List<Int>` | Packed, on one core | On four cores |
+|-|-:|-:|-:|
+| Count the values in a range | 6.2 ms | 0.36 ms | 0.12 ms |
+| Count the equal pairs in two arrays | 9.4 ms | 0.65 ms | 0.22 ms |
+| Select from one array, and total another | 10 ms | 0.74 ms | 0.27 ms |
+| Add two arrays | 23 ms | 1.0 ms | 0.36 ms |
 
-Packing them takes 5 ms, or 60 ms by `push`, and widening them takes 2 ms. The gain shrinks as lanes
-widen, and from 32 bits on, a word holds only one value. To time it yourself:
+Packing them takes 15 ms, or 80 ms by `push`, and widening them takes 0.6 ms. The gain shrinks as
+lanes widen, and from 32 bits on, a word holds only one value. To time it yourself:
 
     stet build bench/main.stet -o tmp/bench && tmp/bench
 
-core/word.stet has the arithmetic on one word, and core/storage.stet describes where each value lies.
+bench/table.stet loads ten million rows into six columns, which take 50 MB, and makes 6,000 mixed
+requests. That takes about 3.8 s on four cores and 13 s on one, mostly in waiting for memory.
+
+core/word.stet has the arithmetic on one word, core/storage.stet describes where each value lies,
+and core/segments.stet shares the work among the cores.
 
 ## What's proved
 
@@ -97,7 +103,8 @@ For a whole array, in every call that doesn't panic:
 ## What's only tested
 
 The loops that apply that arithmetic to whole arrays aren't proved. That covers finding a value's
-lane, packing a list, repacking, selections, totals and their carries, the width of an array of sums,
-and keeping unused lanes out of matches and counts. They're compared with plain lists at all 63
-widths, through generated series of changes, and on ten million values. Some of their indexes and
-sums are checked at run time.
+lane, packing a list, repacking, lining up two widths, selections and their counts, totals and their
+carries, the width of an array of sums, and keeping unused lanes out of matches and counts. They're
+compared with plain lists at all 63 widths, through generated series of changes, across the edges of
+segments, and on ten million values on several cores. Some of their indexes and sums are checked at
+run time.
