@@ -7,6 +7,7 @@
 //
 // A word is *clean* if its guard bits and spare bits are zero, as those of every stored word are.
 // A carry or a borrow then ends in its own lane's guard bit.
+part proofs/word, proofs/word_steps
 
 // With its guard bit, the widest lane fills a word, and holds any Int that isn't negative.
 pub const max_width = 63

@@ -1,5 +1,5 @@
-// The laws in proved.stet are too large to prove by bits in one go. These are their pieces.
-part of proved
+// The laws in word.stet are too large to prove by bits in one go. These are their pieces.
+part of word
 
 proof fn repetition(layout: Layout, value: Value, shift: Shift) {
   require starts_lane(layout, shift), value <= layout.largest()
@@ -11,7 +11,7 @@ proof fn repetition(layout: Layout, value: Value, shift: Shift) {
 proof fn comparison(layout: Layout, a: u64, b: u64, shift: Shift) {
   require starts_lane(layout, shift), is_clean(layout, a), is_clean(layout, b)
 
-  spec is_marked = is_guard_set(layout, word.at_least(a, b, layout.guards()), shift)
+  spec is_marked = is_guard_set(layout, at_least(a, b, layout.guards()), shift)
   claim is_marked == (lane(layout, a, shift) >= lane(layout, b, shift)) by bits
 }
 

@@ -1,27 +1,26 @@
 // Laws of the arithmetic on one word, for every width, every lane and all values. Each gives what
 // happens in a lane in terms of that lane alone, so no neighbor can affect it.
-//
-// This file is only here for its proofs, and the package's users can't import it.
-part proofs/steps
+part of word
 
-import ./core/word { Layout, Shift, Value }
-
-spec fn starts_lane(layout: Layout, shift: Shift) -> Bool {
+pub spec fn starts_lane(layout: Layout, shift: Shift) -> Bool {
+  opaque
   shift % (layout.width + 1) == 0 and shift + layout.width < 64
 }
 
-spec fn value_mask(layout: Layout) -> u64 { (u64(1) << layout.width) - 1 }
+pub spec fn value_mask(layout: Layout) -> u64 { (u64(1) << layout.width) - 1 }
 
-spec fn lane(layout: Layout, packed: u64, shift: Shift) -> u64 {
+pub spec fn lane(layout: Layout, packed: u64, shift: Shift) -> u64 {
+  opaque
   (packed >> shift) & value_mask(layout)
 }
 
-spec fn is_guard_set(layout: Layout, packed: u64, shift: Shift) -> Bool {
+pub spec fn is_guard_set(layout: Layout, packed: u64, shift: Shift) -> Bool {
   ((packed >> shift) >> layout.width) & 1 == 1
 }
 
 // `storing` shows that this rules out no word that can be made by storing values in a word of 0.
-spec fn is_clean(layout: Layout, packed: u64) -> Bool {
+pub spec fn is_clean(layout: Layout, packed: u64) -> Bool {
+  opaque
   packed & ~(layout.guards() -% layout.ones()) == 0
 }
 
@@ -54,7 +53,7 @@ pub proof fn range_test(layout: Layout, packed: u64, low: Value, high: Value, sh
 
   spec lows = layout.repeated(low)
   spec highs = layout.repeated(high)
-  spec found = word.between(packed, lows, highs, layout.guards())
+  spec found = between(packed, lows, highs, layout.guards())
   claim is_guard_set(layout, found, shift) == (low <= lane(layout, packed, shift) <= high)
 
   repetition(layout, low, shift)
@@ -65,8 +64,8 @@ pub proof fn range_test(layout: Layout, packed: u64, low: Value, high: Value, sh
 
   // The high end is at least the lane.
   comparison(layout, highs, packed, shift)
-  spec high_enough = word.at_least(packed, lows, layout.guards())
-  spec low_enough = word.at_least(highs, packed, layout.guards())
+  spec high_enough = at_least(packed, lows, layout.guards())
+  spec low_enough = at_least(highs, packed, layout.guards())
   both_guards(layout, high_enough, low_enough, shift)
 }
 
@@ -74,7 +73,7 @@ pub proof fn range_test(layout: Layout, packed: u64, low: Value, high: Value, sh
 pub proof fn equality(layout: Layout, a: u64, b: u64, shift: Shift) {
   require starts_lane(layout, shift), is_clean(layout, a), is_clean(layout, b)
 
-  spec is_marked = is_guard_set(layout, word.equal(a, b, layout.guards()), shift)
+  spec is_marked = is_guard_set(layout, equal(a, b, layout.guards()), shift)
   claim is_marked == (lane(layout, a, shift) == lane(layout, b, shift)) by bits
 }
 
@@ -90,7 +89,7 @@ pub proof fn addition(layout: Layout, a: u64, b: u64, cap: Value, shift: Shift) 
 
   spec guards = layout.guards()
   spec low_bits = (a +% b) & ~guards
-  spec large = word.at_least(low_bits, caps, guards)
+  spec large = at_least(low_bits, caps, guards)
   spec reached = ((a +% b) & guards) | large
   repetition(layout, cap, shift)
   sums_are_clean(layout, a, b, caps)
