@@ -17,8 +17,10 @@
 // The idea comes from Li and Patel's BitWeaving/H.
 //
 // A segment has a whole number of blocks, and its unused lanes hold 0.
+part proofs/places
+
 import ./segments { Offset, SegmentSize }
-import ./word { Layout, Shift, Value }
+import ./word { Layout, Shift, Value, starts_lane }
 
 pub const columns = 16
 
@@ -61,6 +63,9 @@ fn Locator.new(layout: Layout) -> Locator {
 }
 
 pub inline fn Place.of_group(layout: Layout, group: Group) -> Place {
+  claim is_place_of(layout, result, group)
+
+  proof locating(layout, group)
   locator = locators[layout.width - 1]
   blocks = group * Int(locator.scale)
   fraction = (blocks >> 26) & 63
@@ -75,6 +80,12 @@ pub inline fn Place.row(self) -> Int { @block_start + @row_in_block }
 
 // Moves to the next group.
 inline fn Place.advance(edit self, layout: Layout) {
+  claim every group in 0..groups_per_segment {
+    if is_place_of(layout, old self, group) { is_place_of(layout, self, group + 1) }
+  } by {
+    cases layout.width
+  }
+
   @row_in_block += 1
   if @row_in_block < layout.stride() { return }
 
@@ -87,9 +98,15 @@ inline fn Place.advance(edit self, layout: Layout) {
   }
 }
 
-pub inline fn groups_per_block(layout: Layout) -> Int { layout.lane_count() * layout.stride() }
+pub inline fn groups_per_block(layout: Layout) -> Int {
+  claim result == block_groups(layout)
+
+  layout.lane_count() * layout.stride()
+}
 
 pub fn rows_needed(layout: Layout, size: Size) -> Size {
+  claim result == rows_for(layout, size)
+
   size.ceil_div(columns * groups_per_block(layout)) * layout.stride()
 }
 

@@ -26,7 +26,11 @@ pub fn Layout.fitting(value: Value) -> Layout { Layout { width: max(value.bit_wi
 // The distance in bits from one lane to the next.
 pub inline fn Layout.stride(self) -> Int { @width + 1 }
 
-pub inline fn Layout.lane_count(self) -> Int { @ones().count_ones() }
+pub inline fn Layout.lane_count(self) -> Int {
+  claim result == 64 / (@width + 1) by bits
+
+  @ones().count_ones()
+}
 
 pub inline fn Layout.largest(self) -> Value { Int.max_value() >> (max_width - @width) }
 

@@ -1,0 +1,122 @@
+// Where each group lies, said with plain division, and why the code's shortcuts find that place.
+part of storage
+
+pub spec fn block_groups(layout: Layout) -> Int {
+  opaque
+
+  claim layout.width < result <= 64, result > 32
+
+  64 - 64 % (layout.width + 1)
+}
+
+pub spec fn row_of(layout: Layout, group: Int) -> Int {
+  opaque
+
+  require group >= 0
+  claim result >= 0
+
+  group / block_groups(layout) * (layout.width + 1) + group % (layout.width + 1)
+}
+
+pub spec fn shift_of(layout: Layout, group: Int) -> Shift {
+  opaque
+
+  require group >= 0
+
+  in_block = group % block_groups(layout)
+  in_block - in_block % (layout.width + 1)
+}
+
+// The group that's in a row's lane 0.
+pub spec fn first_group_of(layout: Layout, row: Int) -> Int {
+  opaque
+
+  require row >= 0
+  claim result >= 0
+
+  row / (layout.width + 1) * block_groups(layout) + row % (layout.width + 1)
+}
+
+pub spec fn blocks_for(layout: Layout, size: Int) -> Int {
+  opaque
+
+  require size >= 0
+  claim result >= 0
+
+  (size + columns * block_groups(layout) - 1) / (columns * block_groups(layout))
+}
+
+pub spec fn rows_for(layout: Layout, size: Int) -> Int {
+  opaque
+
+  require size >= 0
+  claim result >= 0
+
+  blocks_for(layout, size) * (layout.width + 1)
+}
+
+pub spec fn is_place_of(layout: Layout, place: Place, group: Int) -> Bool {
+  group >= 0
+    and place.block_start + place.row_in_block == row_of(layout, group)
+    and place.row_in_block == group % (layout.width + 1)
+    and place.shift == shift_of(layout, group)
+}
+
+// Every group has a lane, and no two have the same one.
+pub proof fn lane_of_group(layout: Layout, group: Int) {
+  require group >= 0
+
+  claim starts_lane(layout, shift_of(layout, group)) by { cases layout.width }
+  claim first_group_of(layout, row_of(layout, group)) + shift_of(layout, group) == group by {
+    cases layout.width
+  }
+}
+
+// Every lane belongs to a group.
+pub proof fn group_of_lane(layout: Layout, row: Int, shift: Shift) {
+  require row >= 0, starts_lane(layout, shift)
+
+  spec group = first_group_of(layout, row) + shift
+  claim row_of(layout, group) == row by { cases layout.width }
+  claim shift_of(layout, group) == shift by { cases layout.width }
+}
+
+// A segment has a row for each of its values.
+pub proof fn row_is_there(layout: Layout, size: Int, group: Int) {
+  require 0 <= group * columns < size
+
+  claim row_of(layout, group) < rows_for(layout, size) by { cases layout.width }
+}
+
+// `scale` is rounded up, but too little to change a group's block or the top of its fraction.
+proof fn scaling(groups: Int, group: Group) {
+  require 32 < groups <= 64
+
+  spec blocks = group * (((1 << 32) + groups - 1) / groups)
+  claim blocks >> 32 == group / groups by { cases groups }
+  claim (blocks >> 26) & 63 == 64 * (group % groups) / groups by { cases groups }
+}
+
+proof fn locator_tables(layout: Layout, in_block: Int) {
+  require 0 <= in_block < block_groups(layout)
+
+  spec locator = locators[layout.width - 1]
+  spec groups = block_groups(layout)
+  spec row = in_block % (layout.width + 1)
+  claim locator.scale == ((1 << 32) + groups - 1) / groups by { cases layout.width }
+  claim locator.rows[64 * in_block / groups] == row by { cases layout.width }
+  claim locator.shifts[64 * in_block / groups] == in_block - row by { cases layout.width }
+}
+
+proof fn locating(layout: Layout, group: Group) {
+  spec locator = locators[layout.width - 1]
+  spec blocks = group * Int(locator.scale)
+  spec row = group % (layout.width + 1)
+  claim locator.rows[(blocks >> 26) & 63] == row
+  claim locator.shifts[(blocks >> 26) & 63] == shift_of(layout, group)
+  claim (blocks >> 32) * (layout.width + 1) + row == row_of(layout, group)
+
+  scaling(block_groups(layout), group)
+  locator_tables(layout, group % block_groups(layout))
+  prove group % block_groups(layout) % (layout.width + 1) == row by { cases layout.width }
+}
