@@ -17,10 +17,10 @@
 // The idea comes from Li and Patel's BitWeaving/H.
 //
 // A segment has a whole number of blocks, and its unused lanes hold 0.
-part proofs/places
+part proofs/places, proofs/storage
 
 import ./segments { Offset, SegmentSize }
-import ./word { Layout, Shift, Value, starts_lane }
+import ./word { Layout, Shift, Value, is_clean, lane, starts_lane, value_mask }
 
 pub const columns = 16
 
@@ -117,6 +117,8 @@ pub fn bytes_needed(layout: Layout, size: Size) -> Int {
 }
 
 pub inline fn value_at(layout: Layout, rows: [Row], position: Offset) -> Value {
+  claim result == stored(layout, rows, position)
+
   place = Place.of_group(layout, position / columns)
   row = rows[place.row()]
 
@@ -127,48 +129,103 @@ pub inline fn value_at(layout: Layout, rows: [Row], position: Offset) -> Value {
 }
 
 pub inline fn store(layout: Layout, edit rows: [Row], position: Offset, value: Value) {
+  spec was_clean = every row in old rows { is_clean_row(layout, row) }
+  claim if was_clean {
+    every row in rows { is_clean_row(layout, row) }
+  }
+
+  claim if was_clean {
+    every at in 0..2 * segments.full_size {
+      stored(layout, rows, at) == if at == position { value } else { stored(layout, old rows, at) }
+    }
+  }
+
   place = Place.of_group(layout, position / columns)
   edit target = rows[place.row()][position % columns]
   target = layout.with_lane(target, place.shift, value)
+  proof if was_clean { writing_value(layout, old rows, rows, position, value) }
 }
 
 // Stores a value after the `size` that are there, in a new block if the last is full.
 pub inline fn append(layout: Layout, edit rows: List<Row>, size: Offset, value: Value) {
+  spec was_sound = is_segment(layout, old rows, size)
+  claim if was_sound { rows.size == rows_for(layout, size + 1) }
+  claim if was_sound { has_appended(layout, old rows, rows, size, [value], 1) }
+
   place = Place.of_group(layout, size / columns)
   if place.block_start == rows.size { rows.grow_by(layout.stride(), zero_row) }
+  proof rows_for_one_more(layout, size)
+  proof growing(layout, old rows, rows)
+
+  spec grown = rows
   edit target = rows[place.row()][size % columns]
   target = layout.with_lane(target, place.shift, value)
+  proof if was_sound { writing_value(layout, grown, rows, size, value) }
 }
 
 // Stores values after the `size` that are there, a group at a time. They all have to fit.
 pub simd fn append_all(layout: Layout, edit rows: List<Row>, size: Offset, values: [Int]) {
+  spec is_sound = is_segment(layout, old rows, size)
+    and size + values.size <= segments.full_size
+    and (every value in values { 0 <= value <= value_mask(layout) })
+  claim if is_sound { rows.size == rows_for(layout, size + values.size) }
+  claim if is_sound {
+    has_appended(layout, old rows, rows, size, values, values.size)
+  }
+
   rows.grow_to(rows_needed(layout, size + values.size), zero_row)
+  proof rows_for_more(layout, size, size + values.size)
+  proof growing(layout, old rows, rows)
 
   // Finish the last group first.
   var done = min(size.round_up(columns) - size, values.size)
-  for i in 0..done { store(layout, edit rows, size + i, values[i]) }
+  for i in 0..done {
+    invariant if is_sound { has_appended(layout, old rows, rows, size, values, i) }
+
+    store(layout, edit rows, size + i, values[i])
+  }
+
   if done == values.size { return }
 
   var place = Place.of_group(layout, (size + done) / columns)
   while done + columns <= values.size {
+    invariant (size + done) % columns == 0
+    invariant if is_sound { is_place_of(layout, place, (size + done) / columns) }
+    invariant if is_sound { has_appended(layout, old rows, rows, size, values, done) }
+
     var row = rows[place.row()]
     for k in 0..columns { row[k] |= u64.wrap(values[done + k]) <<% place.shift }
+    proof if is_sound {
+      filling_group(layout, rows, (size + done) / columns, row, values[done..done + columns])
+    }
+
     rows[place.row()] = row
     place.advance(layout)
     done += columns
   }
 
-  for i in done..values.size { store(layout, edit rows, size + i, values[i]) }
+  for i in done..values.size {
+    invariant if is_sound { has_appended(layout, old rows, rows, size, values, i) }
+
+    store(layout, edit rows, size + i, values[i])
+  }
 }
 
 // Adds a segment's values to a list. That briefly takes room for all of the last group.
 pub simd fn unpack(layout: Layout, rows: [Row], size: SegmentSize, edit values: List<Int>) {
+  claim values.size == old values.size + size
+  claim has_unpacked(layout, rows, old values, values)
+
   end = values.size + size
   var place = Place {}
-  for _ in 0..size by columns {
+  for _done in 0..size.ceil_div(columns) {
+    invariant values.size == old values.size + _done * columns
+    invariant is_place_of(layout, place, _done) and has_unpacked(layout, rows, old values, values)
+
     row = rows[place.row()]
     var group = [0; columns]
     for k in 0..columns { group[k] = layout.lane_at(row[k], place.shift) }
+    prove every k in 0..columns { group[k] == stored(layout, rows, _done * columns + k) }
     values.extend(group)
     place.advance(layout)
   }

@@ -32,7 +32,11 @@ pub inline fn Layout.lane_count(self) -> Int {
   @ones().count_ones()
 }
 
-pub inline fn Layout.largest(self) -> Value { Int.max_value() >> (max_width - @width) }
+pub inline fn Layout.largest(self) -> Value {
+  claim result == value_mask(self)
+
+  Int.max_value() >> (max_width - @width)
+}
 
 const ones_by_width: List<u64> = List.filled_by(max_width + 1, width => ones_every(width + 1))
 
@@ -56,6 +60,8 @@ pub inline fn Layout.repeated(self, value: Value) -> u64 {
 }
 
 pub inline fn Layout.lane_at(self, word: u64, shift: Shift) -> Value {
+  claim result == lane(self, word, shift)
+
   Int((word >> shift) & u64(@largest()))
 }
 

@@ -120,3 +120,9 @@ proof fn locating(layout: Layout, group: Group) {
   locator_tables(layout, group % block_groups(layout))
   prove group % block_groups(layout) % (layout.width + 1) == row by { cases layout.width }
 }
+
+pub proof fn rows_for_more(layout: Layout, size: Int, larger: Int) {
+  require 0 <= size <= larger
+
+  claim rows_for(layout, size) <= rows_for(layout, larger) by { cases layout.width }
+}

@@ -11,6 +11,9 @@ pub spec fn value_mask(layout: Layout) -> u64 { (u64(1) << layout.width) - 1 }
 
 pub spec fn lane(layout: Layout, packed: u64, shift: Shift) -> u64 {
   opaque
+
+  claim result <= value_mask(layout)
+
   (packed >> shift) & value_mask(layout)
 }
 
@@ -107,4 +110,40 @@ pub proof fn masking(layout: Layout, bits: u64, shift: Shift) {
 
   spec mask = lane(layout, layout.mask_of(bits & layout.ones()), shift)
   claim mask == (if (bits >> shift) & 1 == 1 { value_mask(layout) } else { 0 }) by bits
+}
+
+pub proof fn empty_word(layout: Layout, shift: Shift) {
+  claim is_clean(layout, 0) and lane(layout, 0, shift) == 0
+}
+
+pub spec fn only_differ_at(layout: Layout, a: u64, b: u64, shift: Shift) -> Bool {
+  every other in 0..64 {
+    if starts_lane(layout, other) and other != shift {
+      lane(layout, a, other) == lane(layout, b, other)
+    }
+  }
+}
+
+// Storing a value leaves the other lanes' values alone.
+pub proof fn storing_spares_others(layout: Layout, packed: u64, value: Value, shift: Shift) {
+  require starts_lane(layout, shift), is_clean(layout, packed), value <= value_mask(layout)
+
+  spec stored = layout.with_lane(packed, shift, value)
+  claim only_differ_at(layout, packed, stored, shift)
+
+  storing(layout, packed, value, shift)
+  prove every other in 0..64 {
+    if starts_lane(layout, other) and other != shift {
+      lane(layout, packed, other) == lane(layout, stored, other)
+    }
+  } by {
+    lanes_are_apart(layout, packed, stored, shift, other)
+  }
+}
+
+// A lane that holds 0 needn't be cleared first.
+pub proof fn filling(layout: Layout, packed: u64, value: Value, shift: Shift) {
+  require starts_lane(layout, shift), lane(layout, packed, shift) == 0, value <= value_mask(layout)
+
+  claim packed | (u64.wrap(value) <<% shift) == layout.with_lane(packed, shift, value) by bits
 }

@@ -66,3 +66,10 @@ proof fn blending(layout: Layout, mask: u64, a: u64, b: u64, shift: Shift) {
   claim if choice == 0 { blended == lane(layout, a, shift) } by bits
   claim if choice == value_mask(layout) { blended == lane(layout, b, shift) } by bits
 }
+
+proof fn lanes_are_apart(layout: Layout, a: u64, b: u64, shift: Shift, other: Shift) {
+  require starts_lane(layout, shift), starts_lane(layout, other), other != shift
+  require (b ^ a) & ~(value_mask(layout) <<% shift) == 0
+
+  claim lane(layout, a, other) == lane(layout, b, other) by bits
+}
