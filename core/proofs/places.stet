@@ -55,6 +55,14 @@ pub spec fn rows_for(layout: Layout, size: Int) -> Int {
   blocks_for(layout, size) * (layout.width + 1)
 }
 
+pub spec fn starts_block(layout: Layout, row: Int) -> Bool {
+  opaque
+
+  claim if result { row >= 0 }
+
+  row >= 0 and row % (layout.width + 1) == 0
+}
+
 pub spec fn is_place_of(layout: Layout, place: Place, group: Int) -> Bool {
   group >= 0
     and place.block_start + place.row_in_block == row_of(layout, group)
@@ -125,4 +133,34 @@ pub proof fn rows_for_more(layout: Layout, size: Int, larger: Int) {
   require 0 <= size <= larger
 
   claim rows_for(layout, size) <= rows_for(layout, larger) by { cases layout.width }
+}
+
+pub proof fn lane_is_in_block(layout: Layout, shift: Shift) {
+  claim starts_lane(layout, shift)
+      == (shift < block_groups(layout) and shift % (layout.width + 1) == 0) by {
+    cases layout.width
+  }
+}
+
+// The row that a block starts at, given its first group.
+pub proof fn block_at_group(layout: Layout, group: Int) {
+  require group >= 0, group % block_groups(layout) == 0
+
+  spec row = row_of(layout, group)
+  claim starts_block(layout, row) by { cases layout.width }
+  claim every i in 0..=layout.width { first_group_of(layout, row + i) == group + i } by {
+    cases layout.width
+  }
+
+  claim row == group / (64 / (layout.width + 1)) by { cases layout.width }
+  claim row == rows_for(layout, group * columns) by { cases layout.width }
+  claim row_of(layout, group + block_groups(layout)) == row + layout.width + 1 by {
+    cases layout.width
+  }
+}
+
+pub proof fn lane_ends_in_block(layout: Layout, shift: Shift) {
+  claim if starts_lane(layout, shift) { shift + layout.width < block_groups(layout) } by {
+    cases layout.width
+  }
 }

@@ -147,3 +147,29 @@ pub proof fn filling(layout: Layout, packed: u64, value: Value, shift: Shift) {
 
   claim packed | (u64.wrap(value) <<% shift) == layout.with_lane(packed, shift, value) by bits
 }
+
+pub proof fn lanes_of_either(layout: Layout, a: u64, b: u64) {
+  claim if is_clean(layout, a) and is_clean(layout, b) { is_clean(layout, a | b) } by bits
+  claim every shift in 0..64 {
+    lane(layout, a | b, shift) == lane(layout, a, shift) | lane(layout, b, shift)
+  } by bits
+}
+
+pub proof fn one_lane_mask(narrow: Layout, wide: Layout, shift: Shift) {
+  require narrow.width <= wide.width, starts_lane(wide, shift)
+
+  spec mask = value_mask(narrow) <<% shift
+  claim is_clean(wide, mask) and mask == value_mask(narrow) << shift
+  claim every other in 0..64 {
+    if starts_lane(wide, other) {
+      lane(wide, mask, other) == if other == shift { value_mask(narrow) } else { 0 }
+    }
+  } by {
+    empty_word(wide, other)
+  }
+
+  empty_word(wide, shift)
+  filling(wide, 0, narrow.largest(), shift)
+  storing(wide, 0, narrow.largest(), shift)
+  storing_spares_others(wide, 0, narrow.largest(), shift)
+}
