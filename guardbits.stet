@@ -5,7 +5,7 @@ pub module
 
 import ./core/add
 import ./core/scan
-import ./core/segments
+import ./core/segments { SegmentSize }
 import ./core/selection
 import ./core/storage { Segment }
 import ./core/total
@@ -145,7 +145,7 @@ pub fn PackedInts.matching(self, other: PackedInts) -> Selection {
   pair = Pair.new(self, other, common_layout(self, other))
   selection.by_segment(
     @size,
-    (i, size) => scan.equal(pair.layout, pair.first(i), pair.second(i), size),
+    (i, size) => scan.equal(pair.layout, pair.first(i, size), pair.second(i, size), size),
   )
 }
 
@@ -162,7 +162,7 @@ pub fn PackedInts.saturating_add(self, other: PackedInts, cap: Cap? = none) -> P
   }
 
   sums = segments.map(@size, (i, size) => {
-    add.capped_sums(pair.layout, pair.first(i), pair.second(i), size, limit)
+    add.capped_sums(pair.layout, pair.first(i, size), pair.second(i, size), size, limit)
   })
 
   PackedInts { layout: pair.layout, segments: sums, size: @size }
@@ -198,12 +198,19 @@ fn Pair.new(a: PackedInts, b: PackedInts, layout: Layout) -> Pair {
   Pair { layout, a, b, a_plan, b_plan }
 }
 
-fn Pair.first(self, segment: Size) -> Reader { @a_plan.reader(@a.segments[segment]) }
+fn Pair.first(self, segment: Size, size: SegmentSize) -> Reader {
+  @a_plan.reader(@a.segments[segment], size)
+}
 
-fn Pair.second(self, segment: Size) -> Reader { @b_plan.reader(@b.segments[segment]) }
+fn Pair.second(self, segment: Size, size: SegmentSize) -> Reader {
+  @b_plan.reader(@b.segments[segment], size)
+}
 
 fn Pair.has_carry(self) -> Bool {
-  segments.any(@a.size, (i, size) => add.has_carry(@layout, @first(i), @second(i), size))
+  segments.any(
+    @a.size,
+    (i, size) => add.has_carry(@layout, @first(i, size), @second(i, size), size),
+  )
 }
 
 // Repacks the values, unless their lanes are wide enough already.

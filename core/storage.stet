@@ -233,6 +233,17 @@ pub simd fn unpack(layout: Layout, rows: [Row], size: SegmentSize, edit values: 
   values.truncate(end)
 }
 
+pub inline fn with_room_for(row_count: Size) -> Segment {
+  var rows: Segment = []
+  rows.reserve_exact(row_count)
+  rows
+}
+
+pub inline fn push_row(edit rows: Segment, row: Row) {
+  read_ahead(rows, rows.size)  // A write has to fetch its cache line too.
+  rows.push(row)
+}
+
 // Makes a segment of `size` values from its rows, in order.
 pub inline fn filled_by(layout: Layout, size: SegmentSize, next_row: fn() -> Row) -> Segment {
   count = rows_needed(layout, size)

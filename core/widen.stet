@@ -3,12 +3,12 @@
 // A group's number is its lane's shift plus a constant for its row. So all the groups that one row
 // gives to one wider row move the same distance, and a rotation and a mask move them together. The
 // moves repeat wherever both layouts start a block, so they're planned once for the whole array.
-part proofs/plans
+part proofs/plans, proofs/readers
 
 import ./segments { SegmentSize }
 import ./storage {
-  Place, Row, Segment, block_groups, columns, first_group_of, position_of, row_of, rows_for,
-  shift_of, starts_block, zero_row,
+  Place, Row, Segment, block_groups, columns, first_group_of, is_clean_row, is_segment, stored,
+  position_of, row_of, rows_for, shift_of, starts_block, zero_row,
 }
 import ./word { Layout, Shift, is_clean, lane, starts_lane, value_mask }
 
@@ -190,24 +190,99 @@ pub type Reader {
   period_start: Int = 0,
   next_move: Int = 0,
   parts_read: Int = 0,
+  narrow: ProofOnly<Layout>,
+  wide: ProofOnly<Layout>,
+  planned_size: ProofOnly<Size>,
+  size: ProofOnly<SegmentSize>,
+  made: ProofOnly<Progress> = proof_only(Progress { rows: 0 }),
+}
+  claim is_plan(@narrow, @wide, @moves, @period_rows, @planned_size) and @made.rows >= 0
+  claim if @made.rows < rows_for(@wide, @planned_size) {
+    is_at_row(@narrow, @wide, @moves, @next_move, @period_start, @made.rows)
+  }
+
+// Whether it reads a sound segment of `size` values in `layout`, and has returned `count` rows.
+pub spec fn Reader.has_read(self, layout: Layout, size: Int, count: Int) -> Bool {
+  @is_sound() and @wide == layout and @size == size and @made.rows == count
 }
 
-pub inline fn Plan.reader(self, rows: [Row]) -> Reader {
-  parts_per_wide_row = parts_per_row * @wide.lane_count() / @narrow.lane_count()
-  Reader { rows, moves: @moves, period_rows: @period_rows, parts_per_wide_row }
+spec fn Reader.is_sound(self) -> Bool {
+  is_segment(@narrow, @rows, @size) and @size <= @planned_size
+}
+
+pub spec fn Reader.value(self, position: Int) -> Int { stored(@narrow, @rows, position) }
+
+// Whether `row` is the one that a segment would have at `index`, if it were packed in wide lanes.
+pub spec fn is_widened(narrow: Layout, wide: Layout, rows: [Row], row: Row, index: Int) -> Bool {
+  index >= 0 and is_clean_row(wide, row) and every k in 0..columns {
+    every shift in 0..64 {
+      if starts_lane(wide, shift) {
+        lane(wide, row[k], shift) == stored(narrow, rows, position_of(wide, index, k, shift))
+      }
+    }
+  }
+}
+
+// Whether `after` is a sound segment in wide lanes, with the values that `before` has in narrow
+// ones.
+pub spec fn is_repacked(
+  narrow: Layout,
+  wide: Layout,
+  before: [Row],
+  after: [Row],
+  size: Int,
+) -> Bool {
+  is_segment(wide, after, size)
+    and every at in 0..size { stored(wide, after, at) == stored(narrow, before, at) }
+}
+
+pub inline fn Plan.reader(self, rows: [Row], size: SegmentSize) -> Reader {
+  proof storage.block_at_group(@narrow, 0)
+  proof storage.block_at_group(@wide, 0)
+  Reader {
+    rows,
+    moves: @moves,
+    period_rows: @period_rows,
+    parts_per_wide_row: parts_per_row * @wide.lane_count() / @narrow.lane_count(),
+    narrow: proof_only(@narrow),
+    wide: proof_only(@wide),
+    planned_size: @size,
+    size: proof_only(size),
+  }
 }
 
 // Returns the next wide row.
 pub inline fn Reader.next(edit self) -> Row {
+  spec index = old @made.rows
+  spec is_needed = (old self).is_sound() and index < rows_for(old @wide, old @size)
+  claim @made.rows == index + 1
+  claim if is_needed { is_widened(@narrow, @wide, @rows, result, index) }
+
+  spec is_planned = index < rows_for(@wide, @planned_size)
+  proof if is_needed {
+    storage.rows_for_more(@wide, @size, @planned_size)
+    storage.row_is_needed(@wide, @size, index)
+  }
+
   var wide = zero_row
   if @moves.is_empty() {
     storage.read_ahead(@rows, @period_start)
     wide = @rows[@period_start]
     @period_start += 1
+    proof if is_needed { same_layout(@wide, @rows, index) }
   } else {
     storage.read_ahead(@rows, @parts_read / parts_per_row)
     @parts_read += @parts_per_wide_row
+    spec in_period = row_after(@moves, @next_move)
+    proof no_lanes_yet(@narrow, @wide, @rows, index)
     loop {
+      invariant if is_planned {
+        0 <= @next_move < @moves.size
+          and row_after(@moves, @next_move) == in_period
+          and has_lanes(@narrow, @wide, @rows, wide, index, filled_after(@moves, @next_move))
+      }
+
+      spec (before, filled) = (wide, filled_after(@moves, @next_move))
       move = @moves[@next_move]
       @next_move += 1
 
@@ -216,26 +291,66 @@ pub inline fn Reader.next(edit self) -> Row {
         for k in 0..columns { wide[k] |= narrow[k].rotate_left(move.rotation) & move.mask }
       }
 
-      if move.ends_row { break }
+      proof if is_planned {
+        moving(@narrow, @wide, @rows, @period_start, move, index, filled, before, wide)
+      }
+
+      if move.ends_row {
+        proof if is_needed {
+          later_row(@wide, move.target.filled, index - in_period, in_period, @planned_size)
+          finishing_row(
+            @narrow, @wide, @rows, @size, @planned_size, wide, index, move.target.filled,
+          )
+        }
+
+        break
+      }
     }
 
     if @next_move == @moves.size {
+      proof if is_planned {
+        storage.rows_from_block(@narrow, @period_start, @period_rows)
+        storage.rows_from_block(@wide, index - in_period, in_period + 1)
+      }
+
       @next_move = 0
       @period_start += @period_rows
     }
   }
 
+  @made = proof_only(Progress { rows: index + 1 })
   wide
 }
 
 // Returns a segment's values in the wider lanes.
 simd fn Plan.repacked(self, rows: [Row], size: SegmentSize) -> Segment {
-  var reader = @reader(rows)
-  storage.filled_by(@wide, size, () => reader.next())
+  spec is_sound = is_segment(@narrow, rows, size) and size <= @size
+  claim if is_sound { is_repacked(@narrow, @wide, rows, result, size) }
+
+  var reader = @reader(rows, size)
+  count = storage.rows_needed(@wide, size)
+  var widened = storage.with_room_for(count)
+  for _done in 0..count {
+    invariant widened.size == _done and reader.made.rows == _done
+    invariant if is_sound {
+      every i, row in widened { is_widened(@narrow, @wide, rows, row, i) }
+    }
+
+    storage.push_row(edit widened, reader.next())
+  }
+
+  proof if is_sound { repacking(@narrow, @wide, rows, widened, size) }
+  widened
 }
 
 // Moves an array's values into wider lanes. Each segment is freed as soon as it has been replaced.
 pub fn repack(edit parts: [Segment], size: Size, narrow: Layout, wide: Layout) {
+  claim if storage.is_array(narrow, old parts, size) {
+    every i, rows in parts {
+      is_repacked(narrow, wide, (old parts)[i], rows, segments.part_size(i, size))
+    }
+  }
+
   plan = Plan.new(narrow, wide, size)
   parts.parallel_each((index, edit rows) => {
     rows = plan.repacked(rows, segments.size_of(index, size))

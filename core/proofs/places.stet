@@ -164,3 +164,30 @@ pub proof fn lane_ends_in_block(layout: Layout, shift: Shift) {
     cases layout.width
   }
 }
+
+// The layout starts over in each block.
+pub proof fn rows_from_block(layout: Layout, start: Int, row: Int) {
+  require starts_block(layout, start), row >= 0
+
+  claim first_group_of(layout, start + row)
+      == first_group_of(layout, start) + first_group_of(layout, row) by {
+    cases layout.width
+  }
+
+  claim starts_block(layout, start + row) == starts_block(layout, row) by { cases layout.width }
+}
+
+pub proof fn groups_from_block(layout: Layout, start: Int, group: Int) {
+  require starts_block(layout, start), group >= 0
+
+  spec later = first_group_of(layout, start) + group
+  claim row_of(layout, later) == start + row_of(layout, group) by { cases layout.width }
+  claim shift_of(layout, later) == shift_of(layout, group) by { cases layout.width }
+}
+
+// A segment ends within a block of its last value.
+pub proof fn row_is_needed(layout: Layout, size: Int, row: Int) {
+  require size >= 0, 0 <= row < rows_for(layout, size)
+
+  claim size > 0 and (first_group_of(layout, row) - 64) * columns < size by { cases layout.width }
+}

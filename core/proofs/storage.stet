@@ -36,6 +36,12 @@ pub spec fn is_segment(layout: Layout, rows: [Row], size: Int) -> Bool {
     and holds_only(layout, rows, size)
 }
 
+// Whether these are the sound segments of an array that has `size` values.
+pub spec fn is_array(layout: Layout, parts: [Segment], size: Int) -> Bool {
+  parts.size == segments.part_count(size)
+    and every i, rows in parts { is_segment(layout, rows, segments.part_size(i, size)) }
+}
+
 // Whether `after` has the `size` values of `before`, then the first `count` of `values`, and no
 // more.
 pub spec fn has_appended(
@@ -67,6 +73,39 @@ pub proof fn stored_in_lane(layout: Layout, rows: [Row], row: Int, column: Int, 
 
   group_of_lane(layout, row, shift)
   unfold stored(layout, rows, position_of(layout, row, column, shift))
+}
+
+pub proof fn stored_in_row(layout: Layout, rows: [Row], row: Int) {
+  require 0 <= row < rows.size
+
+  claim every k in 0..columns {
+    every shift in 0..64 {
+      if starts_lane(layout, shift) {
+        lane(layout, rows[row][k], shift)
+          == stored(layout, rows, position_of(layout, row, k, shift))
+      }
+    }
+  } by {
+    stored_in_lane(layout, rows, row, k, shift)
+  }
+}
+
+// A position either has a lane, or is past the segment's end.
+pub proof fn lane_of_position(layout: Layout, rows: [Row], size: Int, position: Int) {
+  require size >= 0, position >= 0, rows.size == rows_for(layout, size)
+
+  spec row = row_of(layout, position / columns)
+  spec shift = shift_of(layout, position / columns)
+  claim starts_lane(layout, shift)
+    and position_of(layout, row, position % columns, shift) == position
+  claim if row < rows.size {
+    stored(layout, rows, position) == lane(layout, rows[row][position % columns], shift)
+  } else {
+    stored(layout, rows, position) == 0 and position >= size
+  }
+
+  lane_of_group(layout, position / columns)
+  if position < size { row_is_there(layout, size, position / columns) }
 }
 
 // Adding rows of zeros changes no value.

@@ -173,3 +173,24 @@ pub proof fn one_lane_mask(narrow: Layout, wide: Layout, shift: Shift) {
   storing(wide, 0, narrow.largest(), shift)
   storing_spares_others(wide, 0, narrow.largest(), shift)
 }
+
+pub proof fn lane_of_both(layout: Layout, a: u64, b: u64, shift: Shift) {
+  claim lane(layout, a & b, shift) == lane(layout, a, shift) & lane(layout, b, shift) by bits
+  claim if is_clean(layout, b) { is_clean(layout, a & b) } by bits
+}
+
+// A rotation and a mask take a narrow lane's value to a wide lane, and nothing with it.
+pub proof fn rotating(
+  narrow: Layout,
+  wide: Layout,
+  packed: u64,
+  from: Shift,
+  to: Shift,
+  rotation: u8,
+) {
+  require narrow.width <= wide.width, from + narrow.width < 64, to + wide.width < 64
+  require rotation == (to - from).floor_mod(64)
+
+  claim lane(wide, packed.rotate_left(rotation), to) & value_mask(narrow)
+    == lane(narrow, packed, from) by bits
+}
