@@ -243,16 +243,3 @@ pub inline fn push_row(edit rows: Segment, row: Row) {
   read_ahead(rows, rows.size)  // A write has to fetch its cache line too.
   rows.push(row)
 }
-
-// Makes a segment of `size` values from its rows, in order.
-pub inline fn filled_by(layout: Layout, size: SegmentSize, next_row: fn() -> Row) -> Segment {
-  count = rows_needed(layout, size)
-  var rows: Segment = []
-  rows.reserve_exact(count)
-  for index in 0..count {
-    read_ahead(rows, index)  // A write has to fetch its cache line too.
-    rows.push(next_row())
-  }
-
-  rows
-}

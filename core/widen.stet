@@ -212,6 +212,10 @@ spec fn Reader.is_sound(self) -> Bool {
 
 pub spec fn Reader.value(self, position: Int) -> Int { stored(@narrow, @rows, position) }
 
+pub spec fn Reader.has_row(self, row: Row, index: Int) -> Bool {
+  is_widened(@narrow, @wide, @rows, row, index)
+}
+
 // Whether `row` is the one that a segment would have at `index`, if it were packed in wide lanes.
 pub spec fn is_widened(narrow: Layout, wide: Layout, rows: [Row], row: Row, index: Int) -> Bool {
   index >= 0 and is_clean_row(wide, row) and every k in 0..columns {

@@ -9,6 +9,8 @@
 // A carry or a borrow then ends in its own lane's guard bit.
 part proofs/word, proofs/word_steps
 
+import masks
+
 // With its guard bit, the widest lane fills a word, and holds any Int that isn't negative.
 pub const max_width = 63
 

@@ -194,3 +194,28 @@ pub proof fn rotating(
   claim lane(wide, packed.rotate_left(rotation), to) & value_mask(narrow)
     == lane(narrow, packed, from) by bits
 }
+
+// The lowest lane whose guard bit is set.
+pub spec fn marked_lane(layout: Layout, marks: u64) -> Int {
+  opaque
+
+  require marks & layout.guards() != 0
+  claim 0 <= result < 64 and starts_lane(layout, result) and is_guard_set(layout, marks, result)
+
+  bit = masks.first_set_bit(marks & layout.guards())
+  guard_bit(layout, marks, bit)
+  bit - layout.width
+}
+
+pub proof fn guard_shows(layout: Layout, marks: u64, shift: Shift) {
+  require starts_lane(layout, shift), is_guard_set(layout, marks, shift)
+
+  claim marks & layout.guards() != 0 by bits
+}
+
+// Each bit of `guards` is some lane's guard bit.
+pub proof fn guard_bit(layout: Layout, marks: u64, bit: Shift) {
+  spec shift = bit - layout.width
+  claim has_bit(marks & layout.guards(), bit)
+    == (shift >= 0 and starts_lane(layout, shift) and is_guard_set(layout, marks, shift)) by bits
+}

@@ -33,7 +33,7 @@ proof fn sums_are_clean(layout: Layout, a: u64, b: u64, caps: u64) {
   claim is_clean(layout, layout.capped_sums(a, b, caps)) by bits
 }
 
-proof fn carry_ends_in_guard(layout: Layout, a: u64, b: u64, shift: Shift) {
+pub proof fn carry_ends_in_guard(layout: Layout, a: u64, b: u64, shift: Shift) {
   require starts_lane(layout, shift), is_clean(layout, a), is_clean(layout, b)
 
   spec sum = lane(layout, a, shift) + lane(layout, b, shift)
