@@ -3,6 +3,7 @@
 
 pub module
 
+import parallel
 import ./core/add
 import ./core/scan
 import ./core/segments { SegmentSize }
@@ -14,6 +15,18 @@ import ./core/word { Layout }
 
 // An array of integers from 0 up. Each takes `width()` bits and a guard bit.
 pub type PackedInts { layout: Layout, segments: List<Segment>, pub readonly size: Size }
+  // Every guard bit and spare bit is clear, and every unused lane holds 0.
+  claim storage.is_array(@layout, @segments, @size)
+
+// The values that an array holds, in order. The claims below are all in terms of these.
+pub spec fn PackedInts.values(self) -> [Int] {
+  opaque
+
+  claim result.size == @size
+  claim every at in 0..@size { result[at] == storage.value_in(@layout, @segments, at) }
+
+  range_list(0, @size).map(at => storage.value_in(@layout, @segments, at))
+}
 
 // Two arrays are equal if they have the same values, whatever their widths.
 PackedInts is Equal {
@@ -35,12 +48,15 @@ NegativeValue is Shown {
 }
 
 pub fn PackedInts.new() -> PackedInts {
+  claim result.size == 0 and result.width() == 1
+
   PackedInts { layout: Layout { width: 1 }, segments: [], size: 0 }
 }
 
 // Packs values into the narrowest lanes that hold them all.
 pub fn PackedInts.of(values: [Int]) -> PackedInts fails NegativeValue {
   claim fails == values.any(value => value < 0)
+  claim if succeeds { result.values() == values }
   claim if succeeds { widens_as_needed(1, result.width(), values) }
 
   var packed = PackedInts.new()
@@ -55,14 +71,21 @@ pub fn PackedInts.width(self) -> Int { @layout.width }
 pub fn PackedInts.byte_size(self) -> Int { storage.bytes_needed(@layout, @size) }
 
 pub fn PackedInts.get(self, position: Int) -> Int? {
+  claim result == @values().get(position)
+
   if position < 0 or position >= @size { return none }
   storage.value_at(@layout, @segments[segments.index_of(position)], segments.offset_of(position))
 }
 
 pub fn PackedInts.to_list(self) -> List<Int> {
+  claim result == @values()
+
   var values = List<Int>()
   values.reserve(@size.round_up(storage.columns))
   for index, rows in @segments {
+    invariant values.size == min(index * segments.full_size, @size)
+    invariant every at, value in values { value == storage.value_in(@layout, @segments, at) }
+
     storage.unpack(@layout, rows, segments.size_of(index, @size), edit values)
   }
 
@@ -75,6 +98,10 @@ pub fn PackedInts.set(edit self, position: Int, value: Int) fails NegativeValue 
 
   claim fails == (value < 0)
   claim if fails { identical(self, old self) }
+  claim if succeeds {
+    @values() == (old self).values().with_item_at(position, value)
+  }
+
   claim if succeeds { widens_as_needed(old @width(), @width(), [value]) }
 
   if value < 0 { fail NegativeValue { value } }
@@ -87,12 +114,13 @@ pub fn PackedInts.set(edit self, position: Int, value: Int) fails NegativeValue 
 pub fn PackedInts.push(edit self, value: Int) fails NegativeValue {
   claim fails == (value < 0)
   claim if fails { identical(self, old self) }
+  claim if succeeds { @values() == (old self).values() + [value] }
   claim if succeeds { widens_as_needed(old @width(), @width(), [value]) }
 
   if value < 0 { fail NegativeValue { value } }
   @widen_to(Layout.fitting(value))
   offset = segments.offset_of(@size)
-  if offset == 0 { @start_segment() }
+  if offset == 0 { @segments.push(@new_segment()) }
   storage.append(@layout, edit @segments[segments.index_of(@size)], offset, value)
   @size += 1
 }
@@ -101,16 +129,20 @@ pub fn PackedInts.push(edit self, value: Int) fails NegativeValue {
 pub fn PackedInts.extend(edit self, values: [Int]) fails NegativeValue {
   claim fails == values.any(value => value < 0)
   claim if fails { identical(self, old self) }
+  claim if succeeds { @values() == (old self).values() + values }
   claim if succeeds { widens_as_needed(old @width(), @width(), values) }
 
   @widen_to(layout_for(values))
+  prove every value in values { value <= word.value_mask(@layout) } by {
+    word.fitting(value, @layout)
+  }
+
   var done = 0
   while done < values.size {
-    offset = segments.offset_of(@size)
-    if offset == 0 { @start_segment() }
-    piece = values[done..].first_items(segments.full_size - offset)
-    storage.append_all(@layout, edit @segments[segments.index_of(@size)], offset, piece)
-    @size += piece.size
+    invariant @values() == (old self).values() + values[..done]
+
+    piece = values[done..].first_items(segments.full_size - segments.offset_of(@size))
+    @extend_segment(piece)
     done += piece.size
   }
 }
@@ -155,17 +187,21 @@ pub fn PackedInts.matching(self, other: PackedInts) -> Selection {
 pub fn PackedInts.saturating_add(self, other: PackedInts, cap: Cap? = none) -> PackedInts {
   require other.size == @size
 
+  spec wider = max(@width(), other.width())
+  claim result.size == @size
+  claim every at in 0..@size {
+    result.values()[at] == min(@values()[at] + other.values()[at], cap else ((1 << wider) - 1))
+  }
+
+  claim widens_as_needed(wider, result.width(), result.values())
+
   var pair = Pair.new(self, other, common_layout(self, other))
   limit = cap else pair.layout.largest()
   if limit > pair.layout.largest() and pair.has_carry() {
     pair = Pair.new(self, other, Layout { width: pair.layout.width + 1 })
   }
 
-  sums = segments.map(@size, (i, size) => {
-    add.capped_sums(pair.layout, pair.first(i, size), pair.second(i, size), size, limit)
-  })
-
-  PackedInts { layout: pair.layout, segments: sums, size: @size }
+  pair.capped_sums(limit)
 }
 
 // Adds up all the values. No total is too large for an i128.
@@ -191,8 +227,12 @@ fn common_layout(a: PackedInts, b: PackedInts) -> Layout {
 
 // Two arrays of the same size that are read in one layout, so that their lanes line up.
 type Pair { layout: Layout, a: read PackedInts, b: read PackedInts, a_plan: Plan, b_plan: Plan }
+  claim @a.size == @b.size
+  claim @a_plan.is_for(@a.layout, @layout, @a.size) and @b_plan.is_for(@b.layout, @layout, @b.size)
 
 fn Pair.new(a: PackedInts, b: PackedInts, layout: Layout) -> Pair {
+  require a.size == b.size
+
   a_plan = Plan.new(a.layout, layout, a.size)
   b_plan = Plan.new(b.layout, layout, b.size)
   Pair { layout, a, b, a_plan, b_plan }
@@ -206,29 +246,102 @@ fn Pair.second(self, segment: Size, size: SegmentSize) -> Reader {
   @b_plan.reader(@b.segments[segment], size)
 }
 
+// The first segment is tried alone, since it often settles the matter. The rest go in stretches
+// that double, and not by `parallel.find_where`, which doesn't tell a proof that its calls
+// returned.
 fn Pair.has_carry(self) -> Bool {
-  segments.any(
+  claim result == any at in 0..@a.size { @carries_at(at) }
+
+  count = @a.size.ceil_div(segments.full_size)
+  if count > 0 and @has_carry_in(0) { return true }
+
+  var start = 1, stretch = 4
+  while start < count {
+    invariant start > 0 and stretch > 0
+    invariant every at in 0..start * segments.full_size { not @carries_at(at) }
+
+    end = min(start + stretch, count)
+    answers = parallel.filled_by(end - start, i => @has_carry_in(start + i))
+    if answers.has(true) { return true }
+    prove every at in start * segments.full_size..end * segments.full_size {
+      not @carries_at(at)
+    } by {
+      prove not answers[at / segments.full_size - start]
+    }
+
+    (start, stretch) = (end, 2 * stretch)
+  }
+
+  false
+}
+
+fn Pair.has_carry_in(self, segment: Size) -> Bool {
+  spec start = segment * segments.full_size
+  claim result == any at in start..start + segments.full_size { @carries_at(at) }
+
+  size = segments.size_of(segment, @a.size)
+  (a, b) = (@first(segment, size), @second(segment, size))
+  prove every at in start..start + size {
+    @carries_at(at) == (a.value(at - start) + b.value(at - start) > word.value_mask(@layout))
+  }
+
+  prove every at in 0..size {
+    @carries_at(start + at) == (a.value(at) + b.value(at) > word.value_mask(@layout))
+  }
+
+  add.has_carry(@layout, a, b, size)
+}
+
+spec fn Pair.carries_at(self, at: Int) -> Bool {
+  opaque
+
+  0 <= at < @a.size and @a.values()[at] + @b.values()[at] > word.value_mask(@layout)
+}
+
+fn Pair.capped_sums(self, cap: Cap) -> PackedInts {
+  claim result.size == @a.size and result.layout == @layout
+  claim every at in 0..@a.size {
+    result.values()[at] == min(@a.values()[at] + @b.values()[at], min(cap, @layout.largest()))
+  }
+
+  sums = segments.map(
     @a.size,
-    (i, size) => add.has_carry(@layout, @first(i, size), @second(i, size), size),
+    (i, size) => add.capped_sums(@layout, @first(i, size), @second(i, size), size, cap),
   )
+  PackedInts { layout: @layout, segments: sums, size: @a.size }
 }
 
 // Repacks the values, unless their lanes are wide enough already.
 inline fn PackedInts.widen_to(edit self, needed: Layout) {
+  claim @values() == (old self).values() and @width() == max(old @width(), needed.width)
+
   if needed.width <= @layout.width { return }
   widen.repack(edit @segments, @size, @layout, needed)
   @layout = needed
 }
 
+// Adds values that fit the lanes, and all belong in one segment.
+inline fn PackedInts.extend_segment(edit self, values: [Int]) {
+  spec do_fit = 0 < values.size <= segments.full_size - segments.offset_of(old @size)
+    and (every value in values { 0 <= value <= word.value_mask(old @layout) })
+  proved require do_fit
+
+  claim @values() == (old self).values() + values
+
+  offset = segments.offset_of(@size)
+  if offset == 0 { @segments.push(@new_segment()) }
+  storage.append_all(@layout, edit @segments[segments.index_of(@size)], offset, values)
+  @size += values.size
+}
+
 // The first segment grows as it fills, so that a small array stays small. The others start with all
 // the room that they'll need.
-fn PackedInts.start_segment(edit self) {
-  var rows: Segment = []
-  if @size > 0 {
-    rows.reserve_exact(storage.rows_needed(@layout, segments.full_size))
-  }
+fn PackedInts.new_segment(self) -> Segment {
+  claim storage.is_segment(@layout, result, 0)
 
-  @segments.push(rows)
+  proof storage.empty_segment(@layout)
+  if @size == 0 { return [] }
+  storage.with_room_for(storage.rows_needed(@layout, segments.full_size))
 }
 
 // Returns the narrowest layout that holds all the values, or fails with the first negative one.

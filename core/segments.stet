@@ -32,12 +32,3 @@ pub inline fn map<Result: Owned>(
 ) -> List<Result> {
   parallel.filled_by(size.ceil_div(full_size), index => work(index, size_of(index, size)))
 }
-
-// Whether `passes(index, segment_size)` for any segment. The first is tried alone, since it often
-// settles the matter.
-pub inline fn any(size: Size, passes: pure fn(Size, SegmentSize) -> Bool) -> Bool {
-  if size == 0 { return false }
-  if passes(0, size_of(0, size)) { return true }
-  later = List.filled_by(index_of(size - 1), index => index + 1)
-  parallel.find_where(later, index => passes(index, size_of(index, size))) is not none
-}

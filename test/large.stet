@@ -48,7 +48,22 @@ fn verify_all(a: [Int], b: [Int], limit: Int) {
   verify("push", packed_a.to_list() == a + [Int.max_value()])
 }
 
+// The search for a carry goes by stretches of segments, and has to find one in any of them.
+fn verify_lone_carries() {
+  var packed = PackedInts.of(List.filled(size, 3))
+  packed.set(1, 4)
+  others = PackedInts.of(List.filled(size, 2))
+  verify("no carry", packed.saturating_add(others, cap: 100).width() == 3)
+  for position in 0..size by 250_000 {
+    packed.set(position, 6)
+    sums = packed.saturating_add(others, cap: 100)
+    verify("a carry at {position}", sums.width() == 4 and sums.get(position) == 8)
+    packed.set(position, 3)
+  }
+}
+
 fn main() {
+  verify_lone_carries()
   var rng = random.new(1)
   for (a_width, b_width) in [(1, 1), (5, 4), (5, 5), (14, 3), (5, 21), (62, 62)] {
     Console.print("widths {a_width} and {b_width}")

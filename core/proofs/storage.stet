@@ -12,6 +12,12 @@ pub spec fn stored(layout: Layout, rows: [Row], position: Int) -> Int {
   lane(layout, packed, shift_of(layout, position / columns))
 }
 
+// The same, for a position of a whole array.
+pub spec fn value_in(layout: Layout, parts: [Segment], position: Int) -> Int {
+  rows = parts.get(position / segments.full_size) else return 0
+  stored(layout, rows, position % segments.full_size)
+}
+
 // The position whose value belongs in a lane.
 pub spec fn position_of(layout: Layout, row: Int, column: Int, shift: Int) -> Int {
   require row >= 0
@@ -106,6 +112,12 @@ pub proof fn lane_of_position(layout: Layout, rows: [Row], size: Int, position: 
 
   lane_of_group(layout, position / columns)
   if position < size { row_is_there(layout, size, position / columns) }
+}
+
+pub proof fn empty_segment(layout: Layout) {
+  claim is_segment(layout, [], 0)
+
+  prove rows_for(layout, 0) == 0 by { cases layout.width }
 }
 
 // Adding rows of zeros changes no value.
