@@ -1,8 +1,11 @@
 // A set of one segment's positions, at one bit each.
 //
 // Its layout doesn't depend on any lane width, so one array's matches can select from another.
+part proofs/bitmap
+
 import masks
 import cpu/simd512
+import ./proofs/sums
 import ./segments { Offset, SegmentSize }
 import ./storage { Row, columns, zero_row }
 
@@ -12,28 +15,57 @@ const positions_per_row = 64 * columns
 // set for a position beyond the segment's end. The bits are counted whenever they change,
 // since they're in the nearest cache then.
 pub type Bitmap { rows: List<Row>, pub readonly count: Size }
+  claim @count == count_below(@rows, @rows.size * positions_per_row)
 
 Bitmap is Equal
 
+pub spec fn Bitmap.contains(self, at: Int) -> Bool { is_set(@rows, at) }
+
+// Whether it has the rows for a segment of this size, and no position beyond that.
+pub spec fn Bitmap.fits(self, size: Int) -> Bool {
+  @rows.size == (size + positions_per_row - 1) / positions_per_row
+    and every at in size..@rows.size * positions_per_row { not @contains(at) }
+}
+
 pub fn Bitmap.empty(size: SegmentSize) -> Bitmap {
-  Bitmap { rows: List.filled(rows_needed(size), zero_row), count: 0 }
+  claim result.fits(size) and every at in 0..size { not result.contains(at) }
+
+  rows = List.filled(rows_needed(size), zero_row)
+  proof counting_none(rows, rows.size * positions_per_row)
+  Bitmap { rows, count: 0 }
 }
 
 // Makes a bitmap of the rows, without their bits for positions from `size` on. An unused lane holds
 // 0, and can pass a test like any other, so this is what keeps it out of a match.
 pub fn Bitmap.trimmed(take rows: List<Row>, size: SegmentSize) -> Bitmap {
+  claim if rows.size * positions_per_row >= size { result.fits(size) }
+  claim every at in 0..size { result.contains(at) == is_set(rows, at) }
+
   rows.truncate(rows_needed(size))
   in_last_row = size % positions_per_row
-  if in_last_row > 0 {
-    edit last = rows[size / positions_per_row]
-    for k in 0..columns {
-      used_bits = (in_last_row + columns - 1 - k) / columns
-      if used_bits < 64 { last[k] &= (u64(1) << used_bits) - 1 }
-    }
-  }
+  if in_last_row > 0 { trim_row(edit rows[size / positions_per_row], in_last_row) }
 
   count = count_ones(rows)
   Bitmap { rows, count }
+}
+
+// Clears all but a row's first `used` positions.
+inline fn trim_row(edit row: Row, used: Size) {
+  claim every k in 0..columns {
+    every b in 0..64 {
+      has_bit(row[k], b) == (b * columns + k < used and has_bit((old row)[k], b))
+    }
+  }
+
+  for k in 0..columns {
+    row[k] = first_bits(row[k], (used + columns - 1 - k) / columns)
+  }
+}
+
+inline fn first_bits(bits: u64, count: Size) -> u64 {
+  claim every b in 0..64 { has_bit(result, b) == (b < count and has_bit(bits, b)) }
+
+  if count < 64 { bits & ((u64(1) << count) - 1) } else { bits }
 }
 
 fn rows_needed(size: SegmentSize) -> Size { size.ceil_div(positions_per_row) }
@@ -41,11 +73,19 @@ fn rows_needed(size: SegmentSize) -> Size { size.ceil_div(positions_per_row) }
 fn bit_of(offset: Offset) -> u64 { u64(1) << (offset / columns % 64) }
 
 pub fn Bitmap.add(edit self, offset: Offset) {
+  claim @rows.size == old @rows.size
+  claim every at in 0..@rows.size * positions_per_row {
+    @contains(at) == (at == offset or (old self).contains(at))
+  }
+
   @count += Int(not @has(offset))
   @rows[offset / positions_per_row][offset % columns] |= bit_of(offset)
+  proof counting_one_more(old @rows, @rows, offset, @rows.size * positions_per_row)
 }
 
 pub fn Bitmap.has(self, offset: Offset) -> Bool {
+  claim result == @contains(offset)
+
   @rows[offset / positions_per_row][offset % columns] & bit_of(offset) != 0
 }
 
@@ -68,10 +108,19 @@ pub inline fn Bitmap.bits_from(self, group: Size) -> Row {
 simd fn count_ones(rows: [Row]) -> Size {
   require rows.size <= segments.full_size / positions_per_row
 
+  claim result == count_below(rows, rows.size * positions_per_row) by { counting_by_word(rows) }
+
   simd512.enable()
   var counts = [0; columns]
-  for row in rows {
-    for k in 0..columns { counts[k] += row[k].count_ones() }
+  for _index, row in rows {
+    invariant counts.sum() == by_word(rows, _index * columns).size
+
+    for k in 0..columns {
+      invariant counts.sum() == by_word(rows, _index * columns + k).size
+
+      proof counting_word(row[k], _index * positions_per_row + k, columns, 64)
+      counts[k] += row[k].count_ones()
+    }
   }
 
   counts.sum()
@@ -163,7 +212,19 @@ inline fn exchanged(row: Row, words: Size, bits: Size) -> Row {
 }
 
 pub simd fn Bitmap.intersect(edit self, other: Bitmap) {
+  claim @rows.size == old @rows.size
+  claim every at in 0..other.rows.size * positions_per_row {
+    @contains(at) == ((old self).contains(at) and other.contains(at))
+  }
+
   for index, row in other.rows {
+    invariant index <= @rows.size and every i in 0..@rows.size {
+      every k in 0..columns {
+        @rows[i][k]
+          == if i < index { (old @rows)[i][k] & other.rows[i][k] } else { (old @rows)[i][k] }
+      }
+    }
+
     storage.read_ahead(@rows, index)
     storage.read_ahead(other.rows, index)
     for k in 0..columns { @rows[index][k] &= row[k] }
@@ -173,7 +234,19 @@ pub simd fn Bitmap.intersect(edit self, other: Bitmap) {
 }
 
 pub simd fn Bitmap.unite(edit self, other: Bitmap) {
+  claim @rows.size == old @rows.size
+  claim every at in 0..other.rows.size * positions_per_row {
+    @contains(at) == ((old self).contains(at) or other.contains(at))
+  }
+
   for index, row in other.rows {
+    invariant index <= @rows.size and every i in 0..@rows.size {
+      every k in 0..columns {
+        @rows[i][k]
+          == if i < index { (old @rows)[i][k] | other.rows[i][k] } else { (old @rows)[i][k] }
+      }
+    }
+
     storage.read_ahead(@rows, index)
     storage.read_ahead(other.rows, index)
     for k in 0..columns { @rows[index][k] |= row[k] }
@@ -183,9 +256,22 @@ pub simd fn Bitmap.unite(edit self, other: Bitmap) {
 }
 
 pub simd fn Bitmap.invert(edit self, size: SegmentSize) {
-  for edit row in @rows {
+  claim if (old self).fits(size) {
+    @fits(size) and every at in 0..size { @contains(at) != (old self).contains(at) }
+  }
+
+  var rows = @rows.take()
+  @count = 0
+  for _index, edit row in rows {
+    invariant every i in 0..rows.size {
+      every k in 0..columns {
+        rows[i][k] == if i < _index { ~(old @rows)[i][k] } else { (old @rows)[i][k] }
+      }
+    }
+
     for k in 0..columns { row[k] = ~row[k] }
   }
 
-  self = Bitmap.trimmed(@rows.take(), size)
+  prove every at in 0..rows.size * positions_per_row { is_set(rows, at) != is_set(old @rows, at) }
+  self = Bitmap.trimmed(rows, size)
 }
