@@ -1,9 +1,12 @@
-// Tests all of a segment's lanes, and gathers the answers from their guard bits into a Bitmap.
+// Tests all of a segment's lanes, and returns the answers as a Bitmap.
+part proofs/scan
+
 import ./bitmap { Bitmap }
+import ./gather { Gatherer, has_slid, marks }
 import ./segments { SegmentSize }
-import ./storage { Row, columns, zero_row }
+import ./storage { Row, columns, is_segment, position_of, rows_for, starts_block, stored, zero_row }
 import ./widen { Reader }
-import ./word { Layout, Value }
+import ./word { Layout, Value, is_guard_set, starts_lane, value_mask }
 
 pub simd fn between(
   layout: Layout,
@@ -12,59 +15,90 @@ pub simd fn between(
   low: Value,
   high: Value,
 ) -> Bitmap {
+  spec is_sound = is_segment(layout, rows, size)
+  claim if is_sound { result.fits(size) }
+  claim if is_sound {
+    every at in 0..size {
+      result.contains(at) == (low <= stored(layout, rows, at) <= high)
+    }
+  }
+
+  spec answers = range_answers(layout, rows, low, high)
   lows = layout.repeated(low)
   highs = layout.repeated(high)
   guards = layout.guards()
-  gather(layout, rows.size, size, index => {
-    storage.read_ahead(rows, index)
-    var row = rows[index]
-    for k in 0..columns { row[k] = word.between(row[k], lows, highs, guards) }
-    row
-  })
+  var gatherer = Gatherer.new(layout, rows.size, proof_only(answers)), start = 0
+  while start < rows.size {
+    invariant starts_block(layout, start)
+    invariant if is_sound { start <= rows.size }
+    invariant if is_sound { gatherer.has_gathered(start) }
+
+    proof storage.next_block(layout, size, start)
+    proof gather.starting_block(layout, answers, start)
+    var found = zero_row
+    for index in start..start + layout.stride() {
+      invariant if is_sound { has_slid(layout, found, answers, start, index - start) }
+
+      storage.read_ahead(rows, index)
+      var row = rows[index]
+      for k in 0..columns { row[k] = word.between(row[k], lows, highs, guards) }
+      proof if is_sound {
+        testing_range(layout, rows, size, low, high, index, row)
+        gather.sliding(layout, found, row, answers, start, index - start)
+      }
+
+      found = gather.slid(found, row)
+    }
+
+    gatherer.add_block(found)
+    start += layout.stride()
+  }
+
+  gatherer.finish(size)
 }
 
 pub simd fn equal(layout: Layout, take a: Reader, take b: Reader, size: SegmentSize) -> Bitmap {
-  guards = layout.guards()
-  gather(layout, storage.rows_needed(layout, size), size, _ => {
-    var row = a.next()
-    b_row = b.next()
-    for k in 0..columns { row[k] = word.equal(row[k], b_row[k], guards) }
-    row
-  })
-}
-
-// `matches(index)` returns the guard bits of the lanes that pass, in each row in turn.
-inline fn gather(
-  layout: Layout,
-  row_count: Size,
-  size: SegmentSize,
-  matches: fn(Int) -> Row,
-) -> Bitmap {
-  block_bits = storage.groups_per_block(layout)
-  var rows = List<Row>()
-  rows.reserve_exact(row_count * layout.lane_count() / 64 + 1)
-
-  // A block may give fewer than 64 bits for each column, so they wait here until they fill a row.
-  var pending = zero_row, pending_bits = 0
-  for block_start in 0..row_count by layout.stride() {
-    // Each row's guard bits slide down as the later rows come in, and end at their groups' numbers.
-    var found = zero_row
-    for index in block_start..block_start + layout.stride() {
-      passed = matches(index)
-      for k in 0..columns { found[k] = (found[k] >> 1) | passed[k] }
-    }
-
-    for k in 0..columns { pending[k] |= found[k] <<% pending_bits }
-    if pending_bits + block_bits >= 64 {
-      rows.push(pending)
-
-      // Keep what didn't fit. That takes two shifts, since one can't be by 64.
-      for k in 0..columns { pending[k] = (found[k] >> 1) >> (63 - pending_bits) }
-    }
-
-    pending_bits = (pending_bits + block_bits) % 64
+  spec are_sound = (old a).has_read(layout, size, 0) and (old b).has_read(layout, size, 0)
+  claim if are_sound { result.fits(size) }
+  claim if are_sound {
+    every at in 0..size { result.contains(at) == (a.value(at) == b.value(at)) }
   }
 
-  rows.push(pending)
-  Bitmap.trimmed(rows, size)
+  spec answers = equality_answers(a, b)
+  guards = layout.guards()
+  count = storage.rows_needed(layout, size)
+  var gatherer = Gatherer.new(layout, count, proof_only(answers)), start = 0
+  while start < count {
+    invariant starts_block(layout, start) and start <= count
+    invariant if are_sound { gatherer.has_gathered(start) }
+    invariant if are_sound {
+      a.has_read(layout, size, start) and b.has_read(layout, size, start)
+    }
+
+    proof storage.next_block(layout, size, start)
+    proof gather.starting_block(layout, answers, start)
+    var found = zero_row
+    for _index in start..start + layout.stride() {
+      invariant if are_sound { has_slid(layout, found, answers, start, _index - start) }
+      invariant if are_sound {
+        a.has_read(layout, size, _index) and b.has_read(layout, size, _index)
+      }
+
+      var row = a.next()
+      b_row = b.next()
+      spec a_row = row
+      for k in 0..columns { row[k] = word.equal(row[k], b_row[k], guards) }
+      proof if are_sound {
+        testing_equality(layout, old a, old b, size, a_row, b_row, _index, row)
+        gather.sliding(layout, found, row, answers, start, _index - start)
+      }
+
+      found = gather.slid(found, row)
+    }
+
+    gatherer.add_block(found)
+    start += layout.stride()
+  }
+
+  gatherer.finish(size)
 }

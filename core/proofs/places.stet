@@ -191,3 +191,22 @@ pub proof fn row_is_needed(layout: Layout, size: Int, row: Int) {
 
   claim size > 0 and (first_group_of(layout, row) - 64) * columns < size by { cases layout.width }
 }
+
+pub proof fn row_in_block(layout: Layout, start: Int, count: Int) {
+  require starts_block(layout, start), 0 <= count <= layout.width
+
+  claim first_group_of(layout, start + count) == first_group_of(layout, start) + count by {
+    cases layout.width
+  }
+}
+
+// A segment has all of each block that it starts.
+pub proof fn next_block(layout: Layout, size: Int, start: Int) {
+  require starts_block(layout, start), size >= 0
+
+  spec next = start + layout.width + 1
+  claim starts_block(layout, next) by { cases layout.width }
+  claim if start < rows_for(layout, size) { next <= rows_for(layout, size) } by {
+    cases layout.width
+  }
+}

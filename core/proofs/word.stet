@@ -219,3 +219,9 @@ pub proof fn guard_bit(layout: Layout, marks: u64, bit: Shift) {
   claim has_bit(marks & layout.guards(), bit)
     == (shift >= 0 and starts_lane(layout, shift) and is_guard_set(layout, marks, shift)) by bits
 }
+
+// A test sets no bit but guard bits.
+pub proof fn only_guards(a: u64, b: u64, c: u64, guards: u64) {
+  claim between(a, b, c, guards) & guards == between(a, b, c, guards)
+  claim equal(a, b, guards) & guards == equal(a, b, guards)
+}
