@@ -31,6 +31,8 @@ pub spec fn PackedInts.values(self) -> [Int] {
 // Two arrays are equal if they have the same values, whatever their widths.
 PackedInts is Equal {
   fn equals(self, other: PackedInts) -> Bool {
+    claim result == (@values() == other.values())
+
     @size == other.size and @matching(other).count() == @size
   }
 }
@@ -150,35 +152,60 @@ pub fn PackedInts.extend(edit self, values: [Int]) fails NegativeValue {
 // Selects the values from `low` to `high`, including both. Here and in the five calls below, a
 // bound can be any Int, and needn't fit in a lane.
 pub fn PackedInts.between(self, low: Int, high: Int) -> Selection {
+  claim selects(result, @values(), value => low <= value <= high)
+
   // Only the part of the range that a lane can hold could match.
   lowest = max(low, 0)
   highest = min(high, @layout.largest())
   if lowest > highest { return Selection.of(@size, []) }
-  selection.by_segment(
-    @size,
-    (i, size) => scan.between(@layout, @segments[i], size, lowest, highest),
-  )
+  bitmaps =
+    segments.map(@size, (i, size) => scan.between(@layout, @segments[i], size, lowest, highest))
+  selection.of_bitmaps(bitmaps, @size)
 }
 
-pub fn PackedInts.equal_to(self, value: Int) -> Selection { @between(value, value) }
+pub fn PackedInts.equal_to(self, value: Int) -> Selection {
+  claim selects(result, @values(), each => each == value)
 
-pub fn PackedInts.at_least(self, low: Int) -> Selection { @between(low, Int.max_value()) }
+  @between(value, value)
+}
 
-pub fn PackedInts.at_most(self, high: Int) -> Selection { @between(0, high) }
+pub fn PackedInts.at_least(self, low: Int) -> Selection {
+  claim selects(result, @values(), value => value >= low)
 
-pub fn PackedInts.below(self, limit: Int) -> Selection { @at_least(limit).complement() }
+  @between(low, Int.max_value())
+}
 
-pub fn PackedInts.above(self, limit: Int) -> Selection { @at_most(limit).complement() }
+pub fn PackedInts.at_most(self, high: Int) -> Selection {
+  claim selects(result, @values(), value => value <= high)
+
+  @between(0, high)
+}
+
+pub fn PackedInts.below(self, limit: Int) -> Selection {
+  claim selects(result, @values(), value => value < limit)
+
+  @at_least(limit).complement()
+}
+
+pub fn PackedInts.above(self, limit: Int) -> Selection {
+  claim selects(result, @values(), value => value > limit)
+
+  @at_most(limit).complement()
+}
 
 // Selects the positions at which two arrays have the same value.
 pub fn PackedInts.matching(self, other: PackedInts) -> Selection {
   require other.size == @size
 
+  claim result.size == @size
+  claim every at in 0..@size { result.contains(at) == (@values()[at] == other.values()[at]) }
+
   pair = Pair.new(self, other, common_layout(self, other))
-  selection.by_segment(
+  bitmaps = segments.map(
     @size,
     (i, size) => scan.equal(pair.layout, pair.first(i, size), pair.second(i, size), size),
   )
+  selection.of_bitmaps(bitmaps, @size)
 }
 
 // Adds two arrays position by position, and stops each sum at `cap`. By default, that's the largest
@@ -376,4 +403,10 @@ pub spec fn widens_as_needed(before: Int, after: Int, values: [Int]) -> Bool {
   after >= before
     and (every value in values { value >= 0 and value.bit_width() <= after })
     and (after == before or any value in values { value >= 0 and value.bit_width() == after })
+}
+
+// Whether a selection has the positions of the values that pass a test, and no others.
+pub spec fn selects(selected: Selection, values: [Int], passes: fn(Int) -> Bool) -> Bool {
+  selected.size == values.size
+    and every at, value in values { selected.contains(at) == passes(value) }
 }

@@ -1,7 +1,7 @@
 // A set of one segment's positions, at one bit each.
 //
 // Its layout doesn't depend on any lane width, so one array's matches can select from another.
-part proofs/bitmap
+part proofs/bitmap, proofs/listing
 
 import masks
 import cpu/simd512
@@ -20,6 +20,11 @@ pub type Bitmap { rows: List<Row>, pub readonly count: Size }
 Bitmap is Equal
 
 pub spec fn Bitmap.contains(self, at: Int) -> Bool { is_set(@rows, at) }
+
+// Its positions in rising order, for a segment that begins at `start`.
+pub spec fn Bitmap.positions(self, start: Int) -> [Int] {
+  members(@rows, start, @rows.size * positions_per_row)
+}
 
 // Whether it has the rows for a segment of this size, and no position beyond that.
 pub spec fn Bitmap.fits(self, size: Int) -> Bool {
@@ -151,32 +156,69 @@ const burst = 4
 pub simd fn Bitmap.list(self, start: Size, edit positions: [Int]) {
   require positions.size == @count
 
+  claim positions == @positions(start)
+
   var done: Size = 0
   for index, row in @rows {
-    for part, part_bits in in_order(row) {
-      first = start + index * positions_per_row + part * 64
-      end = done + part_bits.count_ones()
-      var bits = part_bits
+    invariant done <= positions.size
+    invariant positions[..done] == members(@rows, start, index * positions_per_row)
 
-      // What a burst writes beyond `end` is replaced by the next words' positions.
-      while done < end and done + burst <= positions.size {
-        for at in 0..burst {
-          positions[done + at] = first + masks.first_set_bit(bits)
-          bits = masks.clear_first_set_bit(bits)
-        }
+    for part, bits in in_order(row) {
+      invariant done <= positions.size
+      invariant positions[..done] == members(@rows, start, index * positions_per_row + part * 64)
 
-        done += burst
-      }
-
-      while bits != 0 {
-        positions[done] = first + masks.first_set_bit(bits)
-        bits = masks.clear_first_set_bit(bits)
-        done += 1
-      }
-
-      done = end
+      offset = index * positions_per_row + part * 64
+      proof listing_word(@rows, start, offset, bits, 64)
+      done = list_word(bits, start + offset, edit positions, done)
     }
   }
+}
+
+// Lists a word's bits from `positions[start]` on, and returns where they end. Bit 0 stands for the
+// position `first`.
+inline fn list_word(word: u64, first: Int, edit positions: [Int], start: Size) -> Size {
+  proved require start <= positions.size
+
+  claim result <= positions.size
+  claim positions[..result] == (old positions)[..start] + set_bits(word, first, 1, 64)
+
+  end = start + word.count_ones()
+  var bits = word, done = start
+
+  // What a burst writes beyond `end` is replaced by the next words' positions.
+  while done < end and done + burst <= positions.size {
+    invariant bits == cleared(word, done - start)
+    invariant has_listed(word, first, old positions, positions, start, done)
+
+    for at in 0..burst {
+      invariant bits == cleared(word, done + at - start)
+      invariant has_listed(word, first, old positions, positions, start, done + at)
+
+      positions[done + at] = first + masks.first_set_bit(bits)
+      bits = masks.clear_first_set_bit(bits)
+    }
+
+    done += burst
+  }
+
+  while bits != 0 {
+    invariant bits == cleared(word, done - start)
+    invariant has_listed(word, first, old positions, positions, start, done)
+
+    positions[done] = first + masks.first_set_bit(bits)
+    bits = masks.clear_first_set_bit(bits)
+    done += 1
+  }
+
+  proof {
+    counting_word(word, first, 1, 64)
+    clearing(word, first, done - start)
+    prove every i in start..end { positions[i] == set_bits(word, first, 1, 64)[i - start] } by {
+      clearing(word, first, i - start)
+    }
+  }
+
+  end
 }
 
 // Rearranges a row so that bit b of its word w stands for its position 64 * w + b.
@@ -184,6 +226,12 @@ pub simd fn Bitmap.list(self, start: Size, edit positions: [Int]) {
 // Call the four bits of a word's number k3 to k0, and the six of a group's g5 to g0. The comments
 // say what picks the word, and then what picks the bit in it.
 inline fn in_order(row: Row) -> Row {
+  claim every w in 0..16 {
+    every b in 0..64 {
+      has_bit(result[w], b) == has_bit(row[b % 16], 4 * w + b / 16)
+    }
+  } by bits
+
   var bits = exchanged(row, 1, 1)
   bits = exchanged(bits, 2, 2)
   bits = exchanged(bits, 4, 4)

@@ -1,47 +1,91 @@
 // A set of an array's positions, as a bitmap for each of its segments.
+part proofs/selection
+
 import parallel
 import ./bitmap { Bitmap }
 import ./segments { SegmentSize }
 
 // `size` is the size of the array.
 pub type Selection { bitmaps: List<Bitmap>, pub readonly size: Size }
+  claim is_selection(@bitmaps, @size)
 
 Selection is Equal
+
+// Whether there's a bitmap for each segment, and none has a position past the array's end.
+pub spec fn is_selection(bitmaps: [Bitmap], size: Int) -> Bool {
+  bitmaps.size == segments.part_count(size)
+    and every i, part in bitmaps { part.fits(segments.part_size(i, size)) }
+}
+
+// Whether a position is selected. The claims below are all in terms of this.
+pub spec fn Selection.contains(self, position: Int) -> Bool {
+  0 <= position < @size
+    and @bitmaps[position / segments.full_size].contains(position % segments.full_size)
+}
+
+// The selected positions, found one at a time.
+pub spec fn Selection.members(self) -> [Int] { range_list(0, @size).filter(at => @contains(at)) }
 
 // Selects the given positions, in any order, of an array that has `size` values.
 pub fn Selection.of(size: Size, positions: [Int]) -> Selection {
   require positions.all(position => 0 <= position < size)
 
-  var selected = by_segment(size, (_, segment_size) => Bitmap.empty(segment_size))
-  for position in positions {
+  claim result.size == size and every at in 0..size { result.contains(at) == positions.has(at) }
+
+  var selected =
+    of_bitmaps(segments.map(size, (_, segment_size) => Bitmap.empty(segment_size)), size)
+  for _done, position in positions {
+    invariant is_selection(selected.bitmaps, size)
+    invariant every at in 0..size { selected.contains(at) == positions[.._done].has(at) }
+
     selected.bitmaps[segments.index_of(position)].add(segments.offset_of(position))
   }
 
   selected
 }
 
-// Makes a selection from `bitmap_of(index, segment_size)` for each segment. This and the next
+// Makes a selection from a bitmap for each segment. This and the next
 // function aren't methods, since the package's users could call those.
-pub inline fn by_segment(size: Size, bitmap_of: pure fn(Size, SegmentSize) -> Bitmap) -> Selection {
-  Selection { bitmaps: segments.map(size, bitmap_of), size }
+pub inline fn of_bitmaps(take bitmaps: List<Bitmap>, size: Size) -> Selection {
+  proved require is_selection(bitmaps, size)
+
+  Selection { bitmaps, size }
 }
 
 pub inline fn bitmaps_of(selected: Selection) -> [Bitmap] { selected.bitmaps }
 
 pub fn Selection.has(self, position: Int) -> Bool {
+  claim result == @contains(position)
+
   0 <= position < @size and @bitmaps[segments.index_of(position)].has(segments.offset_of(position))
 }
 
 // How many positions are selected.
-pub fn Selection.count(self) -> Int { @bitmaps.sum(part => part.count) }
+pub fn Selection.count(self) -> Int {
+  claim result == @members().size by { counting(self, @bitmaps.size) }
+
+  @bitmaps.sum(part => part.count)
+}
 
 // The selected positions, in rising order.
 pub fn Selection.positions(self) -> List<Int> {
-  var bounds: List<Int> = [0]
-  for index, part in @bitmaps { bounds.push(bounds[index] + part.count) }
+  claim result == @members()
 
+  var bounds: List<Int> = [0]
+  for index, part in @bitmaps {
+    invariant bounds.size == index + 1
+      and every i, bound in bounds { bound == @members_before(i).size }
+
+    proof next_segment(self, index)
+    bounds.push(bounds[index] + part.count)
+  }
+
+  prove @members() == @members_before(@bitmaps.size)
   var positions = List.filled(@count(), 0)
   parallel.parts(edit positions, bounds, (index, edit part) => {
+    invariant @members_before(index).is_prefix_of(positions)
+
+    proof next_segment(self, index)
     @bitmaps[index].list(index * segments.full_size, edit part)
   })
 
@@ -52,6 +96,11 @@ pub fn Selection.positions(self) -> List<Int> {
 pub fn Selection.intersection(take self, other: Selection) -> Selection {
   require other.size == @size
 
+  claim result.size == @size
+  claim every at in 0..@size {
+    result.contains(at) == (@contains(at) and other.contains(at))
+  }
+
   @bitmaps.parallel_each((index, edit part) => part.intersect(other.bitmaps[index]))
   self
 }
@@ -60,12 +109,17 @@ pub fn Selection.intersection(take self, other: Selection) -> Selection {
 pub fn Selection.union(take self, other: Selection) -> Selection {
   require other.size == @size
 
+  claim result.size == @size
+  claim every at in 0..@size { result.contains(at) == (@contains(at) or other.contains(at)) }
+
   @bitmaps.parallel_each((index, edit part) => part.unite(other.bitmaps[index]))
   self
 }
 
 // The array's positions that aren't selected.
 pub fn Selection.complement(take self) -> Selection {
+  claim result.size == @size and every at in 0..@size { result.contains(at) != @contains(at) }
+
   size = @size
   @bitmaps.parallel_each((index, edit part) => part.invert(segments.size_of(index, size)))
   self

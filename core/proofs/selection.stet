@@ -1,0 +1,36 @@
+// From each segment's bitmap to the whole selection.
+part of selection
+
+// The selected positions of the first `count` segments.
+spec fn Selection.members_before(self, count: Int) -> [Int] {
+  opaque
+
+  range_list(0, min(count * segments.full_size, @size)).filter(at => @contains(at))
+}
+
+proof fn next_segment(selected: Selection, index: Int) {
+  require 0 <= index < selected.bitmaps.size
+
+  spec start = index * segments.full_size
+  spec part = selected.bitmaps[index]
+  claim selected.members_before(index + 1) == selected.members_before(index) + part.positions(start)
+  claim part.positions(start).size == part.count
+
+  size = segments.part_size(index, selected.size)
+  bitmap.listing_stretch(part, start, size, at => selected.contains(at))
+  range_list_join(0, start, start + size)
+  unfold selected.members_before(index)
+  unfold selected.members_before(index + 1)
+}
+
+proof fn counting(selected: Selection, count: Int) {
+  require 0 <= count <= selected.bitmaps.size
+  decreases count
+
+  claim selected.bitmaps[..count].sum(part => part.count) == selected.members_before(count).size
+
+  if count > 0 {
+    counting(selected, count - 1)
+    next_segment(selected, count - 1)
+  }
+}
