@@ -1,10 +1,7 @@
 // Adds up a segment's lanes, a word at a time.
-//
-// A lane has no room for a long sum, so the odd and the even lanes are summed apart. That gives
-// each a *field* of two lanes, in which a run of many rows can be summed. The fields are only taken
-// apart at the end of each run.
 import cpu/simd512
 import ./bitmap { Bitmap }
+import ./run { Run }
 import ./storage { Place, Row, columns, zero_row }
 import ./word { Layout }
 
@@ -69,38 +66,31 @@ inline fn sum_lanes(
     return totals.sum()
   }
 
-  // A lane that has its word to itself is summed as two halves.
-  split = min(layout.stride(), 32)
+  split = run.split_of(layout)
   even_lanes = layout.even_lanes()
-
-  // A value is below 2^(split - 1), so a field of 2 * split bits has room for this many.
-  run_rows = 2 << split
-  run_blocks = run_rows / layout.stride()
+  run_blocks = run.most_rows(layout) / layout.stride()
   for run_start in 0..block_count by run_blocks {
-    // The top lane may have no room above it, so all but the lowest lane move down one.
-    var words = zero_row, upper = zero_row, odd = zero_row
+    var sums = Run {}
     run_end = min(run_start + run_blocks, block_count)
-    each_kept_row(layout, rows, run_start, run_end, bits_of, keep, row => {
-      for k in 0..columns {
-        words[k] +%= row[k]
-        upper[k] +%= row[k] >> split
-        odd[k] +%= (row[k] >> split) & even_lanes
-      }
-    })
-
-    // The sum of whole words may have wrapped, but what the lowest lanes gave it hasn't.
-    for k in 0..columns { totals[k] +%= words[k] -% (upper[k] <<% split) }
+    each_kept_row(
+      layout,
+      rows,
+      run_start,
+      run_end,
+      bits_of,
+      keep,
+      row => sums.add(split, even_lanes, row),
+    )
 
     // Halves have room for a whole segment, so this is their only run.
-    if layout.stride() > split { return i128(totals.sum()) + i128(upper.sum()) * (1 << 32) }
-
-    field = u64.max_value() >> (64 - 2 * split)
-    for shift in 0..64 - split by 2 * split {
-      for k in 0..columns {
-        even = (upper[k] -% odd[k]) >> split
-        totals[k] +%= ((odd[k] >> shift) & field) +% ((even >> shift) & field)
-      }
+    if layout.width >= 32 {
+      var total = i128(0)
+      for k in 0..columns { total += sums.sum_of_halves(k) }
+      return total
     }
+
+    in_run = sums.field_sums(layout)
+    for k in 0..columns { totals[k] +%= in_run[k] }
   }
 
   totals.sum()

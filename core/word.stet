@@ -42,9 +42,9 @@ pub inline fn Layout.largest(self) -> Value {
 
 const ones_by_width: List<u64> = List.filled_by(max_width + 1, width => ones_every(width + 1))
 
-fn ones_every(stride: Int) -> u64 {
+fn ones_every(stride: Int, lanes: Int = 1) -> u64 {
   var ones = u64(0)
-  for lane in 0..64 / stride { ones |= u64(1) << (lane * stride) }
+  for lane in 0..64 / stride by lanes { ones |= u64(1) << (lane * stride) }
   ones
 }
 
@@ -87,12 +87,11 @@ pub inline fn between(word: u64, lows: u64, highs: u64, guards: u64) -> u64 {
 // such a lane, and only a lane of 0 is at most 0.
 pub inline fn equal(a: u64, b: u64, guards: u64) -> u64 { at_least(0, a ^ b, guards) }
 
+const even_ones_by_width: List<u64> =
+  List.filled_by(max_width + 1, width => ones_every(width + 1, lanes: 2))
+
 // The value bits of lanes 0, 2, 4 and so on.
-pub fn Layout.even_lanes(self) -> u64 {
-  var bits = u64(0)
-  for lane in 0..@lane_count() by 2 { bits |= u64(@largest()) << (lane * @stride()) }
-  bits
-}
+pub fn Layout.even_lanes(self) -> u64 { @mask_of(even_ones_by_width[@width]) }
 
 // Turns each lane that holds 1 into a mask of its value bits. The other lanes have to hold 0.
 pub inline fn Layout.mask_of(self, flags: u64) -> u64 { (flags <<% @width) -% flags }
