@@ -5,6 +5,7 @@ pub module
 
 import parallel
 import ./core/add
+import ./core/proofs/sums as sum_laws
 import ./core/scan
 import ./core/segments { SegmentSize }
 import ./core/selection
@@ -233,19 +234,35 @@ pub fn PackedInts.saturating_add(self, other: PackedInts, cap: Cap? = none) -> P
 
 // Adds up all the values. No total is too large for an i128.
 pub fn PackedInts.total(self) -> i128 {
-  segments.map(@size, (i, _) => total.of_all(@layout, @segments[i])).sum()
+  claim result == @values().sum()
+
+  totals = segments.map(@size, (i, size) => total.of_all(@layout, @segments[i], size))
+  prove every i in 0..totals.size { totals[i] == sum_laws.piece(@values(), i).sum() } by {
+    prove sum_laws.piece(@values(), i)
+      == total.terms_of(@layout, @segments[i], segments.part_size(i, @size), none)
+  }
+
+  proof sum_laws.by_segment(@values(), totals, totals.size)
+  totals.sum()
 }
 
 // Adds up the values at the selected positions.
 pub fn PackedInts.total_at(self, selected: Selection) -> i128 {
   require selected.size == @size
 
-  segments
-    .map(
-      @size,
-      (i, _) => total.of_selected(@layout, @segments[i], selection.bitmaps_of(selected)[i]),
-    )
-    .sum()
+  spec terms = range_list(0, @size).map(at => if selected.contains(at) { @values()[at] } else { 0 })
+  claim result == terms.sum()
+
+  bitmaps = selection.bitmaps_of(selected)
+  totals =
+    segments.map(@size, (i, size) => total.of_selected(@layout, @segments[i], size, bitmaps[i]))
+  prove every i in 0..totals.size { totals[i] == sum_laws.piece(terms, i).sum() } by {
+    prove sum_laws.piece(terms, i)
+      == total.terms_of(@layout, @segments[i], segments.part_size(i, @size), bitmaps[i])
+  }
+
+  proof sum_laws.by_segment(terms, totals, totals.size)
+  totals.sum()
 }
 
 fn common_layout(a: PackedInts, b: PackedInts) -> Layout {

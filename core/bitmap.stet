@@ -96,6 +96,8 @@ pub fn Bitmap.has(self, offset: Offset) -> Bool {
 
 // Returns the bits of 64 groups, starting with the given one.
 pub inline fn Bitmap.bits_from(self, group: Size) -> Row {
+  claim @has_bits(result, group, 64)
+
   @rows.prefetch(group / 64 + 4)
   first = @rows[group / 64]
   second = if group / 64 + 1 < @rows.size { @rows[group / 64 + 1] } else { zero_row }
@@ -105,6 +107,12 @@ pub inline fn Bitmap.bits_from(self, group: Size) -> Row {
   // The second row takes two shifts, since one can't be by 64.
   for k in 0..columns {
     bits[k] = (first[k] >> shift) | ((second[k] <<% 1) <<% (63 - shift))
+  }
+
+  prove every k in 0..columns {
+    every b in 0..64 { has_bit(bits[k], b) == @contains((group + b) * columns + k) }
+  } by {
+    straddling(first[k], second[k], shift, b)
   }
 
   bits
@@ -131,22 +139,59 @@ simd fn count_ones(rows: [Row]) -> Size {
   counts.sum()
 }
 
-// Visits the selected positions in no particular order. It's quick if few words have any.
-pub inline fn Bitmap.each_unordered(self, visit: fn(Offset)) {
+// Maps the selected positions in no particular order. It's quick if few words have any.
+pub inline fn Bitmap.map_unordered<T: Plain>(self, convert: pure fn(Offset) -> T) -> List<T> {
+  claim result.size == @unordered().size
+  claim every i, at in @unordered() {
+    0 <= at < segments.full_size and identical(result[i], convert(at))
+  }
+
+  var items = List<T>()
+  items.reserve_exact(@count)
+  spec var done: List<Int> = []
   for index, row in @rows {
+    invariant done == by_word(@rows, index * columns)
+    invariant items.size == done.size and every i, at in done {
+      0 <= at < segments.full_size and identical(items[i], convert(at))
+    }
+
     storage.read_ahead(@rows, index)
     var words = u64(masks.bitmask_x16(k => row[k] != 0))
+    spec var next = 0
     while words != 0 {
+      invariant 0 <= next <= columns and done == by_word(@rows, index * columns + next)
+      invariant every k in 0..64 { has_bit(words, k) == (next <= k < columns and row[k] != 0) }
+      invariant items.size == done.size and every i, at in done {
+        0 <= at < segments.full_size and identical(items[i], convert(at))
+      }
+
       k = masks.first_set_bit(words)
+      first = index * positions_per_row + k
+      proof skipping(@rows, index, next, k)
       var bits = row[k]
       while bits != 0 {
-        visit(index * positions_per_row + masks.first_set_bit(bits) * columns + k)
+        invariant done + set_bits(bits, first, columns, 64)
+          == by_word(@rows, index * columns + k + 1)
+        invariant items.size == done.size and every i, at in done {
+          0 <= at < segments.full_size and identical(items[i], convert(at))
+        }
+
+        proof lowest_bit(bits, first, columns, 64)
+        offset = first + masks.first_set_bit(bits) * columns
+        items.push(convert(offset))
+        spec done = done + [offset]
         bits = masks.clear_first_set_bit(bits)
       }
 
+      proof lowest_bit(0, first, columns, 64)
+      spec next = k + 1
       words = masks.clear_first_set_bit(words)
     }
+
+    proof skipping(@rows, index, next, columns)
   }
+
+  items
 }
 
 // `list` writes this many positions at a time, which saves most of its unpredictable branches.

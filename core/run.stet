@@ -33,11 +33,7 @@ pub spec fn Run.holds(self, layout: Layout, k: Int, count: Int, sum: Int) -> Boo
 }
 
 pub inline fn Run.add(edit self, split: Shift, even_lanes: u64, row: Row) {
-  claim every k in 0..columns {
-    @words[k] == (old @words)[k] +% row[k]
-      and @upper[k] == (old @upper)[k] +% (row[k] >> split)
-      and @odd[k] == (old @odd)[k] +% ((row[k] >> split) & even_lanes)
-  }
+  claim @has_added(old self, split, even_lanes, row)
 
   for k in 0..columns {
     @words[k] +%= row[k]

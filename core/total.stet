@@ -1,122 +1,221 @@
 // Adds up a segment's lanes, a word at a time.
+part proofs/total
+
 import cpu/simd512
 import ./bitmap { Bitmap }
+import ./proofs/sums { strided, term }
 import ./run { Run }
-import ./storage { Place, Row, columns, zero_row }
-import ./word { Layout }
+import ./segments { Offset, SegmentSize }
+import ./storage {
+  Place, Row, block_groups, columns, is_clean_row, is_segment, position_of, stored, zero_row,
+}
+import ./word { Layout, is_clean, lane, starts_lane, value_mask }
 
-pub simd fn of_all(layout: Layout, rows: [Row]) -> i128 {
-  simd512.enable()
-  sum_lanes(layout, rows, _ => zero_row, (packed, _) => packed)
+// What each position adds to a total: its value if it's selected, and otherwise 0. With no bitmap,
+// they're all selected.
+pub spec fn terms_of(layout: Layout, rows: [Row], size: Int, selected: Bitmap?) -> [Int] {
+  opaque
+
+  claim result.size == max(size, 0)
+  claim every at, value in result { value == kept(selected, at, stored(layout, rows, at)) }
+
+  range_list(0, size).map(at => kept(selected, at, stored(layout, rows, at)))
 }
 
-pub fn of_selected(layout: Layout, rows: [Row], selected: Bitmap) -> i128 {
+pub spec fn kept(selected: Bitmap?, at: Int, value: Int) -> Int {
+  if selected is some(part) and not part.contains(at) { 0 } else { value }
+}
+
+pub simd fn of_all(layout: Layout, rows: [Row], size: SegmentSize) -> i128 {
+  claim if is_segment(layout, rows, size) { result == terms_of(layout, rows, size, none).sum() }
+
+  simd512.enable()
+  sum_lanes(layout, rows, size, none)
+}
+
+pub fn of_selected(layout: Layout, rows: [Row], size: SegmentSize, selected: Bitmap) -> i128 {
+  claim if is_segment(layout, rows, size) and selected.fits(size) {
+    result == terms_of(layout, rows, size, selected).sum()
+  }
+
   // Fetching two values takes about as long as scanning three rows.
   if selected.count * 3 < rows.size * 2 {
-    of_few(layout, rows, selected)
+    of_few(layout, rows, size, selected)
   } else {
-    of_many(layout, rows, selected)
+    of_many(layout, rows, size, selected)
   }
 }
 
 // Reads only the words that hold a selected value. It asks for them all before it waits for any.
-simd fn of_few(layout: Layout, rows: [Row], selected: Bitmap) -> i128 {
-  var lanes = List<Lane>()
-  lanes.reserve_exact(selected.count)
-  selected.each_unordered(offset => {
-    place = Place.of_group(layout, offset / columns)
-    rows[place.row()].prefetch(offset % columns)
-    lanes.push(Lane { row: u32(place.row()), column: u8(offset % columns), shift: u8(place.shift) })
-  })
+simd fn of_few(layout: Layout, rows: [Row], _size: SegmentSize, selected: Bitmap) -> i128 {
+  spec terms = terms_of(layout, rows, _size, selected)
+  claim if is_segment(layout, rows, _size) and selected.fits(_size) { result == terms.sum() }
 
-  lanes.sum(lane => i128(layout.lane_at(rows[lane.row][lane.column], lane.shift)))
+  lanes = selected.map_unordered(offset => Lane.requested(layout, rows, offset))
+  spec offsets = selected.unordered()
+  proof bitmap.summing(selected, terms)
+
+  var total = i128(0)
+  for _done, found in lanes {
+    invariant if selected.fits(_size) { total == offsets[.._done].sum(at => term(terms, at)) }
+
+    prove found.is_of(layout, offsets[_done])
+    total += layout.lane_at(rows[found.row][found.column], found.shift)
+  }
+
+  total
 }
 
 type Lane { row: u32, column: u8, shift: u8 }
 
-simd fn of_many(layout: Layout, rows: [Row], selected: Bitmap) -> i128 {
-  simd512.enable()
-  groups = storage.groups_per_block(layout)
-  ones = layout.ones()
-  sum_lanes(
-    layout,
-    rows,
-    block => selected.bits_from(block * groups),
-    (packed, bits) => packed & layout.mask_of(bits & ones),
-  )
+spec fn Lane.is_of(self, layout: Layout, at: Int) -> Bool {
+  at >= 0
+    and @row == storage.row_of(layout, at / columns)
+    and @column == at % columns
+    and @shift == storage.shift_of(layout, at / columns)
 }
 
-// `bits_of(block)` gives a bit for each of a block's values. `keep(packed, bits)` clears the lanes
-// of a word that shouldn't count, and finds each lane's bit at that lane's shift.
+// Finds a position's lane, and starts to fetch its word.
+inline fn Lane.requested(layout: Layout, rows: [Row], offset: Offset) -> Lane {
+  claim result.is_of(layout, offset)
+
+  place = Place.of_group(layout, offset / columns)
+  if rows.get(place.row()) is some(row) { row.prefetch(offset % columns) }
+  Lane { row: u32(place.row()), column: u8(offset % columns), shift: u8(place.shift) }
+}
+
+simd fn of_many(layout: Layout, rows: [Row], size: SegmentSize, selected: Bitmap) -> i128 {
+  claim if is_segment(layout, rows, size) { result == terms_of(layout, rows, size, selected).sum() }
+
+  simd512.enable()
+  sum_lanes(layout, rows, size, selected)
+}
+
 inline fn sum_lanes(
   layout: Layout,
   rows: [Row],
-  bits_of: fn(Int) -> Row,
-  keep: fn(u64, u64) -> u64,
+  size: SegmentSize,
+  selected: read Bitmap?,
 ) -> i128 {
+  spec terms = terms_of(layout, rows, size, selected)
+  spec is_sound = is_segment(layout, rows, size)
+  claim if is_sound { result == terms.sum() }
+
   block_count = rows.size / layout.stride()
-  var totals = zero_row
+  proof if is_sound { all_blocks(layout, terms, size, block_count) }
 
-  // One-bit lanes would have very short runs, and their total is just a count of bits.
+  // One-bit lanes would have very short runs, and their total is just a count of bits. Halves have
+  // room for a whole segment.
   if layout.width == 1 {
-    each_kept_row(Layout { width: 1 }, rows, 0, block_count, bits_of, keep, row => {
-      for k in 0..columns { totals[k] +%= u64(row[k].count_ones()) }
-    })
-
-    return totals.sum()
+    counts = sum_blocks(Layout { width: 1 }, rows, size, selected, 0, block_count).words
+    proof if is_sound { all_columns(layout, terms, block_count, counts) }
+    return counts.sum()
   }
 
-  split = run.split_of(layout)
-  even_lanes = layout.even_lanes()
-  run_blocks = run.most_rows(layout) / layout.stride()
-  for run_start in 0..block_count by run_blocks {
-    var sums = Run {}
-    run_end = min(run_start + run_blocks, block_count)
-    each_kept_row(
-      layout,
-      rows,
-      run_start,
-      run_end,
-      bits_of,
-      keep,
-      row => sums.add(split, even_lanes, row),
-    )
+  if layout.width >= 32 {
+    halves = sum_blocks(layout, rows, size, selected, 0, block_count)
+    var total = i128(0)
+    for k in 0..columns {
+      invariant if is_sound { total == first_columns(layout, terms, block_count, k) }
 
-    // Halves have room for a whole segment, so this is their only run.
-    if layout.width >= 32 {
-      var total = i128(0)
-      for k in 0..columns { total += sums.sum_of_halves(k) }
-      return total
+      proof if is_sound {
+        run.reading_out(layout, halves, k, rows.size, column_sum(layout, terms, k, rows.size))
+      }
+
+      total += halves.sum_of_halves(k)
     }
 
-    in_run = sums.field_sums(layout)
-    for k in 0..columns { totals[k] +%= in_run[k] }
+    return total
   }
 
+  run_blocks = run.most_rows(layout) / layout.stride()
+  var totals = zero_row, start = 0
+  while start < block_count {
+    invariant 0 <= start <= block_count
+    invariant if is_sound {
+      every k in 0..columns {
+        totals[k] == column_sum(layout, terms, k, first_row(layout, start))
+      }
+    }
+
+    end = min(start + run_blocks, block_count)
+    proof run_fits(layout, start, end)
+    in_run = sum_blocks(layout, rows, size, selected, start, end)
+    run_totals = in_run.field_sums(layout)
+    proof if is_sound {
+      ending_run(layout, terms, in_run, first_row(layout, start), first_row(layout, end))
+    }
+
+    for k in 0..columns { totals[k] +%= run_totals[k] }
+    start = end
+  }
+
+  proof if is_sound { all_columns(layout, terms, block_count, totals) }
   totals.sum()
 }
 
-// Visits the rows of the blocks from `start` up to `end`, with just the lanes that count.
-inline fn each_kept_row(
+// Sums the selected lanes of the blocks from `start` up to `end`, as one run. If the lanes have one
+// bit, its `words` are plain counts.
+inline fn sum_blocks(
   layout: Layout,
   rows: [Row],
+  _size: SegmentSize,
+  selected: read Bitmap?,
   start: Size,
   end: Size,
-  bits_of: fn(Int) -> Row,
-  keep: fn(u64, u64) -> u64,
-  visit: fn(Row),
-) {
+) -> Run {
+  spec terms = terms_of(layout, rows, _size, selected)
+  spec from = first_row(layout, start)
+  spec is_sound = is_segment(layout, rows, _size) and is_short_enough(layout, start, end)
+  claim if is_sound {
+    has_summed(layout, terms, result, from, first_row(layout, end))
+  }
+
+  (split, even_lanes, ones) = (run.split_of(layout), layout.even_lanes(), layout.ones())
+  groups = storage.groups_per_block(layout)
+  proof starting_run(layout, terms, from)
+  var sum = Run {}
   for block in start..end {
-    var bits = bits_of(block)
-    for index in block * layout.stride()..(block + 1) * layout.stride() {
-      storage.read_ahead(rows, index)
-      var row = copy rows[index]
-      for k in 0..columns {
-        row[k] = keep(row[k], bits[k])
-        bits[k] >>= 1
+    invariant if is_sound {
+      has_summed(layout, terms, sum, from, first_row(layout, block))
+    }
+
+    proof if is_sound { within_run(layout, start, block, end) }
+    var bits = if selected is some(part) { part.bits_from(block * groups) } else { zero_row }
+    first = block * layout.stride()
+    for index in first..first + layout.stride() {
+      invariant if is_sound { has_summed(layout, terms, sum, from, index) }
+      invariant if selected is some(part) {
+        part.has_bits(bits, block * groups + index - first, 64 - (index - first))
       }
 
-      visit(row)
+      storage.read_ahead(rows, index)
+      var row = copy rows[index]
+      spec (before, row_bits) = (sum, bits)
+      if selected is not none {
+        for k in 0..columns {
+          row[k] &= layout.mask_of(bits[k] & ones)
+          bits[k] >>= 1
+        }
+      }
+
+      if layout.width == 1 {
+        for k in 0..columns { sum.words[k] +%= u64(row[k].count_ones()) }
+      } else {
+        sum.add(split, even_lanes, row)
+      }
+
+      proof if selected is some(part) {
+        bitmap.shifting(part, row_bits, bits, block * groups + index - first, 64 - (index - first))
+      }
+
+      proof if is_sound {
+        storage.row_in_block(layout, first, index - first)
+        keeping_row(layout, rows, _size, selected, index, row_bits, 64 - (index - first), row)
+        adding_row(layout, terms, before, sum, from, index, row)
+      }
     }
   }
+
+  sum
 }

@@ -159,3 +159,33 @@ proof fn counting_one_more(before: [Row], after: [Row], added: Int, end: Int) {
 
   if end > 0 { counting_one_more(before, after, added, end - 1) }
 }
+
+// Whether the lowest `count` bits of each word are those of the groups from `group` on.
+pub spec fn Bitmap.has_bits(self, bits: Row, group: Int, count: Int) -> Bool {
+  every k in 0..columns {
+    every b in 0..count { has_bit(bits[k], b) == @contains((group + b) * columns + k) }
+  }
+}
+
+proof fn straddling(first: u64, second: u64, shift: Int, bit: Int) {
+  require 0 <= shift < 64, 0 <= bit < 64
+
+  claim has_bit((first >> shift) | ((second <<% 1) <<% (63 - shift)), bit)
+    == if bit + shift < 64 {
+      has_bit(first, bit + shift)
+    } else {
+      has_bit(second, bit + shift - 64)
+    } by bits
+}
+
+pub proof fn shifting(part: Bitmap, before: Row, after: Row, group: Int, count: Int) {
+  require count <= 64,
+    part.has_bits(before, group, count),
+    every k in 0..columns { after[k] == before[k] >> 1 }
+
+  claim part.has_bits(after, group + 1, count - 1)
+
+  prove every k in 0..columns {
+    every b in 0..63 { has_bit(after[k], b) == has_bit(before[k], b + 1) }
+  }
+}

@@ -34,16 +34,21 @@ spec fn has_listed(
   }
 }
 
-proof fn lowest_bit(bits: u64, first: Int, end: Int) {
+proof fn lowest_bit(bits: u64, first: Int, step: Int, end: Int) {
   require 0 <= end <= 64
   decreases end
 
   spec lowest = masks.first_set_bit(bits)
-  spec rest = set_bits(masks.clear_first_set_bit(bits), first, 1, end)
-  claim if lowest < end { set_bits(bits, first, 1, end) == [first + lowest] + rest }
-  claim if lowest >= end { set_bits(bits, first, 1, end).size == 0 and rest.size == 0 }
+  spec rest = set_bits(masks.clear_first_set_bit(bits), first, step, end)
+  claim if lowest < end {
+    set_bits(bits, first, step, end) == [first + lowest * step] + rest
+  }
 
-  if end > 0 { lowest_bit(bits, first, end - 1) }
+  claim if lowest >= end {
+    set_bits(bits, first, step, end).size == 0 and rest.size == 0
+  }
+
+  if end > 0 { lowest_bit(bits, first, step, end - 1) }
 }
 
 proof fn clearing(bits: u64, first: Int, count: Int) {
@@ -59,11 +64,11 @@ proof fn clearing(bits: u64, first: Int, count: Int) {
 
   if count > 0 {
     clearing(bits, first, count - 1)
-    lowest_bit(cleared(bits, count - 1), first, 64)
+    lowest_bit(cleared(bits, count - 1), first, 1, 64)
   }
 
   prove set_bits(cleared(bits, count), first, 1, 64) == all[min(count, all.size)..]
-  lowest_bit(cleared(bits, count), first, 64)
+  lowest_bit(cleared(bits, count), first, 1, 64)
 }
 
 proof fn listing_word(rows: [Row], start: Int, offset: Int, bits: u64, end: Int) {
@@ -95,4 +100,34 @@ pub proof fn listing_stretch(part: Bitmap, start: Int, size: Int, is_chosen: fn(
   prove every n in size..end + 1 {
     members(part.rows, start, n) == members(part.rows, start, size)
   }
+}
+
+// The selected positions, in the order that `map_unordered` takes them.
+pub spec fn Bitmap.unordered(self) -> [Int] { by_word(@rows, @rows.size * columns) }
+
+// That order has each selected position once, so it gives the same sums as any other.
+pub proof fn summing(part: Bitmap, terms: [Int]) {
+  require every at, value in terms { part.contains(at) or value == 0 }
+
+  claim every at in part.unordered() { part.contains(at) }
+  claim if part.fits(terms.size) {
+    part.unordered().sum(at => sums.term(terms, at)) == terms.sum()
+  }
+
+  words_list_members(part.rows, part.rows.size * columns)
+  summing_rows(part.rows, part.rows.size, terms)
+  sums.in_order(terms, part.rows.size * positions_per_row)
+}
+
+proof fn skipping(rows: [Row], index: Int, from: Int, to: Int) {
+  require 0 <= index < rows.size,
+    0 <= from <= to <= columns,
+    every k in from..to { rows[index][k] == 0 }
+  decreases to
+
+  claim by_word(rows, index * columns + to) == by_word(rows, index * columns + from)
+
+  if to == from { return }
+  skipping(rows, index, from, to - 1)
+  lowest_bit(0, index * positions_per_row + to - 1, columns, 64)
 }

@@ -56,6 +56,14 @@ spec fn is_run(layout: Layout, words: u64, upper: u64, odd: u64, count: Int, sum
     and sum == fields_from(layout, odd, even, 0) + low
 }
 
+pub spec fn Run.has_added(self, before: Run, split: Shift, even_lanes: u64, row: Row) -> Bool {
+  every k in 0..columns {
+    @words[k] == before.words[k] +% row[k]
+      and @upper[k] == before.upper[k] +% (row[k] >> split)
+      and @odd[k] == before.odd[k] +% ((row[k] >> split) & even_lanes)
+  }
+}
+
 spec fn carries_into(a: u64, b: u64, bit: Int) -> Bool {
   opaque
 

@@ -1,5 +1,6 @@
 // Counts and totals visit positions by row, column and lane. These lemmas put the terms back in
 // order. A list of terms is read as if zeros followed it.
+import ../segments { full_size }
 
 pub spec fn term(terms: [Int], at: Int) -> Int { terms.get(at) else 0 }
 
@@ -74,4 +75,29 @@ pub proof fn in_order(terms: [Int], count: Int) {
   claim strided(terms, 0, 1, count) == terms[..min(count, terms.size)].sum()
 
   if count > 0 { in_order(terms, count - 1) }
+}
+
+pub proof fn bounding(terms: [Int], start: Int, step: Int, count: Int, limit: Int) {
+  require count >= 0, limit >= 0, every value in terms { 0 <= value <= limit }
+  decreases count
+
+  claim 0 <= strided(terms, start, step, count) <= count * limit
+
+  if count > 0 { bounding(terms, start, step, count - 1, limit) }
+}
+
+pub spec fn piece(terms: [Int], index: Int) -> [Int] {
+  require index >= 0
+
+  terms[min(index * full_size, terms.size)..min((index + 1) * full_size, terms.size)]
+}
+
+// The totals of the first `count` segments add up to that of their terms.
+pub proof fn by_segment(terms: [Int], totals: [i128], count: Int) {
+  require 0 <= count <= totals.size, every i, total in totals { total == piece(terms, i).sum() }
+  decreases count
+
+  claim totals[..count].sum() == terms[..min(count * full_size, terms.size)].sum()
+
+  if count > 0 { by_segment(terms, totals, count - 1) }
 }

@@ -225,3 +225,16 @@ pub proof fn only_guards(a: u64, b: u64, c: u64, guards: u64) {
   claim between(a, b, c, guards) & guards == between(a, b, c, guards)
   claim equal(a, b, guards) & guards == equal(a, b, guards)
 }
+
+pub proof fn selecting(layout: Layout, packed: u64, bits: u64, shift: Shift) {
+  require starts_lane(layout, shift), is_clean(layout, packed)
+
+  spec mask = layout.mask_of(bits & layout.ones())
+  claim is_clean(layout, packed & mask) by bits
+  claim lane(layout, packed & mask, shift)
+    == if has_bit(bits, shift) { lane(layout, packed, shift) } else { 0 }
+
+  masking(layout, bits, shift)
+  lane_of_both(layout, packed, mask, shift)
+  prove lane(layout, packed, shift) & value_mask(layout) == lane(layout, packed, shift) by bits
+}
