@@ -59,6 +59,7 @@ pub fn PackedInts.new() -> PackedInts {
 // Packs values into the narrowest lanes that hold them all.
 pub fn PackedInts.of(values: [Int]) -> PackedInts fails NegativeValue {
   claim fails == values.any(value => value < 0)
+  claim if fails refusal { values.first_where(value => value < 0) == refusal.value }
   claim if succeeds { result.values() == values }
   claim if succeeds { widens_as_needed(1, result.width(), values) }
 
@@ -131,6 +132,7 @@ pub fn PackedInts.push(edit self, value: Int) fails NegativeValue {
 // Adds values at the end, much faster than `push` does. If one is negative, none is added.
 pub fn PackedInts.extend(edit self, values: [Int]) fails NegativeValue {
   claim fails == values.any(value => value < 0)
+  claim if fails refusal { values.first_where(value => value < 0) == refusal.value }
   claim if fails { identical(self, old self) }
   claim if succeeds { @values() == (old self).values() + values }
   claim if succeeds { widens_as_needed(old @width(), @width(), values) }
@@ -391,6 +393,7 @@ fn PackedInts.new_segment(self) -> Segment {
 // Returns the narrowest layout that holds all the values, or fails with the first negative one.
 simd fn layout_for(values: [Int]) -> Layout fails NegativeValue {
   claim fails == values.any(value => value < 0)
+  claim if fails refusal { values.first_where(value => value < 0) == refusal.value }
   claim if succeeds { widens_as_needed(1, result.width, values) }
 
   var all_bits = 0

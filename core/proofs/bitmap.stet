@@ -189,3 +189,23 @@ pub proof fn shifting(part: Bitmap, before: Row, after: Row, group: Int, count: 
     every b in 0..63 { has_bit(after[k], b) == has_bit(before[k], b + 1) }
   }
 }
+
+pub proof fn equality(a: Bitmap, b: Bitmap, size: Int) {
+  require size >= 0,
+    a.fits(size),
+    b.fits(size),
+    every at in 0..size { a.contains(at) == b.contains(at) }
+
+  claim a == b
+
+  prove every i in 0..a.rows.size {
+    every k in 0..columns { a.rows[i][k] == b.rows[i][k] }
+  } by {
+    bit = masks.first_set_bit(a.rows[i][k] ^ b.rows[i][k])
+    prove bit < 64 and has_bit(a.rows[i][k], bit) != has_bit(b.rows[i][k], bit)
+    at = i * positions_per_row + bit * columns + k
+    prove a.contains(at) != b.contains(at)
+  }
+
+  prove a.rows == b.rows
+}

@@ -34,3 +34,20 @@ proof fn counting(selected: Selection, count: Int) {
     next_segment(selected, count - 1)
   }
 }
+
+// `==` compares the bitmaps, which is right because a set of positions has only one form.
+pub proof fn equality(a: Selection, b: Selection) {
+  spec have_same_positions = a.size == b.size
+    and every at in 0..a.size { a.contains(at) == b.contains(at) }
+  claim (a == b) == have_same_positions
+
+  if not have_same_positions { return }
+  prove every i in 0..a.bitmaps.size { a.bitmaps[i] == b.bitmaps[i] } by {
+    size = segments.part_size(i, a.size)
+    prove every at in 0..size { a.bitmaps[i].contains(at) == b.bitmaps[i].contains(at) } by {
+      prove a.contains(i * segments.full_size + at) == b.contains(i * segments.full_size + at)
+    }
+
+    bitmap.equality(a.bitmaps[i], b.bitmaps[i], size)
+  }
+}
