@@ -14,7 +14,9 @@ const positions_per_row = 64 * columns
 // A row covers 64 groups, and bit g of its word k stands for the value k of the group g. No bit is
 // set for a position beyond the segment's end. The bits are counted whenever they change,
 // since they're in the nearest cache then.
-pub type Bitmap { rows: List<Row>, pub readonly count: Size }
+pub type Bitmap { rows: List<Row>, pub readonly size: SegmentSize, pub readonly count: Size }
+  claim @rows.size == (@size + positions_per_row - 1) / positions_per_row
+  claim every at in @size..@rows.size * positions_per_row { not is_set(@rows, at) }
   claim @count == count_below(@rows, @rows.size * positions_per_row)
 
 Bitmap is Equal
@@ -26,24 +28,20 @@ pub spec fn Bitmap.positions(self, start: Int) -> [Int] {
   members(@rows, start, @rows.size * positions_per_row)
 }
 
-// Whether it has the rows for a segment of this size, and no position beyond that.
-pub spec fn Bitmap.fits(self, size: Int) -> Bool {
-  @rows.size == (size + positions_per_row - 1) / positions_per_row
-    and every at in size..@rows.size * positions_per_row { not @contains(at) }
-}
-
 pub fn Bitmap.empty(size: SegmentSize) -> Bitmap {
-  claim result.fits(size) and every at in 0..size { not result.contains(at) }
+  claim result.size == size and every at in 0..size { not result.contains(at) }
 
   rows = List.filled(rows_needed(size), zero_row)
   proof counting_none(rows, rows.size * positions_per_row)
-  Bitmap { rows, count: 0 }
+  Bitmap { rows, size, count: 0 }
 }
 
 // Makes a bitmap of the rows, without their bits for positions from `size` on. An unused lane holds
 // 0, and can pass a test like any other, so this is what keeps it out of a match.
 pub fn Bitmap.trimmed(take rows: List<Row>, size: SegmentSize) -> Bitmap {
-  claim if rows.size * positions_per_row >= size { result.fits(size) }
+  require rows.size >= rows_needed(size)
+
+  claim result.size == size
   claim every at in 0..size { result.contains(at) == is_set(rows, at) }
 
   rows.truncate(rows_needed(size))
@@ -51,7 +49,7 @@ pub fn Bitmap.trimmed(take rows: List<Row>, size: SegmentSize) -> Bitmap {
   if in_last_row > 0 { trim_row(edit rows[size / positions_per_row], in_last_row) }
 
   count = count_ones(rows)
-  Bitmap { rows, count }
+  Bitmap { rows, size, count }
 }
 
 // Clears all but a row's first `used` positions.
@@ -78,7 +76,8 @@ fn rows_needed(size: SegmentSize) -> Size { size.ceil_div(positions_per_row) }
 fn bit_of(offset: Offset) -> u64 { u64(1) << (offset / columns % 64) }
 
 pub fn Bitmap.add(edit self, offset: Offset) {
-  claim @rows.size == old @rows.size
+  require offset < @size
+
   claim every at in 0..@rows.size * positions_per_row {
     @contains(at) == (at == offset or (old self).contains(at))
   }
@@ -305,8 +304,9 @@ inline fn exchanged(row: Row, words: Size, bits: Size) -> Row {
 }
 
 pub simd fn Bitmap.intersect(edit self, other: Bitmap) {
-  claim @rows.size == old @rows.size
-  claim every at in 0..other.rows.size * positions_per_row {
+  require other.size == @size
+
+  claim every at in 0..@size {
     @contains(at) == ((old self).contains(at) and other.contains(at))
   }
 
@@ -327,8 +327,9 @@ pub simd fn Bitmap.intersect(edit self, other: Bitmap) {
 }
 
 pub simd fn Bitmap.unite(edit self, other: Bitmap) {
-  claim @rows.size == old @rows.size
-  claim every at in 0..other.rows.size * positions_per_row {
+  require other.size == @size
+
+  claim every at in 0..@size {
     @contains(at) == ((old self).contains(at) or other.contains(at))
   }
 
@@ -348,13 +349,10 @@ pub simd fn Bitmap.unite(edit self, other: Bitmap) {
   @count = count_ones(@rows)
 }
 
-pub simd fn Bitmap.invert(edit self, size: SegmentSize) {
-  claim if (old self).fits(size) {
-    @fits(size) and every at in 0..size { @contains(at) != (old self).contains(at) }
-  }
+pub simd fn Bitmap.invert(edit self) {
+  claim @size == old @size and every at in 0..@size { @contains(at) != (old self).contains(at) }
 
   var rows = @rows.take()
-  @count = 0
   for _index, edit row in rows {
     invariant every i in 0..rows.size {
       every k in 0..columns {
@@ -366,5 +364,5 @@ pub simd fn Bitmap.invert(edit self, size: SegmentSize) {
   }
 
   prove every at in 0..rows.size * positions_per_row { is_set(rows, at) != is_set(old @rows, at) }
-  self = Bitmap.trimmed(rows, size)
+  self = Bitmap.trimmed(rows, @size)
 }

@@ -116,7 +116,7 @@ pub inline fn Gatherer.add_block(edit self, found: Row) {
 
 pub inline fn Gatherer.finish(take self, size: SegmentSize) -> Bitmap {
   claim if @has_gathered(rows_for(@layout, size)) {
-    result.fits(size) and every at in 0..size { result.contains(at) == passes(@answers, at) }
+    result.size == size and every at in 0..size { result.contains(at) == passes(@answers, at) }
   }
 
   proof unfold @is_sound()

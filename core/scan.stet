@@ -16,7 +16,7 @@ pub simd fn between(
   high: Value,
 ) -> Bitmap {
   spec is_sound = is_segment(layout, rows, size)
-  claim if is_sound { result.fits(size) }
+  claim if is_sound { result.size == size }
   claim if is_sound {
     every at in 0..size {
       result.contains(at) == (low <= stored(layout, rows, at) <= high)
@@ -59,7 +59,7 @@ pub simd fn between(
 
 pub simd fn equal(layout: Layout, take a: Reader, take b: Reader, size: SegmentSize) -> Bitmap {
   spec are_sound = (old a).has_read(layout, size, 0) and (old b).has_read(layout, size, 0)
-  claim if are_sound { result.fits(size) }
+  claim if are_sound { result.size == size }
   claim if are_sound {
     every at in 0..size { result.contains(at) == (a.value(at) == b.value(at)) }
   }

@@ -11,10 +11,10 @@ pub type Selection { bitmaps: List<Bitmap>, pub readonly size: Size }
 
 Selection is Equal
 
-// Whether there's a bitmap for each segment, and none has a position past the array's end.
+// Whether there's a bitmap of the right size for each segment.
 pub spec fn is_selection(bitmaps: [Bitmap], size: Int) -> Bool {
   bitmaps.size == segments.part_count(size)
-    and every i, part in bitmaps { part.fits(segments.part_size(i, size)) }
+    and every i, part in bitmaps { part.size == segments.part_size(i, size) }
 }
 
 // Whether a position is selected. The claims below are all in terms of this.
@@ -47,7 +47,9 @@ pub fn Selection.of(size: Size, positions: [Int]) -> Selection {
 // Makes a selection from a bitmap for each segment. This and the next
 // function aren't methods, since the package's users could call those.
 pub inline fn of_bitmaps(take bitmaps: List<Bitmap>, size: Size) -> Selection {
-  proved require is_selection(bitmaps, size)
+  // As a `proved require`, this would make each importer's release prove the whole package again.
+  require bitmaps.size == size.ceil_div(segments.full_size)
+  require every i, part in bitmaps { part.size == segments.size_of(i, size) }
 
   Selection { bitmaps, size }
 }
@@ -120,7 +122,6 @@ pub fn Selection.union(take self, other: Selection) -> Selection {
 pub fn Selection.complement(take self) -> Selection {
   claim result.size == @size and every at in 0..@size { result.contains(at) != @contains(at) }
 
-  size = @size
-  @bitmaps.parallel_each((index, edit part) => part.invert(segments.size_of(index, size)))
+  @bitmaps.parallel_each((_, edit part) => part.invert())
   self
 }

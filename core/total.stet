@@ -34,7 +34,7 @@ pub simd fn of_all(layout: Layout, rows: [Row], size: SegmentSize) -> i128 {
 }
 
 pub fn of_selected(layout: Layout, rows: [Row], size: SegmentSize, selected: Bitmap) -> i128 {
-  claim if is_segment(layout, rows, size) and selected.fits(size) {
+  claim if is_segment(layout, rows, size) and selected.size == size {
     result == terms_of(layout, rows, size, selected).sum()
   }
 
@@ -49,7 +49,7 @@ pub fn of_selected(layout: Layout, rows: [Row], size: SegmentSize, selected: Bit
 // Reads only the words that hold a selected value. It asks for them all before it waits for any.
 simd fn of_few(layout: Layout, rows: [Row], _size: SegmentSize, selected: Bitmap) -> i128 {
   spec terms = terms_of(layout, rows, _size, selected)
-  claim if is_segment(layout, rows, _size) and selected.fits(_size) { result == terms.sum() }
+  claim if is_segment(layout, rows, _size) and selected.size == _size { result == terms.sum() }
 
   lanes = selected.map_unordered(offset => Lane.requested(layout, rows, offset))
   spec offsets = selected.unordered()
@@ -57,7 +57,7 @@ simd fn of_few(layout: Layout, rows: [Row], _size: SegmentSize, selected: Bitmap
 
   var total = i128(0)
   for _done, found in lanes {
-    invariant if selected.fits(_size) { total == offsets[.._done].sum(at => term(terms, at)) }
+    invariant if selected.size == _size { total == offsets[.._done].sum(at => term(terms, at)) }
 
     prove found.is_of(layout, offsets[_done])
     total += layout.lane_at(rows[found.row][found.column], found.shift)

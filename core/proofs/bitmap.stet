@@ -192,8 +192,8 @@ pub proof fn shifting(part: Bitmap, before: Row, after: Row, group: Int, count: 
 
 pub proof fn equality(a: Bitmap, b: Bitmap, size: Int) {
   require size >= 0,
-    a.fits(size),
-    b.fits(size),
+    a.size == size,
+    b.size == size,
     every at in 0..size { a.contains(at) == b.contains(at) }
 
   claim a == b

@@ -86,7 +86,7 @@ proof fn listing_word(rows: [Row], start: Int, offset: Int, bits: u64, end: Int)
 // A bitmap that stands for a stretch of an array lists that stretch's chosen positions.
 pub proof fn listing_stretch(part: Bitmap, start: Int, size: Int, is_chosen: fn(Int) -> Bool) {
   require size >= 0,
-    part.fits(size),
+    part.size == size,
     every at in 0..size { part.contains(at) == is_chosen(start + at) }
 
   claim part.positions(start) == range_list(start, start + size).filter(is_chosen)
@@ -110,7 +110,7 @@ pub proof fn summing(part: Bitmap, terms: [Int]) {
   require every at, value in terms { part.contains(at) or value == 0 }
 
   claim every at in part.unordered() { part.contains(at) }
-  claim if part.fits(terms.size) {
+  claim if part.size == terms.size {
     part.unordered().sum(at => sums.term(terms, at)) == terms.sum()
   }
 

@@ -6,6 +6,9 @@ proof fn repetition(layout: Layout, value: Value, shift: Shift) {
 
   claim is_clean(layout, layout.repeated(value))
   claim lane(layout, layout.repeated(value), shift) == value
+
+  prove layout.repeated(value) == layout.ones() *% u64(value)
+  prove lane(layout, layout.ones() *% u64(value), shift) == value by bits
 }
 
 proof fn comparison(layout: Layout, a: u64, b: u64, shift: Shift) {

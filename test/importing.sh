@@ -1,0 +1,33 @@
+#!/bin/sh
+# A program that imports the package is released without proving the package's claims again. One
+# `proved require` on a `pub fn` would undo that, and cost each importer minutes.
+set -eu
+
+package=$PWD
+app=$(mktemp -d)
+trap 'rm -rf "$app"' EXIT
+cd "$app"
+
+stet new . tool empty
+stet add "$package" local/guardbits
+rm -f src/main.tests
+cat > src/main.stet <<'END'
+import local/guardbits { PackedInts }
+
+fn main() {
+  var hours = PackedInts.of([8, 23, 9])
+  hours.push(100)
+  hours.set(3, 17)
+  later = hours.saturating_add(PackedInts.of([2, 2, 0, 9]), cap: 23)
+  chosen = hours.above(9).union(later.matching(hours)).intersection(later.at_least(10))
+  Console.print("{later.to_list()} {chosen.positions()} {hours.total_at(chosen)} {hours.total()}")
+}
+END
+
+stet release > release.log 2>&1 || { cat release.log; exit 1; }
+if grep '^Proved' release.log; then
+  echo "the importer's release had to prove some of the package's claims"
+  exit 1
+fi
+
+test "$(out/main)" = "[10, 23, 9, 23] [1, 3] 40 57"
