@@ -75,6 +75,7 @@ pub fn PackedInts.width(self) -> Int { @layout.width }
 pub fn PackedInts.byte_size(self) -> Int { storage.bytes_needed(@layout, @size) }
 
 pub fn PackedInts.get(self, position: Int) -> Int? {
+  claim never panics
   claim result == @values().get(position)
 
   if position < 0 or position >= @size { return none }

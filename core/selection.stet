@@ -30,6 +30,7 @@ pub spec fn Selection.members(self) -> [Int] { range_list(0, @size).filter(at =>
 pub fn Selection.of(size: Size, positions: [Int]) -> Selection {
   require positions.all(position => 0 <= position < size)
 
+  claim never panics
   claim result.size == size and every at in 0..size { result.contains(at) == positions.has(at) }
 
   var selected =
@@ -57,6 +58,7 @@ pub inline fn of_bitmaps(take bitmaps: List<Bitmap>, size: Size) -> Selection {
 pub inline fn bitmaps_of(selected: Selection) -> [Bitmap] { selected.bitmaps }
 
 pub fn Selection.has(self, position: Int) -> Bool {
+  claim never panics
   claim result == @contains(position)
 
   0 <= position < @size and @bitmaps[segments.index_of(position)].has(segments.offset_of(position))
@@ -64,6 +66,7 @@ pub fn Selection.has(self, position: Int) -> Bool {
 
 // How many positions are selected.
 pub fn Selection.count(self) -> Int {
+  claim never panics
   claim result == @members().size by { counting(self, @bitmaps.size) }
 
   @bitmaps.sum(part => part.count)
@@ -98,6 +101,7 @@ pub fn Selection.positions(self) -> List<Int> {
 pub fn Selection.intersection(take self, other: Selection) -> Selection {
   require other.size == @size
 
+  claim never panics
   claim result.size == @size
   claim every at in 0..@size {
     result.contains(at) == (@contains(at) and other.contains(at))
@@ -111,6 +115,7 @@ pub fn Selection.intersection(take self, other: Selection) -> Selection {
 pub fn Selection.union(take self, other: Selection) -> Selection {
   require other.size == @size
 
+  claim never panics
   claim result.size == @size
   claim every at in 0..@size { result.contains(at) == (@contains(at) or other.contains(at)) }
 
@@ -120,6 +125,7 @@ pub fn Selection.union(take self, other: Selection) -> Selection {
 
 // The array's positions that aren't selected.
 pub fn Selection.complement(take self) -> Selection {
+  claim never panics
   claim result.size == @size and every at in 0..@size { result.contains(at) != @contains(at) }
 
   @bitmaps.parallel_each((_, edit part) => part.invert())

@@ -31,3 +31,17 @@ test "any list is either packed, or refused for its first negative value" (value
     expect PackedInts.of(values).to_list() == values
   }
 }
+
+test "byte_size() depends only on the size and the width" {
+  width = each(1..=63)
+  for size in edge_sizes(width) {
+    values = sample(width, size)
+    packed = PackedInts.of(values)
+
+    // This one is repacked each time that its values outgrow it.
+    var pushed = PackedInts.new()
+    for value in values.sorted() { pushed.push(value) }
+    expect pushed.byte_size() == packed.byte_size()
+    expect packed.saturating_add(pushed).byte_size() == packed.byte_size()
+  }
+}
