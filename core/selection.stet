@@ -3,7 +3,7 @@ part proofs/selection
 
 import parallel
 import ./bitmap { Bitmap }
-import ./segments { SegmentSize }
+import ./segments
 
 // `size` is the size of the array.
 pub type Selection { bitmaps: List<Bitmap>, pub readonly size: Size }
@@ -45,8 +45,8 @@ pub fn Selection.of(size: Size, positions: [Int]) -> Selection {
   selected
 }
 
-// Makes a selection from a bitmap for each segment. This and the next
-// function aren't methods, since the package's users could call those.
+// Makes a selection from a bitmap for each segment. This and the next function aren't methods,
+// since the package's users could call those.
 pub inline fn of_bitmaps(take bitmaps: List<Bitmap>, size: Size) -> Selection {
   // As a `proved require`, this would make each importer's release prove the whole package again.
   require bitmaps.size == size.ceil_div(segments.full_size)

@@ -42,9 +42,10 @@ pub inline fn Layout.largest(self) -> Value {
 
 const ones_by_width: List<u64> = List.filled_by(max_width + 1, width => ones_every(width + 1))
 
-fn ones_every(stride: Int, lanes: Int = 1) -> u64 {
+// The word with a 1 in every lane, or in every second one if `step` is 2.
+fn ones_every(stride: Int, step: Int = 1) -> u64 {
   var ones = u64(0)
-  for lane in 0..64 / stride by lanes { ones |= u64(1) << (lane * stride) }
+  for lane in 0..64 / stride by step { ones |= u64(1) << (lane * stride) }
   ones
 }
 
@@ -88,7 +89,7 @@ pub inline fn between(word: u64, lows: u64, highs: u64, guards: u64) -> u64 {
 pub inline fn equal(a: u64, b: u64, guards: u64) -> u64 { at_least(0, a ^ b, guards) }
 
 const even_ones_by_width: List<u64> =
-  List.filled_by(max_width + 1, width => ones_every(width + 1, lanes: 2))
+  List.filled_by(max_width + 1, width => ones_every(width + 1, step: 2))
 
 // The value bits of lanes 0, 2, 4 and so on.
 pub fn Layout.even_lanes(self) -> u64 { @mask_of(even_ones_by_width[@width]) }

@@ -3,7 +3,7 @@ part of total
 
 // No segment has more blocks than this, or more rows.
 const most_blocks = 1 << 9
-const most_rows = 1 << 15
+const most_segment_rows = 1 << 15
 
 spec fn first_row(layout: Layout, block: Int) -> Int {
   opaque
@@ -82,7 +82,7 @@ proof fn run_fits(layout: Layout, start: Int, end: Int) {
 
   claim if end <= most_blocks { is_short_enough(layout, start, end) } by { cases layout.width }
   claim if end <= most_blocks {
-    0 <= first_row(layout, start) <= first_row(layout, end) <= most_rows
+    0 <= first_row(layout, start) <= first_row(layout, end) <= most_segment_rows
   } by {
     cases layout.width
   }
@@ -107,7 +107,7 @@ proof fn within_run(layout: Layout, start: Int, block: Int, end: Int) {
   claim storage.starts_block(layout, row)
     and storage.first_group_of(layout, row) == block * block_groups(layout)
   claim 0 <= first_row(layout, start) <= row
-      and first_row(layout, block + 1) <= first_row(layout, end) <= most_rows by {
+      and first_row(layout, block + 1) <= first_row(layout, end) <= most_segment_rows by {
     cases layout.width
   }
 
@@ -220,7 +220,7 @@ proof fn adding_row(
   index: Int,
   row: Row,
 ) {
-  require has_summed(layout, terms, before, from, index), 0 <= from <= index < most_rows
+  require has_summed(layout, terms, before, from, index), 0 <= from <= index < most_segment_rows
   require every k in 0..columns { has_terms(layout, terms, row[k], k, index) }
   require if layout.width == 1 {
     every k in 0..columns {
@@ -270,7 +270,7 @@ proof fn column_bounds(layout: Layout, terms: [Int], k: Int, row_count: Int) {
 
 proof fn ending_run(layout: Layout, terms: [Int], sum: Run, from: Int, to: Int) {
   require 1 < layout.width < 32,
-    0 <= from <= to <= most_rows,
+    0 <= from <= to <= most_segment_rows,
     has_summed(layout, terms, sum, from, to)
   require every value in terms { 0 <= value <= value_mask(layout) }
 
