@@ -141,12 +141,10 @@ pub fn PackedInts.extend(edit self, values: [Int]) fails NegativeValue {
   claim if succeeds { widens_as_needed(old @width(), @width(), values) }
 
   @widen_to(layout_for(values))
-  prove every value in values { value <= word.value_mask(@layout) } by {
-    word.fitting(value, @layout)
-  }
 
   var done = 0
   while done < values.size {
+    // Each pass adds the values that belong in one segment.
     invariant @values() == (old self).values() + values[..done]
 
     piece = values[done..].first_items(segments.full_size - segments.offset_of(@size))
@@ -242,10 +240,6 @@ pub fn PackedInts.total(self) -> i128 {
   claim result == @values().sum()
 
   totals = segments.map(@size, (i, size) => total.of_all(@layout, @segments[i], size))
-  prove every i in 0..totals.size { totals[i] == sum_laws.piece(@values(), i).sum() } by {
-    prove sum_laws.piece(@values(), i)
-      == total.terms_of(@layout, @segments[i], segments.part_size(i, @size), none)
-  }
 
   proof sum_laws.by_segment(@values(), totals, totals.size)
   totals.sum()
@@ -298,7 +292,6 @@ inline fn PackedInts.extend_segment(edit self, values: [Int]) {
 fn PackedInts.new_segment(self) -> Segment {
   claim storage.is_segment(@layout, result, 0)
 
-  proof storage.empty_segment(@layout)
   if @size == 0 { return [] }
   storage.with_room_for(storage.rows_needed(@layout, segments.full_size))
 }

@@ -23,10 +23,7 @@ pub simd fn has_carry(layout: Layout, take a: Reader, take b: Reader, size: Segm
   for rows_left in reverse 0..count {
     spec done = count - rows_left
 
-    invariant if are_sound {
-      a.has_read(layout, size, done) and b.has_read(layout, size, done)
-    }
-
+    // A guard bit is set just when a sum so far has carried.
     invariant if are_sound {
       has_guard_set(layout, all_bits) == carries_in_rows(layout, old a, old b, size, done)
     }
@@ -84,10 +81,8 @@ pub simd fn capped_sums(
   var sums = storage.with_room_for(count)
   for _done in 0..count {
     invariant sums.size == _done
-    invariant if are_sound {
-      a.has_read(layout, size, _done) and b.has_read(layout, size, _done)
-    }
 
+    // Each lane so far has its own position's sum.
     invariant if are_sound {
       every i, row in sums { is_row_of_sums(layout, old a, old b, limit, row, i) }
     }

@@ -32,7 +32,6 @@ pub fn Bitmap.empty(size: SegmentSize) -> Bitmap {
   claim result.size == size and every at in 0..size { not result.contains(at) }
 
   rows = List.filled(rows_needed(size), zero_row)
-  proof counting_none(rows, rows.size * positions_per_row)
   Bitmap { rows, size, count: 0 }
 }
 
@@ -149,10 +148,8 @@ pub inline fn Bitmap.map_unordered<T: Plain>(self, convert: pure fn(Offset) -> T
   items.reserve_exact(@count)
   spec var done: List<Int> = []
   for index, row in @rows {
+    // `done` is the positions that have been mapped.
     invariant done == by_word(@rows, index * columns)
-    invariant items.size == done.size and every i, at in done {
-      0 <= at < segments.full_size and identical(items[i], convert(at))
-    }
 
     storage.read_ahead(@rows, index)
     var words = u64(masks.bitmask_x16(k => row[k] != 0))
@@ -171,9 +168,6 @@ pub inline fn Bitmap.map_unordered<T: Plain>(self, convert: pure fn(Offset) -> T
       while bits != 0 {
         invariant done + set_bits(bits, first, columns, 64)
           == by_word(@rows, index * columns + k + 1)
-        invariant items.size == done.size and every i, at in done {
-          0 <= at < segments.full_size and identical(items[i], convert(at))
-        }
 
         proof lowest_bit(bits, first, columns, 64)
         offset = first + masks.first_set_bit(bits) * columns
@@ -204,11 +198,7 @@ pub simd fn Bitmap.list(self, start: Size, edit positions: [Int]) {
 
   var done: Size = 0
   for index, row in @rows {
-    invariant done <= positions.size
-    invariant positions[..done] == members(@rows, start, index * positions_per_row)
-
     for part, bits in in_order(row) {
-      invariant done <= positions.size
       invariant positions[..done] == members(@rows, start, index * positions_per_row + part * 64)
 
       offset = index * positions_per_row + part * 64

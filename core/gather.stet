@@ -59,7 +59,7 @@ pub inline fn Gatherer.new(
   row_count: Size,
   answers: ProofOnly<List<Bool>>,
 ) -> Gatherer {
-  claim result.has_gathered(0) by { storage.block_at_group(layout, 0) }
+  claim result.has_gathered(0)
 
   rows = storage.with_room_for(row_count * layout.lane_count() / 64 + 1)
   Gatherer {
@@ -90,10 +90,8 @@ pub inline fn Gatherer.add_block(edit self, found: Row) {
 
   spec first = @rows.size * 64
   proof if is_sound {
-    unfold @is_sound()
     storage.block_at_group(@layout, @groups_done())
     whole_block(@layout, found, @answers, start)
-    prove has_answers(found, @answers, @groups_done(), @block_bits)
   }
 
   for k in 0..columns { @pending[k] |= found[k] <<% @pending_bits }
@@ -119,7 +117,6 @@ pub inline fn Gatherer.finish(take self, size: SegmentSize) -> Bitmap {
     result.size == size and every at in 0..size { result.contains(at) == passes(@answers, at) }
   }
 
-  proof unfold @is_sound()
   proof if @groups_done() * columns < size { storage.row_is_there(@layout, size, @groups_done()) }
   @rows.push(@pending)
   Bitmap.trimmed(@rows, size)

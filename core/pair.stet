@@ -45,11 +45,6 @@ fn Pair.has_carry(self) -> Bool {
     end = min(start + stretch, count)
     answers = parallel.filled_by(end - start, i => @has_carry_in(start + i))
     if answers.has(true) { return true }
-    prove every at in start * segments.full_size..end * segments.full_size {
-      not @carries_at(at)
-    } by {
-      prove not answers[at / segments.full_size - start]
-    }
 
     (start, stretch) = (end, 2 * stretch)
   }
@@ -63,9 +58,6 @@ fn Pair.has_carry_in(self, segment: Size) -> Bool {
 
   size = segments.size_of(segment, @a.size)
   (a, b) = (@first(segment, size), @second(segment, size))
-  prove every at in start..start + size {
-    @carries_at(at) == (a.value(at - start) + b.value(at - start) > word.value_mask(@layout))
-  }
 
   prove every at in 0..size {
     @carries_at(start + at) == (a.value(at) + b.value(at) > word.value_mask(@layout))

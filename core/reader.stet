@@ -53,8 +53,6 @@ pub spec fn is_widened(narrow: Layout, wide: Layout, rows: [Row], row: Row, inde
 }
 
 pub inline fn Plan.reader(self, rows: [Row], size: SegmentSize) -> Reader {
-  proof storage.block_at_group(@narrow, 0)
-  proof storage.block_at_group(@wide, 0)
   Reader {
     rows,
     moves: @moves,
@@ -90,7 +88,6 @@ pub inline fn Reader.next(edit self) -> Row {
     storage.read_ahead(@rows, @parts_read / parts_per_row)
     @parts_read += @parts_per_wide_row
     spec in_period = row_after(@moves, @next_move)
-    proof no_lanes_yet(@narrow, @wide, @rows, index)
     loop {
       invariant if is_planned {
         0 <= @next_move < @moves.size

@@ -57,7 +57,6 @@ pub inline fn Run.field_sums(self, layout: Layout) -> Row {
   var sums = zero_row, shift = 0
   for k in 0..columns { sums[k] = lowest(@words[k], @upper[k], split) }
   while shift < 64 - split {
-    invariant shift >= 0
     invariant if layout.width < 32 {
       every k in 0..columns {
         @field_sum(layout, k) > u64.max_value()
@@ -69,10 +68,6 @@ pub inline fn Run.field_sums(self, layout: Layout) -> Row {
     spec before = sums
     for k in 0..columns {
       sums[k] +%= two_fields(@odd[k], @upper[k] -% @odd[k], split, shift)
-    }
-
-    prove every k in 0..columns {
-      sums[k] == before[k] +% two_fields(@odd[k], @upper[k] -% @odd[k], split, shift)
     }
 
     prove every k in 0..columns {

@@ -29,12 +29,10 @@ pub simd fn between(
   guards = layout.guards()
   var gatherer = Gatherer.new(layout, rows.size, proof_only(answers)), start = 0
   while start < rows.size {
-    invariant starts_block(layout, start)
     invariant if is_sound { start <= rows.size }
     invariant if is_sound { gatherer.has_gathered(start) }
 
     proof storage.next_block(layout, size, start)
-    proof gather.starting_block(layout, answers, start)
     var found = zero_row
     for index in start..start + layout.stride() {
       invariant if is_sound { has_slid(layout, found, answers, start, index - start) }
@@ -76,13 +74,9 @@ pub simd fn equal(layout: Layout, take a: Reader, take b: Reader, size: SegmentS
     }
 
     proof storage.next_block(layout, size, start)
-    proof gather.starting_block(layout, answers, start)
     var found = zero_row
     for _index in start..start + layout.stride() {
       invariant if are_sound { has_slid(layout, found, answers, start, _index - start) }
-      invariant if are_sound {
-        a.has_read(layout, size, _index) and b.has_read(layout, size, _index)
-      }
 
       var row = a.next()
       b_row = b.next()

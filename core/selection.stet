@@ -36,7 +36,6 @@ pub fn Selection.of(size: Size, positions: [Int]) -> Selection {
   var selected =
     of_bitmaps(segments.map(size, (_, segment_size) => Bitmap.empty(segment_size)), size)
   for _done, position in positions {
-    invariant is_selection(selected.bitmaps, size)
     invariant every at in 0..size { selected.contains(at) == positions[.._done].has(at) }
 
     selected.bitmaps[segments.index_of(position)].add(segments.offset_of(position))
@@ -85,7 +84,6 @@ pub fn Selection.positions(self) -> List<Int> {
     bounds.push(bounds[index] + part.count)
   }
 
-  prove @members() == @members_before(@bitmaps.size)
   var positions = List.filled(@count(), 0)
   parallel.parts(edit positions, bounds, (index, edit part) => {
     invariant @members_before(index).is_prefix_of(positions)

@@ -82,8 +82,6 @@ pub inline fn Place.row(self) -> Int { @block_start + @row_in_block }
 inline fn Place.advance(edit self, layout: Layout) {
   claim every group in 0..groups_per_segment {
     if is_place_of(layout, old self, group) { is_place_of(layout, self, group + 1) }
-  } by {
-    cases layout.width
   }
 
   @row_in_block += 1
@@ -219,13 +217,11 @@ pub simd fn unpack(layout: Layout, rows: [Row], size: SegmentSize, edit values: 
   end = values.size + size
   var place = Place {}
   for _done in 0..size.ceil_div(columns) {
-    invariant values.size == old values.size + _done * columns
     invariant is_place_of(layout, place, _done) and has_unpacked(layout, rows, old values, values)
 
     row = rows[place.row()]
     var group = [0; columns]
     for k in 0..columns { group[k] = layout.lane_at(row[k], place.shift) }
-    prove every k in 0..columns { group[k] == stored(layout, rows, _done * columns + k) }
     values.extend(group)
     place.advance(layout)
   }

@@ -131,7 +131,6 @@ inline fn sum_lanes(
   run_blocks = run.most_rows(layout) / layout.stride()
   var totals = zero_row, start = 0
   while start < block_count {
-    invariant 0 <= start <= block_count
     invariant if is_sound {
       every k in 0..columns {
         totals[k] == column_sum(layout, terms, k, first_row(layout, start))
@@ -139,7 +138,6 @@ inline fn sum_lanes(
     }
 
     end = min(start + run_blocks, block_count)
-    proof run_fits(layout, start, end)
     in_run = sum_blocks(layout, rows, size, selected, start, end)
     run_totals = in_run.field_sums(layout)
     proof if is_sound {
@@ -150,7 +148,6 @@ inline fn sum_lanes(
     start = end
   }
 
-  proof if is_sound { all_columns(layout, terms, block_count, totals) }
   totals.sum()
 }
 
@@ -210,7 +207,6 @@ inline fn sum_blocks(
       }
 
       proof if is_sound {
-        storage.row_in_block(layout, first, index - first)
         keeping_row(layout, rows, _size, selected, index, row_bits, 64 - (index - first), row)
         adding_row(layout, terms, before, sum, from, index, row)
       }

@@ -48,8 +48,9 @@ pub fn Plan.new(narrow: Layout, wide: Layout, size: Size) -> Plan {
   var block_start = 0
   while block_start < groups {
     invariant 0 <= block_start <= period and block_start % wide_block == 0
+
+    // The moves so far make all the rows of the earlier blocks.
     invariant has_made(narrow, wide, moves, size, row_of(wide, block_start))
-    invariant moves.is_empty() == (block_start == 0)
 
     proof storage.block_at_group(wide, block_start)
     prove block_start + wide_block <= period
@@ -87,7 +88,6 @@ fn least_common_multiple(a: Int, b: Int) -> Int {
   claim 0 < result <= 64 * 64 and result % a == 0 and result % b == 0
 
   divisor = a.gcd(b)
-  proof common_multiple(a, b, divisor)
   a / divisor * b
 }
 
@@ -114,7 +114,6 @@ inline fn add_row(
 
   claim has_made(narrow, wide, moves, size, row + 1)
 
-  proof stepping(wide, step)
   var first_shift = 0
   while first_shift < min(step, end) {
     invariant first_shift >= 0 and first_shift % (wide.width + 1) == 0
@@ -127,6 +126,8 @@ inline fn add_row(
       invariant shift >= first_shift and shift % step == first_shift
       invariant are_right(narrow, wide, moves, size) and row_after(moves, moves.size) == row
       invariant shift == 0 or is_in_row(moves)
+
+      // The earlier passes' lanes are filled, and so are this one's below `shift`.
       invariant has_filled(wide, filled_after(moves, moves.size), end, step, first_shift, shift)
 
       proof filling_next(narrow, wide, filled_after(moves, moves.size), end, step, shift)
@@ -138,7 +139,6 @@ inline fn add_row(
     first_shift += wide.stride()
   }
 
-  prove is_complete(wide, filled_after(moves, moves.size), row, size)
   moves[moves.size - 1].ends_row = true
 }
 
@@ -201,7 +201,7 @@ simd fn Plan.repacked(self, rows: [Row], size: SegmentSize) -> Segment {
   count = storage.rows_needed(@wide, size)
   var widened = storage.with_room_for(count)
   for _done in 0..count {
-    invariant widened.size == _done and reader.made.rows == _done
+    // Each row so far has the narrow segment's values.
     invariant if is_sound {
       every i, row in widened { is_widened(@narrow, @wide, rows, row, i) }
     }

@@ -38,7 +38,6 @@ proof fn carry_in_word(
   storage.row_is_needed(layout, size, index)
   prove a.value(at) + b.value(at) > value_mask(layout)
   prove at < size and row_of(layout, at / columns) == index
-  unfold carries_in_rows(layout, a, b, size, index + 1)
 }
 
 proof fn carry_at_position(
@@ -102,9 +101,6 @@ proof fn searching_row(
   } by {
     carry_at_position(layout, a, b, size, a_row, b_row, at)
   }
-
-  unfold carries_in_rows(layout, a, b, size, index)
-  unfold carries_in_rows(layout, a, b, size, index + 1)
 }
 
 proof fn either_has_bits(a: u64, b: u64, mask: u64) {
@@ -114,10 +110,6 @@ proof fn either_has_bits(a: u64, b: u64, mask: u64) {
 proof fn searching_all_rows(layout: Layout, a: Reader, b: Reader, size: SegmentSize) {
   claim not carries_in_rows(layout, a, b, size, 0)
   claim carries_in_rows(layout, a, b, size, rows_for(layout, size)) == carries(layout, a, b, size)
-
-  prove every at in 0..size { row_of(layout, at / columns) < rows_for(layout, size) } by {
-    storage.row_is_there(layout, size, at / columns)
-  }
 }
 
 spec fn is_row_of_sums(
@@ -156,7 +148,6 @@ proof fn adding_row(
 
   claim is_row_of_sums(layout, a, b, cap, sums, index)
 
-  prove starts_lane(layout, 0)
   prove every k in 0..columns { is_clean(layout, sums[k]) } by {
     word.addition(layout, a_row[k], b_row[k], cap, 0)
   }

@@ -47,9 +47,7 @@ proof fn one_more_bit(bits: u64, at: Int) {
   require 0 <= at < 64
 
   claim first_bits(bits, at + 1).count_ones()
-      == first_bits(bits, at).count_ones() + Int(has_bit(bits, at)) by {
-    cases at
-  }
+    == first_bits(bits, at).count_ones() + Int(has_bit(bits, at))
 }
 
 proof fn summing_word(bits: u64, start: Int, end: Int, terms: [Int]) {
@@ -140,15 +138,6 @@ proof fn counting_by_word(rows: [Row]) {
   sum_bounds(by_word(rows, rows.size * columns), at => sums.term(flags, at), 1, 1)
 }
 
-proof fn counting_none(rows: [Row], end: Int) {
-  require every row in rows { row == zero_row }
-  decreases end
-
-  claim count_below(rows, end) == 0
-
-  if end > 0 { counting_none(rows, end - 1) }
-}
-
 proof fn counting_one_more(before: [Row], after: [Row], added: Int, end: Int) {
   require added >= 0,
     every at in 0..end { is_set(after, at) == (at == added or is_set(before, at)) }
@@ -184,10 +173,6 @@ pub proof fn shifting(part: Bitmap, before: Row, after: Row, group: Int, count: 
     every k in 0..columns { after[k] == before[k] >> 1 }
 
   claim part.has_bits(after, group + 1, count - 1)
-
-  prove every k in 0..columns {
-    every b in 0..63 { has_bit(after[k], b) == has_bit(before[k], b + 1) }
-  }
 }
 
 pub proof fn equality(a: Bitmap, b: Bitmap, size: Int) {
@@ -206,6 +191,4 @@ pub proof fn equality(a: Bitmap, b: Bitmap, size: Int) {
     at = i * positions_per_row + bit * columns + k
     prove a.contains(at) != b.contains(at)
   }
-
-  prove a.rows == b.rows
 }

@@ -36,17 +36,7 @@ proof fn top_bits(layout: Layout, bit: Shift, count: Int) {
   spec is_guard = bit >= layout.width and starts_lane(layout, bit - layout.width)
   claim not is_in_top(layout, bit, 0) and not is_in_top(layout, 64, count)
   claim is_in_top(layout, bit, layout.width + 1) == (bit < block_groups(layout))
-  claim is_in_top(layout, bit, count + 1) == (is_guard or is_in_top(layout, bit + 1, count)) by {
-    cases layout.width
-  }
-}
-
-pub proof fn starting_block(layout: Layout, answers: [Bool], start: Int) {
-  require start >= 0
-
-  claim has_slid(layout, zero_row, answers, start, 0)
-
-  prove every b in 0..64 { not is_in_top(layout, b, 0) } by { top_bits(layout, b, 0) }
+  claim is_in_top(layout, bit, count + 1) == (is_guard or is_in_top(layout, bit + 1, count))
 }
 
 proof fn sliding_bit(found: u64, passed: u64, bit: Shift) {
@@ -82,27 +72,12 @@ pub proof fn sliding(
     top_bits(layout, b, count)
     word.guard_bit(layout, passed[k], b)
   }
-
-  unfold has_slid(layout, both, answers, start, count + 1)
 }
 
 proof fn whole_block(layout: Layout, found: Row, answers: [Bool], start: Int) {
   require start >= 0, has_slid(layout, found, answers, start, layout.width + 1)
 
   claim has_answers(found, answers, storage.first_group_of(layout, start), block_groups(layout))
-
-  unfold has_slid(layout, found, answers, start, layout.width + 1)
-  prove every b in 0..64 {
-    is_in_top(layout, b, layout.width + 1) == (b < block_groups(layout))
-  } by {
-    top_bits(layout, b, 0)
-  }
-}
-
-proof fn joining_bit(pending: u64, found: u64, used: Shift, bit: Shift) {
-  claim has_bit(pending | (found <<% used), bit)
-    == (has_bit(pending, bit) or has_bit(found, bit - used)) by bits
-  claim has_bit((found >> 1) >> (63 - used), bit) == has_bit(found, bit + 64 - used) by bits
 }
 
 proof fn joining(
@@ -123,8 +98,6 @@ proof fn joining(
     every b in 0..64 {
       has_bit(both[k], b) == (b < used + count and passes(answers, (first + b) * columns + k))
     }
-  } by {
-    joining_bit(pending[k], found[k], used, b)
   }
 }
 
@@ -137,7 +110,5 @@ proof fn spilling(found: Row, rest: Row, answers: [Bool], first: Int, used: Shif
       has_bit(rest[k], b)
         == (b < used + count - 64 and passes(answers, (first + 64 + b) * columns + k))
     }
-  } by {
-    joining_bit(0, found[k], used, b)
   }
 }

@@ -67,7 +67,6 @@ proof fn clearing(bits: u64, first: Int, count: Int) {
     lowest_bit(cleared(bits, count - 1), first, 1, 64)
   }
 
-  prove set_bits(cleared(bits, count), first, 1, 64) == all[min(count, all.size)..]
   lowest_bit(cleared(bits, count), first, 1, 64)
 }
 

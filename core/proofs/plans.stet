@@ -108,7 +108,6 @@ proof fn first_lane_of_move(narrow: Layout, wide: Layout, to: Int, shift: Shift)
 
   storage.lane_of_group(narrow, group)
   word.one_lane_mask(narrow, wide, shift)
-  unfold is_right(narrow, wide, mask, row_of(narrow, group), rotation, to)
 }
 
 // Lanes that go from the same row to the same row need the same rotation.
@@ -126,17 +125,6 @@ proof fn merging_moves(narrow: Layout, wide: Layout, move: Move, mask: u64, rota
   unfold is_right(narrow, wide, move.mask | mask, move.row, move.rotation, to)
 }
 
-proof fn common_multiple(a: Int, b: Int, divisor: Int) {
-  require 0 < a <= 64, 0 < b <= 64, divisor > 0, a % divisor == 0, b % divisor == 0
-
-  spec multiple = a / divisor * b
-  claim 0 < multiple <= 64 * 64 and multiple % a == 0 and multiple % b == 0
-
-  prove multiple == b / divisor * a by { cases divisor }
-  index_splits(a / divisor, 0, b)
-  index_splits(b / divisor, 0, a)
-}
-
 // Going by `step` from each of the lanes below it visits every lane, and nothing else.
 proof fn stepping(wide: Layout, step: Int) {
   require step > 0, step % (wide.width + 1) == 0
@@ -146,17 +134,7 @@ proof fn stepping(wide: Layout, step: Int) {
       == (shift < block_groups(wide) and shift % step % (wide.width + 1) == 0)
   } by {
     storage.lane_is_in_block(wide, shift)
-    prove shift % step % (wide.width + 1) == shift % (wide.width + 1) by {
-      if step < 64 { cases step }
-    }
   }
-}
-
-proof fn next_with_remainder(a: Int, b: Int, step: Int) {
-  require a >= 0, b >= 0, step > 0
-
-  claim if a % step == b % step and a < b + step { a <= b }
-  claim (b + step) % step == b % step
 }
 
 proof fn filling_next(narrow: Layout, wide: Layout, filled: u64, end: Int, step: Int, next: Shift) {
@@ -169,9 +147,7 @@ proof fn filling_next(narrow: Layout, wide: Layout, filled: u64, end: Int, step:
 
   word.one_lane_mask(narrow, wide, next)
   word.lanes_of_either(wide, filled, mask)
-  prove every shift in next + 1..next + step { shift % step != next % step } by {
-    next_with_remainder(shift, next, step)
-  }
+  prove every shift in next + 1..next + step { shift % step != next % step }
 }
 
 proof fn filling_class(wide: Layout, filled: u64, end: Int, step: Int, first: Int, next: Int) {
@@ -181,9 +157,4 @@ proof fn filling_class(wide: Layout, filled: u64, end: Int, step: Int, first: In
   claim has_filled(wide, filled, end, step, first + wide.width + 1, 0)
 
   stepping(wide, step)
-  prove every shift in 0..64 {
-    if starts_lane(wide, shift) and shift % step <= first + wide.width { shift % step <= first }
-  } by {
-    next_with_remainder(shift % step, first, wide.width + 1)
-  }
 }

@@ -51,14 +51,6 @@ spec fn moved(rows: [Row], period_start: Int, move: Move, column: Int) -> u64 {
   if 0 <= from < rows.size { rows[from][column].rotate_left(move.rotation) & move.mask } else { 0 }
 }
 
-proof fn no_lanes_yet(narrow: Layout, wide: Layout, rows: [Row], index: Int) {
-  claim if index >= 0 { has_lanes(narrow, wide, rows, zero_row, index, 0) }
-
-  prove every shift in 0..64 { lane(wide, 0, shift) == 0 } by { word.empty_word(wide, shift) }
-
-  word.empty_word(wide, 0)
-}
-
 proof fn moving_lane(
   narrow: Layout,
   wide: Layout,
@@ -77,15 +69,12 @@ proof fn moving_lane(
   claim lane(wide, moved(rows, period_start, move, k), shift)
     == if lane(wide, move.mask, shift) == 0 { 0 } else { value }
 
-  unfold is_right(narrow, wide, move.mask, move.row, move.rotation, move.target.row)
   spec group = first_group_of(wide, move.target.row) + shift
   spec from = period_start + move.row
   storage.rows_from_block(wide, index - move.target.row, move.target.row)
   storage.groups_from_block(narrow, period_start, group)
   storage.lane_of_group(narrow, group)
   prove position_of(wide, index, k, shift) / columns == first_group_of(narrow, period_start) + group
-  unfold stored(narrow, rows, position_of(wide, index, k, shift))
-  word.empty_word(wide, shift)
   if from < rows.size {
     word.lane_of_both(wide, rows[from][k].rotate_left(move.rotation), move.mask, shift)
     if lane(wide, move.mask, shift) != 0 {
@@ -112,7 +101,6 @@ proof fn adding_to_lane(
   word.lanes_of_either(wide, a, b)
   word.lanes_of_either(wide, a_mask, b_mask)
   either(lane(wide, a, shift), lane(wide, b, shift))
-  either(lane(wide, a_mask, shift), lane(wide, b_mask, shift))
 }
 
 proof fn either(a: u64, b: u64) {
@@ -139,10 +127,7 @@ proof fn moving(
 
   claim has_lanes(narrow, wide, rows, after, index, filled | move.mask)
 
-  unfold has_lanes(narrow, wide, rows, before, index, filled)
-  prove is_clean(wide, move.mask)
   prove every k in 0..columns { is_clean(wide, after[k]) } by {
-    word.empty_word(wide, 0)
     if rows.get(period_start + move.row) is some(row) {
       word.lane_of_both(wide, row[k].rotate_left(move.rotation), move.mask, 0)
     }
@@ -174,8 +159,6 @@ proof fn moving(
       value,
     )
   }
-
-  unfold has_lanes(narrow, wide, rows, after, index, filled | move.mask)
 }
 
 // A row in a later period needs no lane that the same row of the first one doesn't.
@@ -183,10 +166,6 @@ proof fn later_row(wide: Layout, filled: u64, start: Int, row: Int, size: Int) {
   require starts_block(wide, start), is_complete(wide, filled, row, size)
 
   claim is_complete(wide, filled, start + row, size)
-
-  unfold is_complete(wide, filled, row, size)
-  storage.rows_from_block(wide, start, row)
-  unfold is_complete(wide, filled, start + row, size)
 }
 
 // The lanes that a plan leaves out are past the array's end, where the narrow ones hold 0 too.
@@ -206,8 +185,6 @@ proof fn finishing_row(
 
   claim is_widened(narrow, wide, rows, row, index)
 
-  unfold has_lanes(narrow, wide, rows, row, index, filled)
-  unfold is_complete(wide, filled, index, planned_size)
   storage.row_is_needed(wide, size, index)
 }
 

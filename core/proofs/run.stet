@@ -120,7 +120,6 @@ proof fn parting(layout: Layout, packed: u64, shift: Shift) {
   prove odd_part(layout, packed) == (packed >> stride) & odd by bits
   prove even_part(layout, packed) == (packed >> stride) & even by bits
   prove is_lane_mask(layout, odd, shift) by bits
-  prove is_lane_mask(layout, even, shift + stride) by bits
   masked_field(layout, packed, odd, shift)
   masked_field(layout, packed, even, shift + stride)
 }
@@ -159,19 +158,7 @@ proof fn adding_fields(layout: Layout, odd: u64, even: u64, packed: u64, shift: 
   parting(layout, packed, shift)
   adding_field(odd, to_odd, shift, 2 * stride)
   adding_field(even, to_even, shift + stride, 2 * stride)
-  next_pair(layout, packed, shift)
   adding_fields(layout, odd, even, packed, shift + 2 * stride, limit)
-}
-
-proof fn next_pair(layout: Layout, packed: u64, shift: Shift) {
-  require starts_pair(layout, shift)
-
-  spec stride = layout.width + 1
-  claim starts_pair(layout, shift + 2 * stride)
-  claim lanes_from(layout, packed, shift + stride)
-    == lanes_from(layout, packed, shift + 3 * stride)
-      + lane_or_zero(layout, packed, shift + stride)
-      + lane_or_zero(layout, packed, shift + 2 * stride)
 }
 
 proof fn adding_lowest(layout: Layout, words: u64, upper: u64, packed: u64) {
@@ -180,9 +167,7 @@ proof fn adding_lowest(layout: Layout, words: u64, upper: u64, packed: u64) {
   spec split = split_of(layout)
   spec low = packed & ((u64(1) << split) - 1)
   claim lowest(words +% packed, upper +% (packed >> split), split)
-      == lowest(words, upper, split) +% low by {
-    cases split
-  }
+    == lowest(words, upper, split) +% low
 
   claim if layout.width < 32 { low == lane(layout, packed, 0) } by bits
 }
@@ -227,11 +212,9 @@ pub proof fn adding_word(
     sum + lanes_from(layout, packed, 0),
   )
 
-  unfold is_run(layout, words, upper, odd, count, sum)
   adding_lowest(layout, words, upper, packed)
   if layout.width >= 32 {
     prove lane(layout, packed, 0) == packed by bits
-    prove lanes_from(layout, packed, 0) == packed
   } else {
     even = upper -% odd
     having_room(layout, count)
@@ -243,27 +226,6 @@ pub proof fn adding_word(
     adding_fields(layout, odd, even, packed, 0, count * value_mask(layout))
     adding_to_even(layout, upper, odd, packed)
   }
-
-  unfold is_run(
-    layout,
-    words +% packed,
-    new_upper,
-    new_odd,
-    count + 1,
-    sum + lanes_from(layout, packed, 0),
-  )
-}
-
-proof fn empty_fields(layout: Layout, shift: Int) {
-  decreases 256 - shift
-
-  claim are_within(layout, 0, 0, shift, 0) and fields_from(layout, 0, 0, shift) == 0
-
-  if shift < 64 { empty_fields(layout, shift + 2 * layout.width + 2) }
-}
-
-pub proof fn empty_run(layout: Layout) {
-  claim is_run(layout, 0, 0, 0, 0, 0) by { empty_fields(layout, 0) }
 }
 
 proof fn taking_fields(layout: Layout, odd: u64, even: u64, shift: Shift, sum: u64) {
@@ -278,7 +240,6 @@ proof fn taking_fields(layout: Layout, odd: u64, even: u64, shift: Shift, sum: u
     == fields_from(layout, odd, even, shift) + sum
 
   mask = u64.max_value() >> (64 - 2 * stride)
-  prove field(odd, shift, 2 * stride) == (odd >> shift) & mask by bits
   prove field(even, shift + stride, 2 * stride) == ((even >> stride) >> shift) & mask by bits
 }
 

@@ -40,9 +40,6 @@ proof fn testing_range(
   claim marks(layout, passed, answers, index)
 
   storage.row_is_needed(layout, size, index)
-  prove every k in 0..columns { passed[k] & layout.guards() == passed[k] } by {
-    word.only_guards(rows[index][k], layout.repeated(low), layout.repeated(high), layout.guards())
-  }
 
   prove every k in 0..columns {
     every shift in 0..64 {
@@ -75,9 +72,7 @@ proof fn testing_equality(
   claim marks(layout, passed, answers, index)
 
   storage.row_is_needed(layout, size, index)
-  prove every k in 0..columns { passed[k] & layout.guards() == passed[k] } by {
-    word.only_guards(a_row[k], b_row[k], 0, layout.guards())
-  }
+  prove every k in 0..columns { passed[k] & layout.guards() == passed[k] }
 
   prove every k in 0..columns {
     every shift in 0..64 {

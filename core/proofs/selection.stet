@@ -19,8 +19,6 @@ proof fn next_segment(selected: Selection, index: Int) {
   size = segments.part_size(index, selected.size)
   bitmap.listing_stretch(part, start, size, at => selected.contains(at))
   range_list_join(0, start, start + size)
-  unfold selected.members_before(index)
-  unfold selected.members_before(index + 1)
 }
 
 proof fn counting(selected: Selection, count: Int) {

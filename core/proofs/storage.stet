@@ -78,7 +78,6 @@ pub proof fn stored_in_lane(layout: Layout, rows: [Row], row: Int, column: Int, 
     == lane(layout, rows[row][column], shift)
 
   group_of_lane(layout, row, shift)
-  unfold stored(layout, rows, position_of(layout, row, column, shift))
 }
 
 pub proof fn stored_in_row(layout: Layout, rows: [Row], row: Int) {
@@ -114,12 +113,6 @@ pub proof fn lane_of_position(layout: Layout, rows: [Row], size: Int, position: 
   if position < size { row_is_there(layout, size, position / columns) }
 }
 
-pub proof fn empty_segment(layout: Layout) {
-  claim is_segment(layout, [], 0)
-
-  prove rows_for(layout, 0) == 0 by { cases layout.width }
-}
-
 // Adding rows of zeros changes no value.
 proof fn growing(layout: Layout, before: [Row], after: [Row]) {
   require before.size <= after.size
@@ -129,13 +122,9 @@ proof fn growing(layout: Layout, before: [Row], after: [Row]) {
 
   claim every at in 0..2 * segments.full_size {
     stored(layout, after, at) == stored(layout, before, at)
-  } by {
-    unfold stored(layout, after, at)
-    unfold stored(layout, before, at)
-    word.empty_word(layout, shift_of(layout, at / columns))
   }
 
-  claim is_clean_row(layout, zero_row) by { word.empty_word(layout, 0) }
+  claim is_clean_row(layout, zero_row)
 }
 
 // One more value needs a new block just when its group starts one.
@@ -144,7 +133,7 @@ proof fn rows_for_one_more(layout: Layout, size: Int) {
 
   spec block_start = row_of(layout, size / columns) - size / columns % (layout.width + 1)
   spec growth = if block_start == rows_for(layout, size) { layout.width + 1 } else { 0 }
-  claim rows_for(layout, size + 1) == rows_for(layout, size) + growth by { cases layout.width }
+  claim rows_for(layout, size + 1) == rows_for(layout, size) + growth
 }
 
 // Replacing a row with one that only differs in a group's lanes changes only that group's values.
@@ -167,8 +156,6 @@ proof fn writing_group(layout: Layout, rows: [Row], group: Int, row: Row, at: In
 
   lane_of_group(layout, group)
   lane_of_group(layout, at / columns)
-  unfold stored(layout, after, at)
-  unfold stored(layout, rows, at)
 }
 
 proof fn writing_value(
@@ -200,7 +187,6 @@ proof fn writing_value(
     writing_group(layout, before, position / columns, after[index], at)
   }
 
-  lane_of_group(layout, position / columns)
   word.storing(layout, before[index][position % columns], value, shift)
   word.storing_spares_others(layout, before[index][position % columns], value, shift)
 }

@@ -77,28 +77,6 @@ spec fn is_short_enough(layout: Layout, start: Int, end: Int) -> Bool {
       or first_row(layout, end) - first_row(layout, start) <= run.most_rows(layout))
 }
 
-proof fn run_fits(layout: Layout, start: Int, end: Int) {
-  require 0 <= start <= end, end - start <= run.most_rows(layout) / (layout.width + 1)
-
-  claim if end <= most_blocks { is_short_enough(layout, start, end) } by { cases layout.width }
-  claim if end <= most_blocks {
-    0 <= first_row(layout, start) <= first_row(layout, end) <= most_segment_rows
-  } by {
-    cases layout.width
-  }
-}
-
-proof fn numbering_block(layout: Layout, block: Int) {
-  require block >= 0
-
-  spec row = first_row(layout, block)
-  claim row == block * (layout.width + 1) and first_row(layout, block + 1) == row + layout.width + 1
-  claim storage.starts_block(layout, row) by { cases layout.width }
-  claim storage.first_group_of(layout, row) == block * block_groups(layout) by {
-    cases layout.width
-  }
-}
-
 proof fn within_run(layout: Layout, start: Int, block: Int, end: Int) {
   require 0 <= start <= block < end <= most_blocks
 
@@ -107,15 +85,11 @@ proof fn within_run(layout: Layout, start: Int, block: Int, end: Int) {
   claim storage.starts_block(layout, row)
     and storage.first_group_of(layout, row) == block * block_groups(layout)
   claim 0 <= first_row(layout, start) <= row
-      and first_row(layout, block + 1) <= first_row(layout, end) <= most_segment_rows by {
-    cases layout.width
-  }
-
-  numbering_block(layout, block)
+    and first_row(layout, block + 1) <= first_row(layout, end) <= most_segment_rows
 }
 
 proof fn starting_run(layout: Layout, terms: [Int], from: Int) {
-  claim has_summed(layout, terms, Run {}, from, from) by { run.empty_run(layout) }
+  claim has_summed(layout, terms, Run {}, from, from)
 }
 
 // Masking a row with its selection's bits leaves the terms of its positions.
@@ -147,9 +121,7 @@ proof fn keeping_row(
   claim every k in 0..columns { has_terms(layout, terms, row[k], k, index) }
 
   storage.row_is_needed(layout, size, index)
-  prove every k in 0..columns { is_clean(layout, row[k]) } by {
-    word.selecting(layout, rows[index][k], bits[k], 0)
-  }
+  prove every k in 0..columns { is_clean(layout, row[k]) }
 
   prove every k in 0..columns {
     every shift in 0..64 {
@@ -158,7 +130,6 @@ proof fn keeping_row(
       }
     }
   } by {
-    storage.lane_ends_in_block(layout, shift)
     storage.stored_in_lane(layout, rows, index, k, shift)
     word.selecting(layout, rows[index][k], bits[k], shift)
   }
@@ -176,9 +147,7 @@ proof fn summing_lanes(layout: Layout, terms: [Int], packed: u64, k: Int, row: I
   if count == 0 { return }
   shift = (count - 1) * stride
   summing_lanes(layout, terms, packed, k, row, count - 1)
-  prove 0 <= shift and shift + layout.width < 64 and starts_lane(layout, shift) by {
-    cases layout.width
-  }
+  prove 0 <= shift and shift + layout.width < 64 and starts_lane(layout, shift)
 }
 
 proof fn summing_word(layout: Layout, terms: [Int], packed: u64, k: Int, row: Int) {
@@ -201,12 +170,9 @@ proof fn counting_lanes(layout: Layout, packed: u64, shift: Int) {
 
   claim run.lanes_from(layout, packed, shift) == (packed >> shift).count_ones()
 
-  if shift == 62 {
-    prove (packed >> 62).count_ones() == lane(layout, packed, 62) by bits
-  } else {
+  if shift < 62 {
     counting_lanes(layout, packed, shift + 2)
     prove (packed >> shift) & 3 == lane(layout, packed, shift) by bits
-    prove (packed >> shift) >> 2 == packed >> (shift + 2) by bits
     counting_lowest_lane(packed >> shift)
   }
 }
@@ -281,17 +247,7 @@ proof fn ending_run(layout: Layout, terms: [Int], sum: Run, from: Int, to: Int) 
       and column_sum(layout, terms, k, to) < 1 << 63
   } by {
     column_bounds(layout, terms, k, from)
-    column_bounds(layout, terms, k, to)
-    run.reading_out(
-      layout,
-      sum,
-      k,
-      to - from,
-      column_sum(layout, terms, k, to) - column_sum(layout, terms, k, from),
-    )
   }
-
-  prove value_mask(layout) <= 1 << 31
 }
 
 proof fn rows_of_block(layout: Layout, terms: [Int], k: Int, start: Int, count: Int) {
@@ -312,7 +268,6 @@ proof fn rows_of_block(layout: Layout, terms: [Int], k: Int, start: Int, count: 
   if count == 0 { return }
   rows_of_block(layout, terms, k, start, count - 1)
   storage.row_in_block(layout, start, count - 1)
-  unfold word_sum(layout, terms, k, start + count - 1)
 }
 
 // A column's lanes in whole blocks are every sixteenth position, once each.
@@ -326,7 +281,6 @@ proof fn blocks_of_column(layout: Layout, terms: [Int], k: Int, blocks: Int) {
   if blocks == 0 { return }
   (stride, groups) = (layout.width + 1, block_groups(layout))
   blocks_of_column(layout, terms, k, blocks - 1)
-  numbering_block(layout, blocks - 1)
   rows_of_block(layout, terms, k, first_row(layout, blocks - 1), stride)
   sums.interleaving(
     terms,
@@ -335,7 +289,6 @@ proof fn blocks_of_column(layout: Layout, terms: [Int], k: Int, blocks: Int) {
     stride,
     64 / stride,
   )
-  prove 64 / stride * stride == groups by { cases layout.width }
   sums.joining(terms, k, columns, (blocks - 1) * groups, groups)
 }
 
@@ -343,14 +296,12 @@ proof fn all_blocks(layout: Layout, terms: [Int], size: SegmentSize, blocks: Int
   require terms.size == size, blocks == storage.rows_for(layout, size) / (layout.width + 1)
 
   claim first_columns(layout, terms, blocks, columns) == terms.sum()
-  claim blocks <= most_blocks and first_row(layout, blocks) == storage.rows_for(layout, size) by {
-    cases layout.width
-  }
+  claim blocks <= most_blocks and first_row(layout, blocks) == storage.rows_for(layout, size)
 
-  claim if layout.width >= 32 { is_short_enough(layout, 0, blocks) } by { cases layout.width }
+  claim if layout.width >= 32 { is_short_enough(layout, 0, blocks) }
 
   groups = blocks * block_groups(layout)
-  prove groups * columns >= size by { cases layout.width }
+  prove groups * columns >= size
   prove every k in 0..columns {
     column_sum(layout, terms, k, first_row(layout, blocks)) == strided(terms, k, columns, groups)
   } by {
@@ -371,8 +322,4 @@ proof fn all_columns(layout: Layout, terms: [Int], blocks: Int, totals: Row) {
   }
 
   claim totals.sum() == first_columns(layout, terms, blocks, columns)
-
-  prove every count in 0..columns + 1 {
-    totals[..count].sum() == first_columns(layout, terms, blocks, count)
-  }
 }

@@ -67,9 +67,6 @@ pub proof fn range_test(layout: Layout, packed: u64, low: Value, high: Value, sh
 
   // The high end is at least the lane.
   comparison(layout, highs, packed, shift)
-  spec high_enough = at_least(packed, lows, layout.guards())
-  spec low_enough = at_least(highs, packed, layout.guards())
-  both_guards(layout, high_enough, low_enough, shift)
 }
 
 // An equality test marks a lane exactly when its two values are the same.
@@ -110,10 +107,6 @@ pub proof fn masking(layout: Layout, bits: u64, shift: Shift) {
 
   spec mask = lane(layout, layout.mask_of(bits & layout.ones()), shift)
   claim mask == (if (bits >> shift) & 1 == 1 { value_mask(layout) } else { 0 }) by bits
-}
-
-pub proof fn empty_word(layout: Layout, shift: Shift) {
-  claim is_clean(layout, 0) and lane(layout, 0, shift) == 0
 }
 
 pub spec fn only_differ_at(layout: Layout, a: u64, b: u64, shift: Shift) -> Bool {
@@ -164,12 +157,8 @@ pub proof fn one_lane_mask(narrow: Layout, wide: Layout, shift: Shift) {
     if starts_lane(wide, other) {
       lane(wide, mask, other) == if other == shift { value_mask(narrow) } else { 0 }
     }
-  } by {
-    empty_word(wide, other)
   }
 
-  empty_word(wide, shift)
-  filling(wide, 0, narrow.largest(), shift)
   storing(wide, 0, narrow.largest(), shift)
   storing_spares_others(wide, 0, narrow.largest(), shift)
 }
@@ -218,12 +207,6 @@ pub proof fn guard_bit(layout: Layout, marks: u64, bit: Shift) {
   spec shift = bit - layout.width
   claim has_bit(marks & layout.guards(), bit)
     == (shift >= 0 and starts_lane(layout, shift) and is_guard_set(layout, marks, shift)) by bits
-}
-
-// A test sets no bit but guard bits.
-pub proof fn only_guards(a: u64, b: u64, c: u64, guards: u64) {
-  claim between(a, b, c, guards) & guards == between(a, b, c, guards)
-  claim equal(a, b, guards) & guards == equal(a, b, guards)
 }
 
 pub proof fn selecting(layout: Layout, packed: u64, bits: u64, shift: Shift) {

@@ -18,11 +18,6 @@ proof fn comparison(layout: Layout, a: u64, b: u64, shift: Shift) {
   claim is_marked == (lane(layout, a, shift) >= lane(layout, b, shift)) by bits
 }
 
-proof fn both_guards(layout: Layout, a: u64, b: u64, shift: Shift) {
-  spec is_in_both = is_guard_set(layout, a, shift) and is_guard_set(layout, b, shift)
-  claim is_guard_set(layout, a & b, shift) == is_in_both by bits
-}
-
 proof fn either_guard(layout: Layout, a: u64, b: u64, shift: Shift) {
   require starts_lane(layout, shift)
 
