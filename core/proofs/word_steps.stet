@@ -69,5 +69,15 @@ proof fn lanes_are_apart(layout: Layout, a: u64, b: u64, shift: Shift, other: Sh
   require starts_lane(layout, shift), starts_lane(layout, other), other != shift
   require (b ^ a) & ~(value_mask(layout) <<% shift) == 0
 
-  claim lane(layout, a, other) == lane(layout, b, other) by bits
+  claim lane(layout, a, other) == lane(layout, b, other)
+
+  changed = value_mask(layout) <<% shift
+  prove lane(layout, changed, other) == 0 by bits
+  unchanged_bits(a, b, changed, value_mask(layout), other)
+}
+
+proof fn unchanged_bits(a: u64, b: u64, changed: u64, mask: u64, shift: Shift) {
+  require (b ^ a) & ~changed == 0, (changed >> shift) & mask == 0
+
+  claim (a >> shift) & mask == (b >> shift) & mask by bits
 }
