@@ -89,22 +89,37 @@ and core/segments.stet shares the work among the cores.
 
 ## What's proved
 
-For one word, at every width, in every lane and for all values (proved.stet):
-- A range test, an equality test and a saturating addition give each lane the answer for its own
-  values alone, so no carry or borrow leaks into a neighbor.
-- A stored value reads back, and changes no other lane.
-- Those hold for a word whose guard bits and spare bits are clear, and storing and adding keep them so.
+These hold of the tuned code itself, for every size, every width or pair of widths, and all values,
+in every call that returns:
+- **You get back what you stored.** After `of`, `set`, `push` or `extend`, `get` and `to_list` give
+  just what a plain list would, however often the array has been repacked.
+- **A comparison selects exactly the positions that pass it.** That covers `between`, the five
+  comparisons with one number, and `matching`. Two arrays are `==` just when their values are.
+- **A selection is a set of the array's positions.** `has`, `count()` and `positions()` agree, and
+  the positions are in rising order. `Selection.of`, `intersection`, `union`, `complement` and `==`
+  are those of sets.
+- **Each sum is the lesser of the true sum and the cap,** and **each total is exact.**
+- **No carry or borrow reaches a neighbor.** Every array's guard bits are clear, however it was made.
+- **Unused lanes never show.** They hold 0 in every array, and no selection has a bit for one.
+- **Lanes widen only when a new value or a sum doesn't fit,** and only as far as it needs.
+- **Storing fails exactly when a value is negative,** and then changes nothing. For a list, the
+  failure names the first one.
 
-For a whole array, in every call that doesn't panic:
-- `of`, `set`, `push` and `extend` widen the lanes only when a new value doesn't fit, and only as far
-  as it needs.
-- They fail exactly when a value is negative, and then change nothing.
+It's also proved that `get` never panics, and that only a caller's mistake can make `Selection.of`,
+`has`, `count`, `intersection`, `union` or `complement` panic.
 
-## What's only tested
+The claims are at the top of each call, in guardbits.stet and core/selection.stet. proved.stet says
+some of them again with only a user's calls, and the lemmas are in core/proofs/. The proofs assume
+the claims of Stet's standard library, that memory doesn't run out, and that a parallel loop gives a
+plain loop's result. A program that imports the package doesn't have to prove them again, unless its
+own claims rely on them.
 
-The loops that apply that arithmetic to whole arrays aren't proved. That covers finding a value's
-lane, packing a list, repacking, lining up two widths, selections and their counts, totals and their
-carries, the width of an array of sums, and keeping unused lanes out of matches and counts. They're
-compared with plain lists at all 63 widths, through generated series of changes, across the edges of
-segments, and on ten million values on several cores. Some of their indexes and sums are checked at
-run time.
+## What's only tested, or checked at run time
+
+- **That the other calls return** isn't proved. Some of their indexes and sums are checked at run
+  time, so a slip could panic or hang, though it couldn't give a wrong answer. They're tested against
+  plain lists for every pair of widths, through generated series of changes, across the edges of
+  segments, and on ten million values on several cores.
+- **A caller's mistakes** are checked on every call, and tests show that each one panics.
+- **`byte_size()`** and the wording of a failure are only tested.
+- **Speed and memory** are only measured, by bench/.
