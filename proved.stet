@@ -2,6 +2,8 @@
 // So they'd still catch a slip in the spec functions that the package's own claims are written in.
 //
 // This file is only here for its proofs, and the package's users can't import it.
+// test/relying.sh proves it again as part of an importing program, so every call that has a claim
+// should be used here.
 import ./guardbits { Cap, NegativeValue, PackedInts, Selection }
 
 // No value is lost or changed on its way in and out.
@@ -62,4 +64,86 @@ pub fn no_lost_carry(packed: PackedInts) -> Bool {
   claim result
 
   packed.total() == packed.to_list().sum(value => i128(value))
+}
+
+// A batch is added whole or not at all, and a refusal names the first value at fault.
+pub fn no_partial_batch(take packed: PackedInts, batch: [Int]) -> Bool {
+  claim result
+
+  (before, width) = (packed.to_list(), packed.width())
+  packed.extend(batch) catch refusal {
+    return batch.first_where(value => value < 0) == refusal.value
+      and packed.to_list() == before
+      and packed.width() == width
+  }
+
+  packed.to_list() == before + batch
+}
+
+// Lanes never grow more than the new value needs.
+pub fn no_needless_widening(take packed: PackedInts, value: Int) -> Bool fails NegativeValue {
+  claim if value >= 0 { succeeds and result }
+
+  before = packed.width()
+  packed.push(value)
+  packed.width() == max(before, value.bit_width())
+}
+
+// Adding never widens the lanes unless some sum fills them.
+pub fn no_needlessly_wide_sums(a: PackedInts, b: PackedInts, cap: Cap?) -> Bool {
+  require a.size == b.size
+
+  claim result
+
+  sums = a.saturating_add(b, cap)
+  sums.width() == max(a.width(), b.width())
+    or sums.to_list().any(sum => sum.bit_width() == sums.width())
+}
+
+// No comparison misses a value, or is off by one at its bound.
+pub fn no_missed_match(packed: PackedInts, bound: Int, position: Int) -> Bool {
+  claim result
+
+  value = packed.get(position) else return true
+  packed.below(bound).has(position) == (value < bound)
+    and packed.at_most(bound).has(position) == (value <= bound)
+    and packed.equal_to(bound).has(position) == (value == bound)
+    and packed.at_least(bound).has(position) == (value >= bound)
+    and packed.above(bound).has(position) == (value > bound)
+}
+
+// Whether values are equal never depends on their arrays' widths.
+pub fn no_false_difference(a: PackedInts, b: PackedInts, position: Int) -> Bool {
+  require a.size == b.size, 0 <= position < a.size
+
+  claim result
+
+  (a == b) == (a.to_list() == b.to_list())
+    and a.matching(b).has(position) == (a.get(position) == b.get(position))
+}
+
+// Combining selections never drops a position, or adds one.
+pub fn no_stray_position(a: Selection, positions: [Int], position: Int) -> Bool {
+  require 0 <= position < a.size, positions.all(each => 0 <= each < a.size)
+
+  claim never panics
+  claim result
+
+  b = Selection.of(a.size, positions)
+  (in_a, in_b) = (a.has(position), positions.has(position))
+  a.union(b).has(position) == (in_a or in_b)
+    and a.intersection(b).has(position) == (in_a and in_b)
+    and a.complement().has(position) != in_a
+}
+
+// A total never has a value that wasn't selected, or lacks one that was.
+pub fn selected_total(packed: PackedInts, selected: Selection) -> i128 {
+  require packed.size == selected.size
+
+  claim result
+    == range_list(0, packed.size)
+      .map(at => if selected.has(at) { packed.get(at) else 0 } else { 0 })
+      .sum()
+
+  packed.total_at(selected)
 }

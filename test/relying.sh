@@ -25,4 +25,7 @@ pub fn delayed(hours: PackedInts, delays: PackedInts) -> PackedInts {
 }
 END
 
+# Between them, these rely on every call.
+sed 's|^import ./guardbits|import local/guardbits|' "$package/proved.stet" > src/harms.stet
+
 stet prove --thorough
