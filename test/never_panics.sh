@@ -19,6 +19,22 @@ import local/guardbits { PackedInts, Selection }
 pub fn value_at(packed: PackedInts, position: Int) -> Int? { packed.get(position) }
 
 pub fn count_of(selected: Selection) -> Int { selected.count() }
+
+pub fn is_in_just_one(selected: Selection, positions: [Int], position: Int) -> Bool {
+  require positions.all(each => 0 <= each < selected.size)
+
+  listed = Selection.of(selected.size, positions)
+  in_both = selected.intersection(listed)
+  selected.union(listed).intersection(in_both.complement()).has(position)
+}
 END
+
+# A call that gains the claim has to be added above.
+calls=$(awk -F '[.(]' '/^pub fn/ { name = $2 } /^  claim never panics/ { print name }' \
+  "$package/guardbits.stet" "$package/core/selection.stet")
+test -n "$calls"
+for call in $calls; do
+  grep -qF ".$call(" src/careful.stet || { echo "this test doesn't call $call"; exit 1; }
+done
 
 stet prove --thorough
