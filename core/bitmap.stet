@@ -87,6 +87,8 @@ pub fn Bitmap.add(edit self, offset: Offset) {
 }
 
 pub fn Bitmap.has(self, offset: Offset) -> Bool {
+  require offset < @size
+
   claim result == @contains(offset)
 
   @rows[offset / positions_per_row][offset % columns] & bit_of(offset) != 0

@@ -66,8 +66,12 @@ pub fn Selection.has(self, position: Int) -> Bool {
 // How many positions are selected.
 pub fn Selection.count(self) -> Int {
   claim never panics
-  claim result == @members().size by { counting(self, @bitmaps.size) }
+  claim result == @members().size
 
+  // The sum can't overflow. Only an importer's `must not panic` needs to be told, so put these
+  // steps back if `stet prove --prune` removes them.
+  proof counting(self, @bitmaps.size)
+  prove @bitmaps.sum(part => part.count) <= @size
   @bitmaps.sum(part => part.count)
 }
 

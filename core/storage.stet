@@ -115,6 +115,8 @@ pub fn bytes_needed(layout: Layout, size: Size) -> Int {
 }
 
 pub inline fn value_at(layout: Layout, rows: [Row], position: Offset) -> Value {
+  require Place.of_group(layout, position / columns).row() < rows.size
+
   claim result == stored(layout, rows, position)
 
   place = Place.of_group(layout, position / columns)
