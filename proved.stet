@@ -136,6 +136,16 @@ pub fn no_stray_position(a: Selection, positions: [Int], position: Int) -> Bool 
     and a.complement().has(position) != in_a
 }
 
+// Whether selections are equal never depends on how they were made.
+pub fn same_positions_are_equal(packed: PackedInts, low: Int, high: Int) -> Bool {
+  claim result
+
+  in_range = packed.between(low, high)
+  in_both = packed.at_least(low).intersection(packed.at_most(high))
+  proof in_range.equality(in_both)
+  in_range == in_both
+}
+
 // A total never has a value that wasn't selected, or lacks one that was.
 pub fn selected_total(packed: PackedInts, selected: Selection) -> i128 {
   require packed.size == selected.size

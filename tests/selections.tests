@@ -30,3 +30,8 @@ test "selections combine as sets do" (size: SampleSize, seed: Int, other_seed: I
 test "a complement stops at the array's end, wherever that is in a row" {
   for size in 0..=2049 { expect Selection.of(size, []).complement().count() == size }
 }
+
+test "selections with the same positions are one key" {
+  seen = Set.of([Selection.of(3, [0, 2]), Selection.of(3, [1]).complement(), Selection.of(3, [1])])
+  expect seen.size == 2
+}

@@ -34,18 +34,21 @@ proof fn counting(selected: Selection, count: Int) {
 }
 
 // `==` compares the bitmaps, which is right because a set of positions has only one form.
-pub proof fn equality(a: Selection, b: Selection) {
-  spec have_same_positions = a.size == b.size
-    and every at in 0..a.size { a.contains(at) == b.contains(at) }
-  claim (a == b) == have_same_positions
+//
+// It's a method so that an importer's proofs can call it. An `equals` with this claim would spare
+// them that, but then a selection couldn't be a key.
+pub proof fn Selection.equality(self, other: Selection) {
+  spec have_same_positions = @size == other.size
+    and every at in 0..@size { @contains(at) == other.contains(at) }
+  claim (self == other) == have_same_positions
 
   if not have_same_positions { return }
-  prove every i in 0..a.bitmaps.size { a.bitmaps[i] == b.bitmaps[i] } by {
-    size = segments.part_size(i, a.size)
-    prove every at in 0..size { a.bitmaps[i].contains(at) == b.bitmaps[i].contains(at) } by {
-      prove a.contains(i * segments.full_size + at) == b.contains(i * segments.full_size + at)
+  prove every i in 0..@bitmaps.size { @bitmaps[i] == other.bitmaps[i] } by {
+    size = segments.part_size(i, @size)
+    prove every at in 0..size { @bitmaps[i].contains(at) == other.bitmaps[i].contains(at) } by {
+      prove @contains(i * segments.full_size + at) == other.contains(i * segments.full_size + at)
     }
 
-    bitmap.equality(a.bitmaps[i], b.bitmaps[i], size)
+    bitmap.equality(@bitmaps[i], other.bitmaps[i], size)
   }
 }
