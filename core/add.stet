@@ -80,8 +80,6 @@ pub simd fn capped_sums(
   count = storage.rows_needed(layout, size)
   var sums = storage.with_room_for(count)
   for _done in 0..count {
-    invariant sums.size == _done
-
     // Each lane so far has its own position's sum.
     invariant if are_sound {
       every i, row in sums { is_row_of_sums(layout, old a, old b, limit, row, i) }

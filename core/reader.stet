@@ -109,6 +109,7 @@ pub inline fn Reader.next(edit self) -> Row {
       }
 
       if move.ends_row {
+        // Any lane that no move has filled is past the array's end.
         proof if is_needed {
           later_row(@wide, move.target.filled, index - in_period, in_period, @planned_size)
           finishing_row(

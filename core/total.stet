@@ -202,6 +202,7 @@ inline fn sum_blocks(
         sum.add(split, even_lanes, row)
       }
 
+      // The shift has lined the bits up with the next row's lanes.
       proof if selected is some(part) {
         bitmap.shifting(part, row_bits, bits, block * groups + index - first, 64 - (index - first))
       }

@@ -119,6 +119,8 @@ inline fn add_row(
     invariant first_shift >= 0 and first_shift % (wide.width + 1) == 0
     invariant are_right(narrow, wide, moves, size) and row_after(moves, moves.size) == row
     invariant first_shift == 0 or is_in_row(moves)
+
+    // The lanes that are done are those a whole number of steps from an earlier `first_shift`.
     invariant has_filled(wide, filled_after(moves, moves.size), end, step, first_shift, 0)
 
     var shift = first_shift

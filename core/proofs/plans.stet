@@ -132,8 +132,6 @@ proof fn stepping(wide: Layout, step: Int) {
   claim every shift in 0..64 {
     starts_lane(wide, shift)
       == (shift < block_groups(wide) and shift % step % (wide.width + 1) == 0)
-  } by {
-    storage.lane_is_in_block(wide, shift)
   }
 }
 

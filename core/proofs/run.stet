@@ -181,11 +181,6 @@ proof fn having_room(layout: Layout, count: Int) {
   }
 }
 
-proof fn adding_to_even(layout: Layout, upper: u64, odd: u64, packed: u64) {
-  claim (upper +% (packed >> split_of(layout))) -% (odd +% odd_part(layout, packed))
-    == (upper -% odd) +% even_part(layout, packed)
-}
-
 proof fn no_first_carry(a: u64, b: u64) { claim not carries_into(a, b, 0) by bits }
 
 // Adding a clean word to a run that has room adds exactly its lanes.
@@ -224,7 +219,6 @@ pub proof fn adding_word(
     no_first_carry(even, even_part(layout, packed))
     adding_field(even, even_part(layout, packed), 0, layout.width + 1)
     adding_fields(layout, odd, even, packed, 0, count * value_mask(layout))
-    adding_to_even(layout, upper, odd, packed)
   }
 }
 

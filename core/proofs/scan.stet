@@ -72,7 +72,6 @@ proof fn testing_equality(
   claim marks(layout, passed, answers, index)
 
   storage.row_is_needed(layout, size, index)
-  prove every k in 0..columns { passed[k] & layout.guards() == passed[k] }
 
   prove every k in 0..columns {
     every shift in 0..64 {

@@ -301,7 +301,6 @@ proof fn all_blocks(layout: Layout, terms: [Int], size: SegmentSize, blocks: Int
   claim if layout.width >= 32 { is_short_enough(layout, 0, blocks) }
 
   groups = blocks * block_groups(layout)
-  prove groups * columns >= size
   prove every k in 0..columns {
     column_sum(layout, terms, k, first_row(layout, blocks)) == strided(terms, k, columns, groups)
   } by {

@@ -72,7 +72,6 @@ proof fn lanes_are_apart(layout: Layout, a: u64, b: u64, shift: Shift, other: Sh
   claim lane(layout, a, other) == lane(layout, b, other)
 
   changed = value_mask(layout) <<% shift
-  prove lane(layout, changed, other) == 0 by bits
   unchanged_bits(a, b, changed, value_mask(layout), other)
 }
 
