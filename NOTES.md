@@ -6,6 +6,9 @@
 - **Where does addition saturate?** The spec doesn't say. We stop at the largest value that the
   wider array's lanes hold. That depends on what the arrays have held, so a caller may name a cap
   in its place.
+- **What should `byte_size()` count?** It's neither the bytes that the values need nor those that are
+  held. One five-bit value needs 8 and holds 768, and the answer is 384. We kept the number that
+  callers already get.
 
 ## Rules that must always hold
 1. I get back exactly the values that I stored, however often they've been repacked.
@@ -17,7 +20,7 @@
 
 ## Other rules
 - Where each value lies in memory is private, and isn't a format for saving.
-- `byte_size()` depends only on the size and the width. An array also holds some room to spare: the
-  rest of each segment's last block, and, if it has been added to, room to grow.
+- An array may hold more memory than `byte_size()` says: each segment ends with a whole block, and
+  one that has been added to has room to grow.
 - An empty array, and one of only zeros, have a width of 1.
 - If a list has several negative values, the failure names the first.

@@ -38,7 +38,7 @@ demo/main.stet is a longer example, on a million rows. Run it with `stet run dem
 | PackedInts | What it does |
 |-|-|
 | `new()`, `of(values)` | Makes an empty array, or packs a list. |
-| `size`, `width()`, `byte_size()` | The number of values, the bits in a lane, and the packed words' bytes, without any room to spare. |
+| `size`, `width()`, `byte_size()` | The number of values, the bits in a lane, and roughly the packed words' bytes. |
 | `get(position)`, `to_list()` | Reads values back. `get` returns none outside the array. |
 | `set(position, value)`, `push(value)`, `extend(values)` | Stores values, and widens the lanes if one doesn't fit. |
 | `between(low, high)` | Selects the values in a range, including both ends. A bound can be any Int. |
@@ -58,6 +58,9 @@ A `Selection` is a set of positions, at one bit each, and works with any array o
 - **Lanes never narrow.** `PackedInts.of(packed.to_list())` makes the narrowest copy.
 - **Two arrays may differ in width.** The narrower one is widened as it's read, without a copy, which
   can take up to twice as long.
+- **`byte_size()` is only a guide for a small array.** It's the bytes of the fewest words that could
+  hold the values, rounded up to a multiple of `64 * (width() + 1)`. A small array's words take up to
+  twice that.
 - **Storing a negative value fails** with `NegativeValue`.
 - **A caller's mistake panics.** That's combining arrays or selections of different sizes, setting or
   selecting a position outside the array, or giving a negative cap.

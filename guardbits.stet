@@ -73,7 +73,8 @@ pub fn PackedInts.of(values: [Int]) -> PackedInts fails NegativeValue {
 // The bits in a lane, from 1 to 63, not counting its guard bit.
 pub fn PackedInts.width(self) -> Int { @layout.width }
 
-// The bytes that the packed words take up, not counting any room to spare.
+// The bytes of the fewest words that could hold the values, rounded up to a multiple of
+// `64 * (width() + 1)`. A small array's words take up to twice that.
 pub fn PackedInts.byte_size(self) -> Int { storage.bytes_needed(@layout, @size) }
 
 pub fn PackedInts.get(self, position: Int) -> Int? {

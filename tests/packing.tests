@@ -1,5 +1,5 @@
 import guardbits { NegativeValue, PackedInts }
-import ./samples { edge_sizes, sample, width_of }
+import ./samples { edge_sizes, largest_of, sample, width_of }
 
 test "the width comes from the largest value" {
   expect PackedInts.of([3, 31, 0]).width() == 5
@@ -43,5 +43,14 @@ test "byte_size() depends only on the size and the width" {
     for value in values.sorted() { pushed.push(value) }
     expect pushed.byte_size() == packed.byte_size()
     expect packed.saturating_add(pushed).byte_size() == packed.byte_size()
+  }
+}
+
+test "byte_size() is the fewest words' bytes, rounded up as the README says" {
+  width = each(1..=63)
+  for size in edge_sizes(width) {
+    packed = PackedInts.of(List.filled(size, largest_of(width)))
+    words = size.ceil_div(64 / (width + 1))
+    expect packed.byte_size() == (8 * words).round_up(64 * (width + 1))
   }
 }
