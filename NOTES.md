@@ -4,8 +4,9 @@
 - **Can a value be negative?** The spec says "small integers" and "five-bit values". We took them
   to be unsigned, so any Int from 0 up can be stored, and a negative one is refused.
 - **Where does addition saturate?** The spec doesn't say. We stop at the largest value that the
-  wider array's lanes hold. That depends on what the arrays have held, so a caller may name a cap
-  in its place.
+  wider array's lanes hold. That depends on what the arrays have held: `[3, 3]` added to itself
+  gives `[3, 3]`, but `[6, 6]` if it once held 1000. So a caller may name a cap in its place, and
+  perhaps should have to.
 - **What should `byte_size()` count?** It's neither the bytes that the values need nor those that are
   held. One five-bit value needs 8 and holds 768, and the answer is 384. We kept the number that
   callers already get.

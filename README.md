@@ -53,11 +53,13 @@ A `Selection` is a set of positions, at one bit each, and works with any array o
 `complement()`. `Selection.of(size, positions)` makes one by hand.
 
 - **Give `cap` if your data has a real limit.** Without it, sums stop at the most that the wider
-  array's lanes hold, such as 31 for five bits. The result has the wider array's width, and one bit
-  more if a higher cap lets a sum outgrow that.
+  array's lanes hold, such as 31 for five bits, so arrays that are `==` but differ in width can give
+  different sums. The result has the wider array's width, and one bit more if a higher cap lets a
+  sum outgrow that.
 - **Lanes never narrow.** `PackedInts.of(packed.to_list())` makes the narrowest copy.
-- **Two arrays may differ in width.** The narrower one is widened as it's read, without a copy, which
-  can take up to twice as long.
+- **Two arrays may differ in width.** The narrower one is widened as it's read, without a copy. On
+  millions of values that takes up to three times as long, or five without AVX-512. On ten thousand
+  it adds a few microseconds, which can be over ten times as long.
 - **`byte_size()` is only a guide for a small array.** It's the bytes of the fewest words that could
   hold the values, rounded up to a multiple of `64 * (width() + 1)`. A small array's words take up to
   twice that.
@@ -109,13 +111,17 @@ in every call that returns:
   failure names the first one.
 
 It's also proved that `get` never panics, and that only a caller's mistake can make `Selection.of`,
-`has`, `count`, `intersection`, `union` or `complement` panic.
+`has`, `count`, `intersection`, `union` or `complement` panic. So you can call those under
+`must not panic`, but you can't store, compare, add, total or list values there.
 
 The claims are at the top of each call, in guardbits.stet and core/selection.stet. proved.stet says
-some of them again with only a user's calls, and the lemmas are in core/proofs/. The proofs assume
-the claims of Stet's standard library, that memory doesn't run out, and that a parallel loop gives a
-plain loop's result. A program that imports the package doesn't have to prove them again, unless its
-own claims rely on them.
+most of them again with only a user's calls, and the lemmas are in core/proofs/. The proofs assume
+the claims of Stet's standard library, that memory and time don't run out, and that a parallel loop
+gives a plain loop's result.
+
+Your program only proves these claims again if it relies on them, in its own claims or by
+`must not panic`. That takes up to a minute on four cores, the first time. To prove two selections
+equal, write `proof a.equality(b)`.
 
 ## What's only tested, or checked at run time
 
