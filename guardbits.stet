@@ -3,10 +3,11 @@
 
 pub module
 
-part core/pair
+part reports, core/pair, core/ranking
 
 import parallel
 import ./core/add
+import ./core/extreme { End }
 import ./core/proofs/sums as sum_laws
 import ./core/scan
 import ./core/segments { SegmentSize }

@@ -108,3 +108,9 @@ pub inline fn Layout.capped_sums(self, a: u64, b: u64, caps: u64) -> u64 {
   capped = @mask_of(reached >> @width)
   (low_bits & ~capped) | (caps & capped)
 }
+
+// Gives each lane the greater of its values in two clean words.
+pub inline fn Layout.greater(self, a: u64, b: u64) -> u64 {
+  from_b = @mask_of(at_least(b, a, @guards()) >> @width)
+  (a & ~from_b) | (b & from_b)
+}

@@ -4,6 +4,7 @@ import guardbits { PackedInts, Selection }
 import sim
 import tasks
 import /core/segments { full_size }
+import ./samples { fares }
 
 fn panics(call: concurrent fn() fails guardbits.NegativeValue) -> Bool {
   sim.allow_panics(1000)
@@ -53,4 +54,12 @@ test "a cap panics just when it's negative, even if there's nothing to add" {
   packed = zeros(each(0, 3))
   cap = each(Int.min_value(), -1, 0, Int.max_value())
   expect panics(() => { _ = packed.saturating_add(packed, cap) }) == (cap < 0)
+}
+
+test "a report panics just when its selection's size differs, even if nothing is selected" {
+  packed = each(PackedInts.new(), fares())
+  selected = zeros(each(0, 7, 8, 9)).equal_to(each(0, 1))
+  is_mistake = selected.size != packed.size
+  expect panics(() => { _ = packed.least(selected) }) == is_mistake
+  expect panics(() => { _ = packed.greatest(selected) }) == is_mistake
 }

@@ -1,4 +1,5 @@
 // Inputs for the tests. Generated lists are short, and seldom suit one particular width.
+import guardbits { PackedInts }
 import random
 
 pub type Width = Int where 1 <= it <= 63
@@ -44,3 +45,6 @@ pub fn sample_positions(size: Size, seed: Int = 1) -> List<Int> {
   var rng = random.new(seed)
   positions_where(size, _ => rng.below(2) == 0)
 }
+
+// Those from 5 to 50 are at positions 0, 1, 2, 3, 5 and 6.
+pub fn fares() -> PackedInts { PackedInts.of([40, 7, 25, 7, 90, 25, 25, 3]) }
