@@ -16,6 +16,29 @@ pub fn PackedInts.greatest(self, within: read Selection? = none) -> Int? {
   @report_on(within, selected => @extreme_of(selected, :greatest))
 }
 
+// The value that would be at index `rank` if the selected ones were sorted, or none if no value
+// would be.
+pub fn PackedInts.value_at_rank(self, rank: Int, within: read Selection? = none) -> Int? {
+  require within is none or within?.size == @size
+
+  if rank < 0 or rank >= @count_within(within) { return none }
+  @report_on(within, selected => @search_rank(selected, rank))
+}
+
+// The least selected value for which at least `part` in `whole` of them are no greater, or none if
+// nothing is selected. So `percentile(50, 100)` is the median, or the lower of the middle two.
+pub fn PackedInts.percentile(self, part: Int, whole: Int, within: read Selection? = none) -> Int? {
+  require whole >= 1, 0 <= part <= whole
+  require within is none or within?.size == @size
+
+  needed = @count_within(within).mul_div(part, whole, :ceiling) else never
+  @value_at_rank(max(needed, 1) - 1, within)
+}
+
+fn PackedInts.count_within(self, within: read Selection?) -> Size {
+  if within is some(selected) { selected.count() } else { @size }
+}
+
 inline fn PackedInts.report_on<Report: Owned>(
   self,
   within: read Selection?,

@@ -11,3 +11,33 @@ fn PackedInts.extreme_of(self, selected: Selection, end: End) -> Int? {
     :greatest => found.max()
   }
 }
+
+// Halves the range that the answer is in, and keeps the positions whose values are in that half.
+fn PackedInts.search_rank(self, selected: Selection, rank: Int) -> Int {
+  require 0 <= rank < selected.count()
+
+  var candidates = selected, low = 0, high = @layout.largest(), count_below = 0
+  while low < high {
+    count_before = candidates.count()
+    middle = low + (high - low) / 2
+    lower = @at_most_within(candidates, middle)
+    if rank < count_below + lower.count() {
+      (candidates, high) = (lower, middle)
+    } else {
+      count_below += lower.count()
+      (candidates, low) = (lower.complement().intersection(candidates), middle + 1)
+    }
+
+    // Values that are close together in wide lanes would otherwise take a scan for every bit.
+    if low < high and candidates.count() == count_before {
+      low = @extreme_of(candidates, :least) else panic("the answer is a candidate")
+      high = @extreme_of(candidates, :greatest) else panic("the answer is a candidate")
+    }
+  }
+
+  low
+}
+
+fn PackedInts.at_most_within(self, selected: Selection, limit: Int) -> Selection {
+  @at_most(limit).intersection(selected)
+}

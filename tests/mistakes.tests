@@ -62,4 +62,17 @@ test "a report panics just when its selection's size differs, even if nothing is
   is_mistake = selected.size != packed.size
   expect panics(() => { _ = packed.least(selected) }) == is_mistake
   expect panics(() => { _ = packed.greatest(selected) }) == is_mistake
+  expect panics(() => { _ = packed.value_at_rank(-1, selected) }) == is_mistake
+  expect panics(() => { _ = packed.percentile(1, 2, selected) }) == is_mistake
+}
+
+test "a share panics unless it's from none to all, even if nothing is selected" {
+  packed = each(PackedInts.new(), fares())
+  for (part, whole) in [(101, 100), (-1, 100), (0, 0), (-1, -1), (0, Int.min_value())] {
+    expect panics(() => { _ = packed.percentile(part, whole) })
+  }
+
+  for (part, whole) in [(0, 1), (1, 1), (Int.max_value(), Int.max_value())] {
+    expect not panics(() => { _ = packed.percentile(part, whole) })
+  }
 }
