@@ -189,6 +189,33 @@ pub inline fn Bitmap.map_unordered<T: Plain>(self, convert: pure fn(Offset) -> T
   items
 }
 
+// Returns the selected positions that pass a test. It's quick if few words have any.
+pub inline fn Bitmap.filter(self, passes: pure fn(Offset) -> Bool) -> Bitmap {
+  var rows = List.filled(@rows.size, zero_row)
+  for index, row in @rows {
+    var words = u64(masks.bitmask_x16(k => row[k] != 0))
+    while words != 0 {
+      k = masks.first_set_bit(words)
+      rows[index][k] = filter_word(row[k], index * positions_per_row + k, passes)
+      words = masks.clear_first_set_bit(words)
+    }
+  }
+
+  Bitmap.trimmed(rows, @size)
+}
+
+// Bit 0 of the word stands for the position `first`.
+inline fn filter_word(word: u64, first: Offset, passes: pure fn(Offset) -> Bool) -> u64 {
+  var bits = word, kept = u64(0)
+  while bits != 0 {
+    bit = masks.first_set_bit(bits)
+    kept |= u64(passes(first + bit * columns)) << bit
+    bits = masks.clear_first_set_bit(bits)
+  }
+
+  kept
+}
+
 // `list` writes this many positions at a time, which saves most of its unpredictable branches.
 const burst = 4
 

@@ -39,5 +39,8 @@ fn PackedInts.search_rank(self, selected: Selection, rank: Int) -> Int {
 }
 
 fn PackedInts.at_most_within(self, selected: Selection, limit: Int) -> Selection {
-  @at_most(limit).intersection(selected)
+  bitmaps = selection.bitmaps_of(selected)
+  kept =
+    segments.map(@size, (i, _) => scan.at_most_within(@layout, @segments[i], bitmaps[i], limit))
+  selection.of_bitmaps(kept, @size)
 }

@@ -55,6 +55,18 @@ pub simd fn between(
   gatherer.finish(size)
 }
 
+// Keeps the selected positions whose values are at most `limit`, which has to fit in a lane.
+pub simd fn at_most_within(layout: Layout, rows: [Row], selected: Bitmap, limit: Value) -> Bitmap {
+  // Testing one value takes about as long as scanning two rows.
+  if selected.count * 2 < rows.size {
+    return selected.filter(offset => storage.value_at(layout, rows, offset) <= limit)
+  }
+
+  var kept = between(layout, rows, selected.size, 0, limit)
+  kept.intersect(selected)
+  kept
+}
+
 pub simd fn equal(layout: Layout, take a: Reader, take b: Reader, size: SegmentSize) -> Bitmap {
   spec are_sound = (old a).has_read(layout, size, 0) and (old b).has_read(layout, size, 0)
   claim if are_sound { result.size == size }

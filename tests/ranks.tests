@@ -89,6 +89,19 @@ test "a rank's value matches a sorted list's, at every width" {
   }
 }
 
+test "every rank is right when few positions are selected, at every width" {
+  values = sample(each(1..=63), 20_000)
+
+  // Positions that are 16 apart share a word of the selection.
+  for step in [1, 16, 1237] {
+    positions = List.filled_by(15, i => values.size - 1 - i * step)
+    (packed, selected) = (PackedInts.of(values), Selection.of(values.size, positions))
+    for rank, value in positions.map(i => values[i]).sorted() {
+      expect packed.value_at_rank(rank, selected) == value
+    }
+  }
+}
+
 test "every rank is right among values that are bunched in wide lanes" {
   starts = [0, 1 << 40, (1 << 62) - 2, Int.max_value() - 4]
   values = List.filled_by(60, i => starts[i % 4] + i % 5)
