@@ -35,6 +35,23 @@ pub fn PackedInts.percentile(self, part: Int, whole: Int, within: read Selection
   @value_at_rank(max(needed, 1) - 1, within)
 }
 
+// Selects the positions of the `count` greatest selected values, or of them all if there are fewer.
+// Among equal values, earlier positions win.
+pub fn PackedInts.top(self, count: Int, within: read Selection? = none) -> Selection {
+  require count >= 0
+  require within is none or within?.size == @size
+
+  @report_on(within, selected => @nearest_to(:greatest, count, selected))
+}
+
+// Like `top`, for the least values. Earlier positions win here too.
+pub fn PackedInts.bottom(self, count: Int, within: read Selection? = none) -> Selection {
+  require count >= 0
+  require within is none or within?.size == @size
+
+  @report_on(within, selected => @nearest_to(:least, count, selected))
+}
+
 fn PackedInts.count_within(self, within: read Selection?) -> Size {
   if within is some(selected) { selected.count() } else { @size }
 }

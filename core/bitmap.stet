@@ -385,3 +385,24 @@ pub simd fn Bitmap.invert(edit self) {
   prove every at in 0..rows.size * positions_per_row { is_set(rows, at) != is_set(old @rows, at) }
   self = Bitmap.trimmed(rows, @size)
 }
+
+// Returns the first `count` selected positions. It searches for where they end.
+pub fn Bitmap.earliest(self, count: Size) -> Bitmap {
+  require count <= @count
+
+  var kept = Bitmap.empty(@size), low = 0, high = @size
+  while kept.count < count {
+    middle = high - (high - low) / 2
+    tried = @before(middle)
+    if tried.count <= count { (kept, low) = (tried, middle) } else { high = middle - 1 }
+  }
+
+  kept
+}
+
+// Returns the selected positions that are below `end`.
+fn Bitmap.before(self, end: SegmentSize) -> Bitmap {
+  var rows = Bitmap.trimmed(@rows, end).rows
+  rows.grow_to(@rows.size, zero_row)
+  Bitmap.trimmed(rows, @size)
+}

@@ -44,3 +44,15 @@ fn PackedInts.at_most_within(self, selected: Selection, limit: Int) -> Selection
     segments.map(@size, (i, _) => scan.at_most_within(@layout, @segments[i], bitmaps[i], limit))
   selection.of_bitmaps(kept, @size)
 }
+
+// The positions of the `count` selected values that are nearest to one end of their sorted order.
+fn PackedInts.nearest_to(self, end: End, count: Int, selected: Selection) -> Selection {
+  if count == 0 { return Selection.of(@size, []) }
+  if count >= selected.count() { return selected }
+
+  // Every value beyond the cut is taken, and the earliest of those at it make up the number.
+  cut = @search_rank(selected, if end is :least { count - 1 } else { selected.count() - count })
+  beyond = (if end is :least { @below(cut) } else { @above(cut) }).intersection(selected)
+  tied = @equal_to(cut).intersection(selected)
+  selection.earliest(tied, count - beyond.count()).union(beyond)
+}

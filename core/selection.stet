@@ -133,3 +133,14 @@ pub fn Selection.complement(take self) -> Selection {
   @bitmaps.parallel_each((_, edit part) => part.invert())
   self
 }
+
+// Keeps the first `count` selected positions, or all of them if there are fewer.
+pub fn earliest(take selected: Selection, count: Size) -> Selection {
+  var wanted = count
+  for edit part in selected.bitmaps {
+    if part.count > wanted { part = part.earliest(wanted) }
+    wanted -= part.count
+  }
+
+  selected
+}

@@ -64,6 +64,8 @@ test "a report panics just when its selection's size differs, even if nothing is
   expect panics(() => { _ = packed.greatest(selected) }) == is_mistake
   expect panics(() => { _ = packed.value_at_rank(-1, selected) }) == is_mistake
   expect panics(() => { _ = packed.percentile(1, 2, selected) }) == is_mistake
+  expect panics(() => { _ = packed.top(0, selected) }) == is_mistake
+  expect panics(() => { _ = packed.bottom(100, selected) }) == is_mistake
 }
 
 test "a share panics unless it's from none to all, even if nothing is selected" {
@@ -75,4 +77,11 @@ test "a share panics unless it's from none to all, even if nothing is selected" 
   for (part, whole) in [(0, 1), (1, 1), (Int.max_value(), Int.max_value())] {
     expect not panics(() => { _ = packed.percentile(part, whole) })
   }
+}
+
+test "a top or bottom N panics just when N is negative, even if nothing is selected" {
+  packed = each(PackedInts.new(), fares())
+  count = each(Int.min_value(), -1, 0, Int.max_value())
+  expect panics(() => { _ = packed.top(count) }) == (count < 0)
+  expect panics(() => { _ = packed.bottom(count) }) == (count < 0)
 }
