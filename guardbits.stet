@@ -3,16 +3,18 @@
 
 pub module
 
-part reports, core/pair, core/ranking
+part reports, core/breakdown, core/pair, core/ranking
 
 import parallel
 import ./core/add
 import ./core/extreme { End }
+import ./core/grouping { Lanes }
 import ./core/proofs/sums as sum_laws
 import ./core/scan
 import ./core/segments { SegmentSize }
 import ./core/selection
 import ./core/storage { Segment }
+import ./core/summary
 import ./core/total
 import ./core/widen { Plan, Reader }
 import ./core/word { Layout }

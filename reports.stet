@@ -52,6 +52,23 @@ pub fn PackedInts.bottom(self, count: Int, within: read Selection? = none) -> Se
   @report_on(within, selected => @nearest_to(:least, count, selected))
 }
 
+// One entry of a breakdown: a `key`, and its values' `count`, `total`, `least` and `greatest`.
+pub type KeySummary = summary.KeySummary
+
+// Summarizes the selected values for each key that's at a selected position, in rising order of
+// key.
+pub fn PackedInts.breakdown(
+  self,
+  keys: PackedInts,
+  within: read Selection? = none,
+) -> List<KeySummary> {
+  require keys.size == @size
+  require within is none or within?.size == @size
+
+  if @size == 0 { return [] }
+  @report_on(within, selected => @summarize_segments(keys, selected, 0, @segments.size))
+}
+
 fn PackedInts.count_within(self, within: read Selection?) -> Size {
   if within is some(selected) { selected.count() } else { @size }
 }

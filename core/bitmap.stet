@@ -94,6 +94,12 @@ pub fn Bitmap.has(self, offset: Offset) -> Bool {
   @rows[offset / positions_per_row][offset % columns] & bit_of(offset) != 0
 }
 
+// Returns a word whose bit k stands for the value k of a group.
+pub inline fn Bitmap.group_bits(self, group: Size) -> u64 {
+  row = @rows[group / 64]
+  u64(masks.bitmask_x16(k => (row[k] >> (group % 64)) & 1 != 0))
+}
+
 // Returns the bits of 64 groups, starting with the given one.
 pub inline fn Bitmap.bits_from(self, group: Size) -> Row {
   claim @has_bits(result, group, 64)
@@ -402,7 +408,7 @@ pub fn Bitmap.earliest(self, count: Size) -> Bitmap {
 
 // Returns the selected positions that are below `end`.
 fn Bitmap.before(self, end: SegmentSize) -> Bitmap {
-  var rows = Bitmap.trimmed(@rows, end).rows
+  var rows = Bitmap.trimmed(copy @rows, end).rows
   rows.grow_to(@rows.size, zero_row)
   Bitmap.trimmed(rows, @size)
 }

@@ -128,6 +128,15 @@ pub inline fn value_at(layout: Layout, rows: [Row], position: Offset) -> Value {
   layout.lane_at(row[position % columns], place.shift)
 }
 
+pub inline fn group_at(layout: Layout, rows: [Row], group: Size) -> [Int; columns] {
+  place = Place.of_group(layout, group)
+  read_ahead(rows, place.row())
+  row = rows[place.row()]
+  var values = [0; columns]
+  for k in 0..columns { values[k] = layout.lane_at(row[k], place.shift) }
+  values
+}
+
 pub inline fn store(layout: Layout, edit rows: [Row], position: Offset, value: Value) {
   spec was_clean = every row in old rows { is_clean_row(layout, row) }
   claim if was_clean {

@@ -66,6 +66,7 @@ test "a report panics just when its selection's size differs, even if nothing is
   expect panics(() => { _ = packed.percentile(1, 2, selected) }) == is_mistake
   expect panics(() => { _ = packed.top(0, selected) }) == is_mistake
   expect panics(() => { _ = packed.bottom(100, selected) }) == is_mistake
+  expect panics(() => { _ = packed.breakdown(packed, selected) }) == is_mistake
 }
 
 test "a share panics unless it's from none to all, even if nothing is selected" {
@@ -84,4 +85,12 @@ test "a top or bottom N panics just when N is negative, even if nothing is selec
   count = each(Int.min_value(), -1, 0, Int.max_value())
   expect panics(() => { _ = packed.top(count) }) == (count < 0)
   expect panics(() => { _ = packed.bottom(count) }) == (count < 0)
+}
+
+test "a breakdown panics just when its keys' size differs, even if nothing is selected" {
+  packed = each(PackedInts.new(), fares())
+  keys = zeros(each(0, 7, 8, 9))
+  is_mistake = keys.size != packed.size
+  expect panics(() => { _ = packed.breakdown(keys) }) == is_mistake
+  expect panics(() => { _ = packed.breakdown(keys, packed.below(0)) }) == is_mistake
 }

@@ -1,5 +1,5 @@
 // Inputs for the tests. Generated lists are short, and seldom suit one particular width.
-import guardbits { PackedInts }
+import guardbits { KeySummary, PackedInts }
 import random
 
 pub type Width = Int where 1 <= it <= 63
@@ -48,3 +48,20 @@ pub fn sample_positions(size: Size, seed: Int = 1) -> List<Int> {
 
 // Those from 5 to 50 are at positions 0, 1, 2, 3, 5 and 6.
 pub fn fares() -> PackedInts { PackedInts.of([40, 7, 25, 7, 90, 25, 25, 3]) }
+
+// A breakdown of plain lists, made the slow and obvious way.
+pub fn plain_breakdown(values: [Int], keys: [Int], positions: [Int]) -> List<KeySummary> {
+  summaries = positions.group_by(i => keys[i]).map((key, with_key) => {
+    sorted = with_key.map(i => values[i]).sorted()
+    total = sorted.sum(value => i128(value))
+    KeySummary {
+      key,
+      count: sorted.size,
+      total,
+      least: sorted[0],
+      greatest: sorted[sorted.size - 1],
+    }
+  })
+
+  summaries.sorted_by(summary => summary.key)
+}
