@@ -1,6 +1,8 @@
 // Runs any series of changes on a packed array and on a plain list, and compares all that they say.
 import guardbits { PackedInts }
-import ./samples { Width, largest_of, positions_where, sample, width_of }
+import ./samples {
+  SampleSize, Width, largest_of, plain_breakdown, positions_where, sample, width_of,
+}
 
 // Stands for some values of up to `width` bits.
 data Source { width: Width, seed: u8 }
@@ -72,4 +74,32 @@ test "a packed array behaves like a plain list" (steps: List<Step>, probe: Sourc
     take_step(step, edit packed, edit model)
     expect_same_answers(packed, model, probe)
   }
+}
+
+test "the reports are those of a plain list" (
+  source: Source,
+  size: SampleSize,
+  probe: Source,
+  part: u8,
+  pick: u16,
+) {
+  values = source.values(size)
+  packed = PackedInts.of(values)
+  keys = probe.values(values.size)
+  selected = PackedInts.of(keys).at_most(probe.value())
+  positions = positions_where(values.size, i => keys[i] <= probe.value())
+  sorted = positions.map(i => values[i]).sorted()
+  expect packed.least(selected) == sorted.first() and packed.greatest(selected) == sorted.last()
+  expect packed.breakdown(PackedInts.of(keys), selected) == plain_breakdown(values, keys, positions)
+
+  expect packed.percentile(part, 255, selected) == sorted.first_where(
+    limit => sorted.partition_point(value => value <= limit) * 255 >= sorted.size * part
+  )
+
+  count = Int(pick) % (sorted.size + 2)
+  expect packed.value_at_rank(count, selected) == sorted.get(count)
+  expect packed.top(count, selected).positions()
+    == positions.sorted_by(i => -values[i]).first_items(count).sorted()
+  expect packed.bottom(count, selected).positions()
+    == positions.sorted_by(i => values[i]).first_items(count).sorted()
 }
