@@ -7,6 +7,8 @@ borrows, so one subtraction compares a whole word. Five-bit values go ten to a w
 An array holds any Int from 0 up. It picks its lane width from the data, and repacks when a new
 value outgrows it.
 
+The package has only been run on x86-64.
+
 ## Using it
 
 Add it to your project, where DIR is this folder:
@@ -65,9 +67,37 @@ A `Selection` is a set of positions, at one bit each, and works with any array o
   twice that.
 - **Storing a negative value fails** with `NegativeValue`.
 - **A caller's mistake panics.** That's combining arrays or selections of different sizes, setting or
-  selecting a position outside the array, or giving a negative cap.
+  selecting a position outside the array, giving a negative cap or N, or giving a share whose `whole`
+  is below 1 or whose `part` isn't from 0 to `whole`. It panics even if nothing is selected.
 - **Large arrays use all the cores.** Those are arrays of over 262,144 values. The answers are the
   same on any number of cores, which `STET_CORES` limits. Inside a server's request, Stet uses one.
+
+## Reports
+
+Each report takes a selection as its last argument, `within`. Without one, it covers the whole array.
+
+```stet
+fares = PackedInts.of([40, 7, 25, 7, 90, 25, 25, 3])
+zones = PackedInts.of([2, 9, 2, 0, 9, 9, 2, 5])
+usual = fares.between(5, 50)
+
+if fares.percentile(50, 100, within: usual) is some(median) { Console.print("{median}") }  // 25
+Console.print("{fares.top(3, within: usual).positions()}")  // [0, 2, 5]
+for zone in fares.breakdown(zones, within: usual) {
+  Console.print("{zone.key}: {zone.total}")  // 0: 7, then 2: 90, then 9: 32
+}
+```
+
+| PackedInts | What it gives |
+|-|-|
+| `least()`, `greatest()` | The least or the greatest selected value. |
+| `value_at_rank(rank)` | The selected value at that index of their rising order, counting from 0, with repeats. |
+| `percentile(part, whole)` | The least selected value for which at least that share of them are no greater. The share is exact, and nothing is averaged. |
+| `top(n)`, `bottom(n)` | A selection of the N greatest or least selected values, or of them all if there are fewer. In both, earlier positions win a tie. |
+| `breakdown(keys)` | A `KeySummary` for each key at a selected position, in rising order of key. It has the `key`, and its selected values' `count`, `total` (an i128), `least` and `greatest`. |
+
+`least`, `greatest` and `percentile` return none if nothing is selected, and `value_at_rank` does for
+a rank outside the selected values. `keys` is an array of the same size, and of any width.
 
 ## Speed
 
@@ -88,6 +118,25 @@ lanes widen, and from 32 bits on, a word holds only one value. To time it yourse
 
 bench/table.stet loads ten million rows into six columns, which take 50 MB, and makes 6,000 mixed
 requests. That takes about 3.8 s on four cores and 13 s on one, mostly in waiting for memory.
+
+bench/reports.stet times the reports on a random half of ten million rows. The plain loops are given
+the selected positions as a list.
+
+| | Over a `List<Int>` | Packed, on one core | On four cores |
+|-|-:|-:|-:|
+| The least, of five-bit values | 8.7 ms | 0.54 ms | 0.14 ms |
+| The median (plain: `select_nth`) | 43 ms | 2.8 ms | 0.90 ms |
+| The top 100 (plain: a heap) | 8.7 ms | 4.8 ms | 1.6 ms |
+| The least, of 40-bit values | 8.9 ms | 8.6 ms | 1.3 ms |
+| Their median | 39 ms | 63 ms | 11 ms |
+| Their top 100 | 9.2 ms | 79 ms | 14 ms |
+| A breakdown by the keys 0 to 4,999 (plain: a table) | 27 ms | 42 ms | 11 ms |
+| By 5,000 keys that are far apart (plain: a Map) | 69 ms | 180 ms | 44 ms |
+| By keys that all differ (plain: a Map) | 1,200 ms | 820 ms | 330 ms |
+
+A rank, a percentile or a top N scans the packed values several times, with a few bits of scratch
+memory for each position, so wide lanes can lose to a plain list. A breakdown takes memory for the
+keys that it finds, however large they are, and some tens of megabytes at most for each core.
 
 core/word.stet has the arithmetic on one word, core/storage.stet describes where each value lies,
 and core/segments.stet shares the work among the cores.
