@@ -2,9 +2,28 @@
 // array if that's left out.
 part of guardbits
 
+// The positions that a report covers, in rising order. The claims below are all in terms of these.
+pub spec fn PackedInts.covered(self, within: Selection?) -> [Int] {
+  if within is some(selected) { selected.members() } else { range_list(0, @size) }
+}
+
+// The value at a position, or 0 outside the array.
+pub spec fn PackedInts.value(self, at: Int) -> Int { @values().get(at) else 0 }
+
+// The values that a report covers, in the order of their positions.
+pub spec fn PackedInts.values_within(self, within: Selection?) -> [Int] {
+  @covered(within).map(at => @value(at))
+}
+
 // The least selected value, or none if nothing is selected.
 pub fn PackedInts.least(self, within: read Selection? = none) -> Int? {
   require within is none or within?.size == @size
+
+  spec chosen = @values_within(within)
+  claim (result is none) == (chosen.size == 0)
+  claim if result is some(found) {
+    chosen.has(found) and every value in chosen { value >= found }
+  }
 
   @report_on(within, selected => @extreme_of(selected, :least))
 }
@@ -12,6 +31,12 @@ pub fn PackedInts.least(self, within: read Selection? = none) -> Int? {
 // The greatest selected value, or none if nothing is selected.
 pub fn PackedInts.greatest(self, within: read Selection? = none) -> Int? {
   require within is none or within?.size == @size
+
+  spec chosen = @values_within(within)
+  claim (result is none) == (chosen.size == 0)
+  claim if result is some(found) {
+    chosen.has(found) and every value in chosen { value <= found }
+  }
 
   @report_on(within, selected => @extreme_of(selected, :greatest))
 }
@@ -78,9 +103,5 @@ inline fn PackedInts.report_on<Report: Owned>(
   within: read Selection?,
   report: fn(Selection) -> Report,
 ) -> Report {
-  if within is some(selected) {
-    report(selected)
-  } else {
-    report(Selection.of(@size, []).complement())
-  }
+  if within is some(selected) { report(selected) } else { report(selection.everything(@size)) }
 }

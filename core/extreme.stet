@@ -1,14 +1,43 @@
 // Finds the least or the greatest of a segment's selected values, a word at a time.
+part proofs/extreme
+
 import cpu/simd512
 import ./bitmap { Bitmap }
-import ./storage { Row, columns, zero_row }
-import ./word { Layout, Value }
+import ./proofs/sums { term }
+import ./storage { Row, columns, is_clean_row, is_segment, position_of, stored, zero_row }
+import ./word { Layout, Shift, Value, is_clean, lane, starts_lane, value_mask }
 
 // An end of the values' sorted order.
 pub type End = least | greatest
 
+// Whether `a` is nearer to this end than `b` is.
+pub spec fn End.prefers(self, a: Int, b: Int) -> Bool {
+  if self is :least { a < b } else { a > b }
+}
+
 // Returns none if nothing is selected.
 pub fn find(layout: Layout, rows: [Row], selected: Bitmap, end: End) -> Int? {
+  spec is_sound = is_segment(layout, rows, selected.size)
+  claim if is_sound {
+    every at in 0..selected.size {
+      if selected.contains(at) {
+        result is some(found) and not end.prefers(stored(layout, rows, at), found)
+      }
+    }
+  }
+
+  claim if is_sound and result is some(found) {
+    any at in 0..selected.size { selected.contains(at) and stored(layout, rows, at) == found }
+  }
+
+  spec scores = scores_of(layout, rows, selected, end is :least)
+  prove every at in 0..selected.size {
+    if selected.contains(at) {
+      scores[at] == score(layout, rows, selected, end is :least, at)
+    }
+  }
+
+  proof bitmap.emptiness(selected)
   if selected.count == 0 { return none }
 
   // Flipping every bit of the values reverses their order.
@@ -18,35 +47,115 @@ pub fn find(layout: Layout, rows: [Row], selected: Bitmap, end: End) -> Int? {
   }
 }
 
+// Picks the least or the greatest of the segments' answers.
+pub fn among(answers: [Int?], end: End) -> Int? {
+  claim result is none or answers.has(result)
+  claim every answer in answers {
+    if answer is some(value) { result is some(found) and not end.prefers(value, found) }
+  }
+
+  values = answers.filter_map(answer => answer)
+  match end {
+    :least => values.min()
+    :greatest => values.max()
+  }
+}
+
 // Each lane keeps the greatest value that has passed through it. An unselected one passes as 0.
 simd fn greatest_of(layout: Layout, rows: [Row], selected: Bitmap, is_flipped: Bool) -> Value {
+  spec scores = scores_of(layout, rows, selected, is_flipped)
+  spec is_sound = is_segment(layout, rows, selected.size)
+  claim if is_sound { result == 0 or scores.has(result) }
+  claim if is_sound {
+    every at in 0..selected.size { scores[at] <= result }
+  }
+
   simd512.enable()
   ones = layout.ones()
-  flips = if is_flipped { layout.mask_of(ones) } else { 0 }
+  flips = flips_for(layout, is_flipped)
+  proof starting(layout, scores)
   var greatest = zero_row, start = 0, group = 0
   while start < rows.size {
+    invariant storage.starts_block(layout, start) and group == storage.first_group_of(layout, start)
+    invariant if is_sound {
+      start <= rows.size and has_best(layout, scores, greatest, start)
+    }
+
+    proof storage.next_block(layout, selected.size, start)
+    proof storage.group_of_next_block(layout, start)
     var bits = selected.bits_from(group)
     for index in start..start + layout.stride() {
+      invariant if is_sound { has_best(layout, scores, greatest, index) }
+      invariant selected.has_bits(bits, group + index - start, 64 - (index - start))
+
+      spec (before, row_bits, bit_count) = (greatest, bits, 64 - (index - start))
       storage.read_ahead(rows, index)
       var row = copy rows[index]
       for k in 0..columns { row[k] = (row[k] ^ flips) & layout.mask_of(bits[k] & ones) }
       for k in 0..columns { greatest[k] = layout.greater(greatest[k], row[k]) }
       for k in 0..columns { bits[k] >>= 1 }
+
+      proof bitmap.shifting(selected, row_bits, bits, group + index - start, bit_count)
+      proof if is_sound {
+        storage.row_in_block(layout, start, index - start)
+        scoring(layout, rows, selected, is_flipped, index, row_bits, bit_count, row)
+        keeping_best(layout, scores, before, greatest, row, index)
+      }
     }
 
     start += layout.stride()
     group += storage.groups_per_block(layout)
   }
 
-  greatest_lane(layout, greatest)
+  found = greatest_in_row(layout, greatest)
+  proof if is_sound { finishing(layout, scores, greatest, found) }
+  found
 }
 
-fn greatest_lane(layout: Layout, row: Row) -> Value {
-  var merged = u64(0), greatest = 0
-  for k in 0..columns { merged = layout.greater(merged, row[k]) }
-  for index in 0..layout.lane_count() {
-    greatest = max(greatest, layout.lane_at(merged, index * layout.stride()))
+inline fn flips_for(layout: Layout, is_flipped: Bool) -> u64 {
+  if is_flipped { layout.mask_of(layout.ones()) } else { 0 }
+}
+
+fn greatest_in_row(layout: Layout, row: Row) -> Value {
+  spec is_sound = is_clean_row(layout, row)
+  claim if is_sound { is_greatest_in_row(layout, row, result) }
+
+  var merged = u64(0)
+  for k in 0..columns {
+    invariant if is_sound {
+      is_clean(layout, merged) and every shift in 0..64 {
+        if starts_lane(layout, shift) {
+          lane(layout, merged, shift) == best_of_words(layout, row, shift, k)
+        }
+      }
+    }
+
+    proof if is_sound { word.taking_greater(layout, merged, row[k]) }
+    merged = layout.greater(merged, row[k])
   }
 
+  greatest_lane(layout, merged)
+}
+
+fn greatest_lane(layout: Layout, packed: u64) -> Value {
+  claim is_greatest_lane(layout, packed, result)
+
+  var greatest = layout.lane_at(packed, 0), shift = 0
+  while shift + 2 * layout.stride() <= 64 {
+    invariant 0 <= shift < 64 and starts_lane(layout, shift)
+    invariant every done in 0..shift + 1 {
+      if starts_lane(layout, done) { lane(layout, packed, done) <= greatest }
+    }
+
+    invariant any done in 0..64 {
+      starts_lane(layout, done) and lane(layout, packed, done) == greatest
+    }
+
+    proof word.next_lane(layout, shift)
+    shift += layout.stride()
+    greatest = max(greatest, layout.lane_at(packed, shift))
+  }
+
+  proof word.next_lane(layout, shift)
   greatest
 }

@@ -2,14 +2,33 @@
 part of guardbits
 
 fn PackedInts.extreme_of(self, selected: Selection, end: End) -> Int? {
+  require selected.size == @size
+
+  claim @is_extreme(selected.members(), end, result)
+
   bitmaps = selection.bitmaps_of(selected)
-  found = segments
-    .map(@size, (i, _) => extreme.find(@layout, @segments[i], bitmaps[i], end))
-    .filter_map(value => value)
-  match end {
-    :least => found.min()
-    :greatest => found.max()
+  answers = segments.map(@size, (i, _) => extreme.find(@layout, @segments[i], bitmaps[i], end))
+  proof selection.membership(selected)
+  prove every at in selected.members() {
+    answers[at / segments.full_size] is some(value) and not end.prefers(@value(at), value)
   }
+
+  prove every i, answer in answers {
+    if answer is some(value) {
+      any at in selected.members() { @value(at) == value }
+    }
+  } by {
+    prove every at in 0..bitmaps[i].size {
+      if bitmaps[i].contains(at) {
+        selected.members().has(i * segments.full_size + at)
+          and @value(i * segments.full_size + at) == storage.stored(@layout, @segments[i], at)
+      }
+    } by {
+      prove selected.contains(i * segments.full_size + at)
+    }
+  }
+
+  extreme.among(answers, end)
 }
 
 // Halves the range that the answer is in, and keeps the positions whose values are in that half.

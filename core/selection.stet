@@ -44,14 +44,20 @@ pub fn Selection.of(size: Size, positions: [Int]) -> Selection {
   selected
 }
 
-// Makes a selection from a bitmap for each segment. This and the next function aren't methods,
-// since the package's users could call those.
+// Makes a selection from a bitmap for each segment. This and the other plain functions aren't
+// methods, since the package's users could call those.
 pub inline fn of_bitmaps(take bitmaps: List<Bitmap>, size: Size) -> Selection {
   // As a `proved require`, this would make each importer's release prove the whole package again.
   require bitmaps.size == size.ceil_div(segments.full_size)
   require every i, part in bitmaps { part.size == segments.size_of(i, size) }
 
   Selection { bitmaps, size }
+}
+
+pub fn everything(size: Size) -> Selection {
+  claim result.size == size and result.members() == range_list(0, size)
+
+  Selection.of(size, []).complement()
 }
 
 pub inline fn bitmaps_of(selected: Selection) -> [Bitmap] { selected.bitmaps }

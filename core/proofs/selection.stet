@@ -52,3 +52,10 @@ pub proof fn Selection.equality(self, other: Selection) {
     bitmap.equality(@bitmaps[i], other.bitmaps[i], size)
   }
 }
+
+pub proof fn membership(selected: Selection) {
+  claim every at in selected.members() { selected.contains(at) }
+  claim every at in 0..selected.size {
+    if selected.contains(at) { selected.members().has(at) }
+  }
+}

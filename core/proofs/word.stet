@@ -221,3 +221,41 @@ pub proof fn selecting(layout: Layout, packed: u64, bits: u64, shift: Shift) {
   lane_of_both(layout, packed, mask, shift)
   prove lane(layout, packed, shift) & value_mask(layout) == lane(layout, packed, shift) by bits
 }
+
+pub proof fn next_lane(layout: Layout, shift: Shift) {
+  require starts_lane(layout, shift)
+
+  spec next = shift + layout.width + 1
+  claim if next + layout.width < 64 { starts_lane(layout, next) } by bits
+  claim every other in 0..64 {
+    if other > shift and starts_lane(layout, other) { next <= other and other + layout.width < 64 }
+  } by bits
+}
+
+pub spec fn has_greater(layout: Layout, a: u64, b: u64, greater: u64) -> Bool {
+  is_clean(layout, greater) and every shift in 0..64 {
+    if starts_lane(layout, shift) {
+      lane(layout, greater, shift) == max(lane(layout, a, shift), lane(layout, b, shift))
+    }
+  }
+}
+
+// Each lane gets the greater of its own two values.
+pub proof fn taking_greater(layout: Layout, a: u64, b: u64) {
+  require is_clean(layout, a), is_clean(layout, b)
+
+  spec greater = layout.greater(a, b)
+  claim has_greater(layout, a, b, greater)
+
+  marks = at_least(b, a, layout.guards())
+  prove is_clean(layout, greater) by bits
+  prove every shift in 0..64 {
+    if starts_lane(layout, shift) {
+      lane(layout, greater, shift) == max(lane(layout, a, shift), lane(layout, b, shift))
+    }
+  } by {
+    comparison(layout, b, a, shift)
+    guard_to_mask(layout, marks, shift)
+    blending(layout, layout.mask_of(marks >> layout.width), a, b, shift)
+  }
+}
