@@ -46,6 +46,12 @@ pub fn PackedInts.greatest(self, within: read Selection? = none) -> Int? {
 pub fn PackedInts.value_at_rank(self, rank: Int, within: read Selection? = none) -> Int? {
   require within is none or within?.size == @size
 
+  spec chosen = @values_within(within)
+  claim (result is not none) == (0 <= rank < chosen.size)
+  claim if result is some(found) {
+    chosen.count(value => value < found) <= rank < chosen.count(value => value <= found)
+  }
+
   if rank < 0 or rank >= @count_within(within) { return none }
   @report_on(within, selected => @search_rank(selected, rank))
 }
@@ -56,8 +62,27 @@ pub fn PackedInts.percentile(self, part: Int, whole: Int, within: read Selection
   require whole >= 1, 0 <= part <= whole
   require within is none or within?.size == @size
 
+  spec chosen = @values_within(within)
+  claim (result is none) == (chosen.size == 0)
+  claim if result is some(found) {
+    chosen.has(found) and covers_share(chosen, found, part, whole)
+  }
+
+  claim if result is some(found) {
+    every value in chosen {
+      value >= found or not covers_share(chosen, value, part, whole)
+    }
+  }
+
   needed = @count_within(within).mul_div(part, whole, :ceiling) else never
-  @value_at_rank(max(needed, 1) - 1, within)
+  answer = @value_at_rank(max(needed, 1) - 1, within)
+  proof if answer is some(found) { sharing(chosen, found, part, whole, needed) }
+  answer
+}
+
+// Whether at least `part` in `whole` of the values are no greater than `limit`.
+pub spec fn covers_share(values: [Int], limit: Int, part: Int, whole: Int) -> Bool {
+  values.count(value => value <= limit) * whole >= values.size * part
 }
 
 // Selects the positions of the `count` greatest selected values, or of them all if there are fewer.
@@ -95,6 +120,8 @@ pub fn PackedInts.breakdown(
 }
 
 fn PackedInts.count_within(self, within: read Selection?) -> Size {
+  claim result == @covered(within).size
+
   if within is some(selected) { selected.count() } else { @size }
 }
 

@@ -197,14 +197,30 @@ pub inline fn Bitmap.map_unordered<T: Plain>(self, convert: pure fn(Offset) -> T
 
 // Returns the selected positions that pass a test. It's quick if few words have any.
 pub inline fn Bitmap.filter(self, passes: pure fn(Offset) -> Bool) -> Bitmap {
+  claim result.size == @size
+  claim every at in 0..@size { result.contains(at) == (@contains(at) and passes(at)) }
+
   var rows = List.filled(@rows.size, zero_row)
   for index, row in @rows {
-    var words = u64(masks.bitmask_x16(k => row[k] != 0))
+    invariant rows.size == @rows.size and every i in 0..index {
+      every k in 0..columns {
+        is_filtered(rows[i][k], @rows[i][k], i * positions_per_row + k, passes)
+      }
+    }
+
+    var words = u64(masks.bitmask_x16(k => row[k] != 0)), kept = zero_row
     while words != 0 {
+      invariant every k in columns..64 { not has_bit(words, k) }
+      invariant every k in 0..columns {
+        has_bit(words, k) or is_filtered(kept[k], row[k], index * positions_per_row + k, passes)
+      }
+
       k = masks.first_set_bit(words)
-      rows[index][k] = filter_word(row[k], index * positions_per_row + k, passes)
+      kept[k] = filter_word(row[k], index * positions_per_row + k, passes)
       words = masks.clear_first_set_bit(words)
     }
+
+    rows[index] = kept
   }
 
   Bitmap.trimmed(rows, @size)
@@ -212,8 +228,19 @@ pub inline fn Bitmap.filter(self, passes: pure fn(Offset) -> Bool) -> Bitmap {
 
 // Bit 0 of the word stands for the position `first`.
 inline fn filter_word(word: u64, first: Offset, passes: pure fn(Offset) -> Bool) -> u64 {
+  claim is_filtered(result, word, first, passes)
+
   var bits = word, kept = u64(0)
   while bits != 0 {
+    invariant every b in 0..64 {
+      if has_bit(bits, b) { has_bit(word, b) }
+    }
+
+    invariant every b in 0..64 {
+      has_bit(kept, b)
+        == (has_bit(word, b) and not has_bit(bits, b) and is_passed(first + b * columns, passes))
+    }
+
     bit = masks.first_set_bit(bits)
     kept |= u64(passes(first + bit * columns)) << bit
     bits = masks.clear_first_set_bit(bits)

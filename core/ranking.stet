@@ -33,13 +33,23 @@ fn PackedInts.extreme_of(self, selected: Selection, end: End) -> Int? {
 
 // Halves the range that the answer is in, and keeps the positions whose values are in that half.
 fn PackedInts.search_rank(self, selected: Selection, rank: Int) -> Int {
-  require 0 <= rank < selected.count()
+  require selected.size == @size, 0 <= rank < selected.count()
 
+  spec positions = selected.members()
+  claim @count_below(positions, result) <= rank < @count_below(positions, result + 1)
+
+  proof all_fit(self, selected)
   var candidates = selected, low = 0, high = @layout.largest(), count_below = 0
   while low < high {
+    invariant 0 <= low <= high <= @layout.largest()
+    invariant @is_narrowed(selected, candidates, low, high)
+    invariant count_below == @count_below(positions, low)
+    invariant count_below <= rank < @count_below(positions, high + 1)
+
     count_before = candidates.count()
     middle = low + (high - low) / 2
     lower = @at_most_within(candidates, middle)
+    proof counting_range(self, selected, lower, low, middle)
     if rank < count_below + lower.count() {
       (candidates, high) = (lower, middle)
     } else {
@@ -49,8 +59,10 @@ fn PackedInts.search_rank(self, selected: Selection, rank: Int) -> Int {
 
     // Values that are close together in wide lanes would otherwise take a scan for every bit.
     if low < high and candidates.count() == count_before {
+      spec (wide_low, wide_high) = (low, high)
       low = @extreme_of(candidates, :least) else panic("the answer is a candidate")
       high = @extreme_of(candidates, :greatest) else panic("the answer is a candidate")
+      proof tightening(self, selected, candidates, wide_low, wide_high, low, high)
     }
   }
 
@@ -58,6 +70,13 @@ fn PackedInts.search_rank(self, selected: Selection, rank: Int) -> Int {
 }
 
 fn PackedInts.at_most_within(self, selected: Selection, limit: Int) -> Selection {
+  require selected.size == @size
+
+  claim result.size == @size
+  claim every at in 0..@size {
+    result.contains(at) == (selected.contains(at) and @value(at) <= limit)
+  }
+
   bitmaps = selection.bitmaps_of(selected)
   kept =
     segments.map(@size, (i, _) => scan.at_most_within(@layout, @segments[i], bitmaps[i], limit))

@@ -57,6 +57,14 @@ pub simd fn between(
 
 // Keeps the selected positions whose values are at most `limit`, which has to fit in a lane.
 pub simd fn at_most_within(layout: Layout, rows: [Row], selected: Bitmap, limit: Value) -> Bitmap {
+  spec is_sound = is_segment(layout, rows, selected.size)
+  claim if is_sound { result.size == selected.size }
+  claim if is_sound {
+    every at in 0..selected.size {
+      result.contains(at) == (selected.contains(at) and stored(layout, rows, at) <= limit)
+    }
+  }
+
   // Testing one value takes about as long as scanning two rows.
   if selected.count * 2 < rows.size {
     return selected.filter(offset => storage.value_at(layout, rows, offset) <= limit)

@@ -206,3 +206,14 @@ pub proof fn emptiness(part: Bitmap) {
 
   counting_none(part.rows, part.rows.size * positions_per_row)
 }
+
+spec fn is_passed(at: Int, passes: fn(Offset) -> Bool) -> Bool {
+  0 <= at < segments.full_size and passes(at)
+}
+
+// Whether `kept` has just those of a word's bits whose positions pass a test.
+spec fn is_filtered(kept: u64, word: u64, first: Int, passes: fn(Offset) -> Bool) -> Bool {
+  every b in 0..64 {
+    has_bit(kept, b) == (has_bit(word, b) and is_passed(first + b * columns, passes))
+  }
+}

@@ -7,3 +7,87 @@ spec fn PackedInts.is_extreme(self, positions: [Int], end: End, found: Int?) -> 
   (any at in positions { @value(at) == value })
     and every at in positions { not end.prefers(@value(at), value) }
 }
+
+spec fn PackedInts.count_below(self, positions: [Int], limit: Int) -> Int {
+  positions.count(at => @value(at) < limit)
+}
+
+// Whether `kept` has just the selected positions whose values are from `low` to `high`.
+spec fn PackedInts.is_narrowed(
+  self,
+  selected: Selection,
+  kept: Selection,
+  low: Int,
+  high: Int,
+) -> Bool {
+  kept.size == selected.size and every at in 0..selected.size {
+    kept.contains(at) == (selected.contains(at) and low <= @value(at) <= high)
+  }
+}
+
+proof fn all_fit(packed: PackedInts, selected: Selection) {
+  spec largest = packed.layout.largest()
+  claim packed.is_narrowed(selected, selected, 0, largest)
+  claim packed.count_below(selected.members(), 0) == 0
+  claim packed.count_below(selected.members(), largest + 1) == selected.members().size
+}
+
+proof fn counting_range(
+  packed: PackedInts,
+  selected: Selection,
+  kept: Selection,
+  low: Int,
+  high: Int,
+) {
+  require low <= high + 1, packed.is_narrowed(selected, kept, low, high)
+
+  spec positions = selected.members()
+  claim packed.count_below(positions, low) + kept.members().size
+    == packed.count_below(positions, high + 1)
+
+  selection.narrowing(selected, kept, at => low <= packed.value(at) <= high)
+}
+
+// A range can shrink to the least and the greatest value in it, and no count changes.
+proof fn tightening(
+  packed: PackedInts,
+  selected: Selection,
+  kept: Selection,
+  low: Int,
+  high: Int,
+  least: Int,
+  greatest: Int,
+) {
+  require packed.is_narrowed(selected, kept, low, high)
+  require packed.is_extreme(kept.members(), :least, least),
+    packed.is_extreme(kept.members(), :greatest, greatest)
+
+  spec positions = selected.members()
+  claim low <= least <= greatest <= high and packed.is_narrowed(selected, kept, least, greatest)
+  claim packed.count_below(positions, least) == packed.count_below(positions, low)
+  claim packed.count_below(positions, greatest + 1) == packed.count_below(positions, high + 1)
+
+  selection.membership(selected)
+  selection.membership(kept)
+  count_same(positions, at => packed.value(at) < least, at => packed.value(at) < low)
+  count_same(positions, at => packed.value(at) < greatest + 1, at => packed.value(at) < high + 1)
+}
+
+// A value covers a share just if `needed` values are no greater, which is the share rounded up.
+proof fn sharing(values: [Int], found: Int, part: Int, whole: Int, needed: Int) {
+  require whole >= 1, (needed - 1) * whole < values.size * part <= needed * whole
+  require values.count(value => value < found)
+    < max(needed, 1)
+    <= values.count(value => value <= found)
+
+  claim values.has(found) and covers_share(values, found, part, whole)
+  claim every limit in values {
+    if limit < found { not covers_share(values, limit, part, whole) }
+  } by {
+    prove 1 <= values.count(value => value <= limit) <= values.count(value => value < found)
+  }
+
+  if not values.has(found) {
+    count_same(values, value => value < found, value => value <= found)
+  }
+}

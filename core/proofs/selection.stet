@@ -59,3 +59,18 @@ pub proof fn membership(selected: Selection) {
     if selected.contains(at) { selected.members().has(at) }
   }
 }
+
+// A selection that keeps the positions of another which pass a test has as many as pass it.
+pub proof fn narrowing(selected: Selection, kept: Selection, passes: fn(Int) -> Bool) {
+  require kept.size == selected.size
+  require every at in 0..selected.size {
+    kept.contains(at) == (selected.contains(at) and passes(at))
+  }
+
+  claim kept.members().size == selected.members().count(passes)
+
+  prove every end in 0..selected.size + 1 {
+    range_list(0, end).filter(at => kept.contains(at)).size
+      == range_list(0, end).filter(at => selected.contains(at)).count(passes)
+  }
+}
