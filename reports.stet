@@ -91,6 +91,10 @@ pub fn PackedInts.top(self, count: Int, within: read Selection? = none) -> Selec
   require count >= 0
   require within is none or within?.size == @size
 
+  spec positions = @covered(within)
+  claim result.size == @size and result.members().size == min(count, positions.size)
+  claim @are_best(result, positions, (a, b) => a > b)
+
   @report_on(within, selected => @nearest_to(:greatest, count, selected))
 }
 
@@ -99,7 +103,30 @@ pub fn PackedInts.bottom(self, count: Int, within: read Selection? = none) -> Se
   require count >= 0
   require within is none or within?.size == @size
 
+  spec positions = @covered(within)
+  claim result.size == @size and result.members().size == min(count, positions.size)
+  claim @are_best(result, positions, (a, b) => a < b)
+
   @report_on(within, selected => @nearest_to(:least, count, selected))
+}
+
+// Whether all that's kept is among the positions, and beats each one that isn't kept, either by its
+// value or else by being earlier.
+pub spec fn PackedInts.are_best(
+  self,
+  kept: Selection,
+  positions: [Int],
+  beats: fn(Int, Int) -> Bool,
+) -> Bool {
+  every at in 0..@size {
+    if kept.contains(at) {
+      positions.has(at) and every other in positions {
+        kept.contains(other)
+          or beats(@value(at), @value(other))
+          or (@value(at) == @value(other) and at < other)
+      }
+    }
+  }
 }
 
 // One entry of a breakdown: a `key`, and its values' `count`, `total`, `least` and `greatest`.

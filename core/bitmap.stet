@@ -419,12 +419,25 @@ pub simd fn Bitmap.invert(edit self) {
   self = Bitmap.trimmed(rows, @size)
 }
 
+// Whether it has the first few of another's positions, and no others.
+pub spec fn Bitmap.is_start_of(self, whole: Bitmap) -> Bool {
+  @size == whole.size and every at in 0..@size {
+    if @contains(at) {
+      every earlier in 0..at + 1 { @contains(earlier) == whole.contains(earlier) }
+    }
+  }
+}
+
 // Returns the first `count` selected positions. It searches for where they end.
 pub fn Bitmap.earliest(self, count: Size) -> Bitmap {
   require count <= @count
 
+  claim result.count == count and result.is_start_of(self)
+
   var kept = Bitmap.empty(@size), low = 0, high = @size
   while kept.count < count {
+    invariant kept.count <= count and kept.is_start_of(self)
+
     middle = high - (high - low) / 2
     tried = @before(middle)
     if tried.count <= count { (kept, low) = (tried, middle) } else { high = middle - 1 }
@@ -435,6 +448,9 @@ pub fn Bitmap.earliest(self, count: Size) -> Bitmap {
 
 // Returns the selected positions that are below `end`.
 fn Bitmap.before(self, end: SegmentSize) -> Bitmap {
+  claim result.size == @size
+  claim every at in 0..@size { result.contains(at) == (at < end and @contains(at)) }
+
   var rows = Bitmap.trimmed(copy @rows, end).rows
   rows.grow_to(@rows.size, zero_row)
   Bitmap.trimmed(rows, @size)

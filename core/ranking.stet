@@ -85,6 +85,12 @@ fn PackedInts.at_most_within(self, selected: Selection, limit: Int) -> Selection
 
 // The positions of the `count` selected values that are nearest to one end of their sorted order.
 fn PackedInts.nearest_to(self, end: End, count: Int, selected: Selection) -> Selection {
+  require selected.size == @size, count >= 0
+
+  claim result.size == @size and result.members().size == min(count, selected.members().size)
+  claim @are_nearest(end, result, selected.members())
+
+  proof selection.membership(selected)
   if count == 0 { return Selection.of(@size, []) }
   if count >= selected.count() { return selected }
 
@@ -92,5 +98,10 @@ fn PackedInts.nearest_to(self, end: End, count: Int, selected: Selection) -> Sel
   cut = @search_rank(selected, if end is :least { count - 1 } else { selected.count() - count })
   beyond = (if end is :least { @below(cut) } else { @above(cut) }).intersection(selected)
   tied = @equal_to(cut).intersection(selected)
-  selection.earliest(tied, count - beyond.count()).union(beyond)
+  proof counting_cut(self, end, selected, cut, beyond, tied)
+  spec (all_beyond, all_tied) = (beyond, tied)
+  winners = selection.earliest(tied, count - beyond.count())
+  nearest = beyond.union(winners)
+  proof cutting(self, end, selected, cut, all_beyond, all_tied, winners, nearest)
+  nearest
 }

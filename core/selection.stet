@@ -142,11 +142,34 @@ pub fn Selection.complement(take self) -> Selection {
 
 // Keeps the first `count` selected positions, or all of them if there are fewer.
 pub fn earliest(take selected: Selection, count: Size) -> Selection {
+  claim result.members().size == min(count, (old selected).members().size)
+  claim is_start_of(result, old selected)
+
+  spec before = selected.bitmaps
   var wanted = count
-  for edit part in selected.bitmaps {
+  for _index, edit part in selected.bitmaps {
+    invariant wanted == max(count - count_before(before, _index), 0)
+    invariant selected.bitmaps.size == before.size and every i in 0..before.size {
+      if i < _index {
+        has_its_share(selected.bitmaps[i], before, i, count)
+      } else {
+        identical(selected.bitmaps[i], before[i])
+      }
+    }
+
     if part.count > wanted { part = part.earliest(wanted) }
     wanted -= part.count
   }
 
+  proof sharing_out(selected, old selected, count)
   selected
+}
+
+// Whether `kept` has the first few of another selection's positions, and no others.
+pub spec fn is_start_of(kept: Selection, whole: Selection) -> Bool {
+  kept.size == whole.size and every at in 0..kept.size {
+    if kept.contains(at) {
+      every earlier in 0..at + 1 { kept.contains(earlier) == whole.contains(earlier) }
+    }
+  }
 }

@@ -217,3 +217,23 @@ spec fn is_filtered(kept: u64, word: u64, first: Int, passes: fn(Offset) -> Bool
     has_bit(kept, b) == (has_bit(word, b) and is_passed(first + b * columns, passes))
   }
 }
+
+proof fn counting_subset(some_rows: [Row], all_rows: [Row], end: Int) {
+  require every at in 0..end { is_set(all_rows, at) or not is_set(some_rows, at) }
+  decreases end
+
+  claim count_below(some_rows, end) <= count_below(all_rows, end)
+  claim if count_below(some_rows, end) == count_below(all_rows, end) {
+    every at in 0..end { is_set(some_rows, at) == is_set(all_rows, at) }
+  }
+
+  if end > 0 { counting_subset(some_rows, all_rows, end - 1) }
+}
+
+pub proof fn keeping_all(kept: Bitmap, whole: Bitmap) {
+  require kept.is_start_of(whole), kept.count == whole.count
+
+  claim every at in 0..whole.size { kept.contains(at) == whole.contains(at) }
+
+  counting_subset(kept.rows, whole.rows, whole.rows.size * positions_per_row)
+}

@@ -91,3 +91,70 @@ proof fn sharing(values: [Int], found: Int, part: Int, whole: Int, needed: Int) 
     count_same(values, value => value < found, value => value <= found)
   }
 }
+
+spec fn PackedInts.are_nearest(self, end: End, kept: Selection, positions: [Int]) -> Bool {
+  @are_best(kept, positions, (a, b) => end.prefers(a, b))
+}
+
+// Whether these have the selected positions whose values are beyond the cut, and those at it.
+spec fn PackedInts.is_cut(
+  self,
+  end: End,
+  selected: Selection,
+  cut: Int,
+  beyond: Selection,
+  tied: Selection,
+) -> Bool {
+  selected.size == @size and beyond.size == @size and tied.size == @size and every at in 0..@size {
+    beyond.contains(at) == (selected.contains(at) and end.prefers(@value(at), cut))
+      and tied.contains(at) == (selected.contains(at) and @value(at) == cut)
+  }
+}
+
+proof fn counting_cut(
+  packed: PackedInts,
+  end: End,
+  selected: Selection,
+  cut: Int,
+  beyond: Selection,
+  tied: Selection,
+) {
+  require packed.is_cut(end, selected, cut, beyond, tied)
+
+  spec positions = selected.members()
+  spec (below, at_most) =
+    (packed.count_below(positions, cut), packed.count_below(positions, cut + 1))
+  claim tied.members().size == at_most - below
+  claim beyond.members().size == if end is :least { below } else { positions.size - at_most }
+
+  counting_range(packed, selected, tied, cut, cut)
+  if end is :least {
+    selection.narrowing(selected, beyond, at => packed.value(at) < cut)
+  } else {
+    selection.narrowing(selected, beyond, at => packed.value(at) > cut)
+  }
+}
+
+proof fn cutting(
+  packed: PackedInts,
+  end: End,
+  selected: Selection,
+  cut: Int,
+  beyond: Selection,
+  tied: Selection,
+  winners: Selection,
+  nearest: Selection,
+) {
+  require packed.is_cut(end, selected, cut, beyond, tied), selection.is_start_of(winners, tied)
+  require nearest.size == packed.size
+  require every at in 0..packed.size {
+    nearest.contains(at) == (beyond.contains(at) or winners.contains(at))
+  }
+
+  claim nearest.members().size == beyond.members().size + winners.members().size
+  claim packed.are_nearest(end, nearest, selected.members())
+
+  selection.membership(selected)
+  selection.narrowing(nearest, beyond, at => beyond.contains(at))
+  selection.narrowing(nearest, winners, at => not beyond.contains(at))
+}

@@ -74,3 +74,61 @@ pub proof fn narrowing(selected: Selection, kept: Selection, passes: fn(Int) -> 
       == range_list(0, end).filter(at => selected.contains(at)).count(passes)
   }
 }
+
+// How many positions the first `count` bitmaps have.
+spec fn count_before(bitmaps: [Bitmap], count: Int) -> Int {
+  require count <= bitmaps.size
+  decreases count
+  claim result == bitmaps[..max(count, 0)].sum(part => part.count)
+
+  if count <= 0 { 0 } else { count_before(bitmaps, count - 1) + bitmaps[count - 1].count }
+}
+
+// Whether `kept` has what one segment gives to the first `count` positions.
+spec fn has_its_share(kept: Bitmap, bitmaps: [Bitmap], index: Int, count: Int) -> Bool {
+  0 <= index < bitmaps.size
+    and kept.is_start_of(bitmaps[index])
+    and kept.count == min(bitmaps[index].count, max(count - count_before(bitmaps, index), 0))
+}
+
+proof fn counts_rise(bitmaps: [Bitmap], from: Int, to: Int) {
+  require 0 <= from <= to <= bitmaps.size
+  decreases to
+
+  claim count_before(bitmaps, from) <= count_before(bitmaps, to)
+
+  if from < to { counts_rise(bitmaps, from, to - 1) }
+}
+
+proof fn sharing_out(kept: Selection, whole: Selection, count: Int) {
+  require kept.size == whole.size, count >= 0
+  require every i in 0..whole.bitmaps.size {
+    has_its_share(kept.bitmaps[i], whole.bitmaps, i, count)
+  }
+
+  claim kept.members().size == min(count, whole.members().size)
+  claim is_start_of(kept, whole)
+
+  counting(kept, kept.bitmaps.size)
+  counting(whole, whole.bitmaps.size)
+  prove every n in 0..whole.bitmaps.size + 1 {
+    count_before(kept.bitmaps, n) == min(count, count_before(whole.bitmaps, n))
+  }
+
+  prove count_before(kept.bitmaps, kept.bitmaps.size)
+    == min(count, count_before(whole.bitmaps, whole.bitmaps.size))
+
+  // If a segment keeps anything, those before it keep everything.
+  prove every at in 0..kept.size {
+    every earlier in 0..at + 1 {
+      if kept.contains(at) { kept.contains(earlier) == whole.contains(earlier) }
+    }
+  } by {
+    (i, j) = (earlier / segments.full_size, at / segments.full_size)
+    if i < j {
+      bitmap.emptiness(kept.bitmaps[j])
+      counts_rise(whole.bitmaps, i + 1, j)
+      bitmap.keeping_all(kept.bitmaps[i], whole.bitmaps[i])
+    }
+  }
+}
