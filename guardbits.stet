@@ -3,7 +3,7 @@
 
 pub module
 
-part reports, core/breakdown, core/pair, core/proofs/ranking, core/ranking
+part reports, core/breakdown, core/pair, core/proofs/breakdown, core/proofs/ranking, core/ranking
 
 import parallel
 import ./core/add

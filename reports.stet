@@ -142,8 +142,18 @@ pub fn PackedInts.breakdown(
   require keys.size == @size
   require within is none or within?.size == @size
 
+  claim summary.is_breakdown(result, @pairs_at(keys, @covered(within)))
+
   if @size == 0 { return [] }
-  @report_on(within, selected => @summarize_segments(keys, selected, 0, @segments.size))
+  @report_on(within, selected => {
+    proof all_segments(self, keys, selected)
+    @summarize_segments(keys, selected, 0, @segments.size)
+  })
+}
+
+// The key and the value of each position.
+pub spec fn PackedInts.pairs_at(self, keys: PackedInts, positions: [Int]) -> [(Int, Int)] {
+  positions.map(at => (keys.value(at), @value(at)))
 }
 
 fn PackedInts.count_within(self, within: read Selection?) -> Size {

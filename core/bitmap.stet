@@ -96,6 +96,10 @@ pub fn Bitmap.has(self, offset: Offset) -> Bool {
 
 // Returns a word whose bit k stands for the value k of a group.
 pub inline fn Bitmap.group_bits(self, group: Size) -> u64 {
+  claim every k in 0..64 {
+    has_bit(result, k) == (k < columns and @contains(group * columns + k))
+  }
+
   row = @rows[group / 64]
   u64(masks.bitmask_x16(k => (row[k] >> (group % 64)) & 1 != 0))
 }

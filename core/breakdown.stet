@@ -9,23 +9,50 @@ fn PackedInts.summarize_segments(
   start: Size,
   end: Size,
 ) -> List<KeySummary> {
-  require start < end
+  require keys.size == @size, selected.size == @size, start < end <= @segments.size
   decreases end - start
 
-  if end - start == 1 {
-    return grouping.summarize(
-      keys.lanes(start),
-      @lanes(start),
-      selection.bitmaps_of(selected)[start],
-    )
-  }
+  claim summary.is_breakdown(result, @pairs_in(keys, selected, start, end))
+
+  if end - start == 1 { return @summarize_segment(keys, selected, start) }
 
   middle = (start + end) / 2
   (earlier, later) = parallel.both_complete(
     () => @summarize_segments(keys, selected, start, middle),
     () => @summarize_segments(keys, selected, middle, end),
   )
-  summary.merged(earlier, later)
+  spec earlier_pairs = @pairs_in(keys, selected, start, middle)
+  spec later_pairs = @pairs_in(keys, selected, middle, end)
+  prove @pairs_in(keys, selected, start, end) == earlier_pairs + later_pairs by {
+    range_list_join(
+      start * segments.full_size,
+      middle * segments.full_size,
+      end * segments.full_size,
+    )
+  }
+
+  summary.merged(earlier, later, proof_only(earlier_pairs), proof_only(later_pairs))
+}
+
+fn PackedInts.summarize_segment(
+  self,
+  keys: PackedInts,
+  selected: Selection,
+  index: Size,
+) -> List<KeySummary> {
+  require keys.size == @size, selected.size == @size, index < @segments.size
+
+  spec pairs = @pairs_in(keys, selected, index, index + 1)
+  claim summary.is_breakdown(result, pairs)
+
+  part = selection.bitmaps_of(selected)[index]
+  (key_lanes, lanes) = (keys.lanes(index), @lanes(index))
+  prove grouping.pairs_below(key_lanes, lanes, part, part.size) == pairs by {
+    one_segment(self, keys, selected, index, segments.full_size)
+    grouping.skipping(key_lanes, lanes, part, part.size, segments.full_size)
+  }
+
+  grouping.summarize(key_lanes, lanes, part)
 }
 
 fn PackedInts.lanes(self, segment: Size) -> Lanes {

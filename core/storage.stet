@@ -129,6 +129,8 @@ pub inline fn value_at(layout: Layout, rows: [Row], position: Offset) -> Value {
 }
 
 pub inline fn group_at(layout: Layout, rows: [Row], group: Size) -> [Int; columns] {
+  claim every k in 0..columns { result[k] == stored(layout, rows, group * columns + k) }
+
   place = Place.of_group(layout, group)
   read_ahead(rows, place.row())
   row = rows[place.row()]

@@ -1,0 +1,76 @@
+// Why adding values to summaries, and merging lists of them, keeps each one true of its key.
+part of summary
+
+pub proof fn adding(before: KeySummary, after: KeySummary, pairs: [KeyValue], pair: KeyValue) {
+  require is_summary(before, pairs), 0 <= pair.1 <= Int.max_value()
+  require if pair.0 == before.key { has_added(before, after, pair.1) } else { after == before }
+
+  claim is_summary(after, pairs + [pair])
+}
+
+pub proof fn absent(summary: KeySummary, pairs: [KeyValue]) {
+  require summary == empty(summary.key), every pair in pairs { pair.0 != summary.key }
+
+  claim is_summary(summary, pairs)
+}
+
+pub proof fn presence(summary: KeySummary, pairs: [KeyValue]) {
+  require is_summary(summary, pairs)
+
+  claim (summary.count > 0) == any pair in pairs { pair.0 == summary.key }
+}
+
+pub proof fn reordering(summaries: [KeySummary], pairs: [KeyValue], reordered: [KeyValue]) {
+  require is_breakdown(summaries, reordered), is_permutation(reordered, pairs)
+
+  claim is_breakdown(summaries, pairs)
+
+  prove every summary in summaries { is_summary(summary, pairs) }
+}
+
+proof fn combining(
+  a: KeySummary,
+  b: KeySummary,
+  both: KeySummary,
+  earlier: [KeyValue],
+  later: [KeyValue],
+) {
+  require is_summary(a, earlier), is_summary(b, later), a.count > 0, b.count > 0
+  require a.key == b.key, has_combined(a, b, both)
+
+  claim is_summary(both, earlier + later)
+}
+
+// A key's summary isn't changed by pairs that don't have it.
+proof fn unshared(
+  summary: KeySummary,
+  pairs: [KeyValue],
+  others: [KeySummary],
+  other_pairs: [KeyValue],
+) {
+  require is_summary(summary, pairs), is_breakdown(others, other_pairs)
+  require every other in others { other.key != summary.key }
+
+  claim is_summary(summary, pairs + other_pairs) and is_summary(summary, other_pairs + pairs)
+
+  prove every pair in other_pairs { pair.0 != summary.key }
+
+  absent(empty(summary.key), other_pairs)
+}
+
+spec fn has_combined(a: KeySummary, b: KeySummary, both: KeySummary) -> Bool {
+  both.key == a.key
+    and both.count == a.count + b.count
+    and both.total == a.total + b.total
+    and both.least == min(a.least, b.least)
+    and both.greatest == max(a.greatest, b.greatest)
+}
+
+// Whether a merge has put the keys before `a[i]` in `both`, and has yet to reach the others.
+spec fn has_merged(both: [KeySummary], a: [KeySummary], i: Int) -> Bool {
+  0 <= i <= a.size
+    and (every done in 0..i { has_key(both, a[done].key) })
+    and (every left in i..a.size {
+      every summary in both { summary.key < a[left].key }
+    })
+}
