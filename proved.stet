@@ -157,3 +157,171 @@ pub fn selected_total(packed: PackedInts, selected: Selection) -> i128 {
 
   packed.total_at(selected)
 }
+
+fn selected_values(packed: PackedInts, selected: Selection) -> List<Int> {
+  require packed.size == selected.size
+
+  claim result == packed.values_within(selected)
+
+  values = packed.to_list()
+  selected.positions().map(position => values[position])
+}
+
+// The least and the greatest never differ from a plain list's.
+pub fn no_wrong_extreme(packed: PackedInts, selected: Selection) -> Bool {
+  require packed.size == selected.size
+
+  claim result
+
+  values = selected_values(packed, selected)
+  packed.least(selected) == values.min() and packed.greatest(selected) == values.max()
+}
+
+// The value at a rank is never other than what sorting gives.
+pub fn no_wrong_rank(packed: PackedInts, selected: Selection, rank: Int) -> Bool {
+  require packed.size == selected.size
+
+  claim result
+
+  values = selected_values(packed, selected)
+  (sorted, found) = (values.sorted(), packed.value_at_rank(rank, selected))
+  proof if found is some(value) { ranking(packed.values_within(selected), sorted, rank, value) }
+  found == sorted.get(rank)
+}
+
+// Without a selection, no value is left out, and no unused lane is counted.
+pub fn no_wrong_rank_of_all(packed: PackedInts, rank: Int) -> Bool {
+  claim result
+
+  values = packed.to_list()
+  prove values == packed.values_within(none)
+  (sorted, found) = (values.sorted(), packed.value_at_rank(rank))
+  proof if found is some(value) { ranking(packed.values_within(none), sorted, rank, value) }
+  found == sorted.get(rank)
+}
+
+proof fn ranking(values: [Int], sorted: [Int], rank: Int, found: Int) {
+  require is_permutation(sorted, values),
+    every j in 0..sorted.size {
+      every i in 0..j { sorted[i] <= sorted[j] }
+    }
+
+  require values.count(value => value < found) <= rank < values.count(value => value <= found)
+
+  claim sorted.get(rank) == found
+
+  prove sorted.count(value => value < found) <= rank < sorted.count(value => value <= found)
+
+  if sorted[rank] < found {
+    prove sorted[..rank + 1].count(value => value < found) == rank + 1
+    count_join(sorted[..rank + 1], sorted[rank + 1..], value => value < found)
+  } else if sorted[rank] > found {
+    prove sorted[rank..].count(value => value <= found) == 0
+    count_join(sorted[..rank], sorted[rank..], value => value <= found)
+  }
+}
+
+// A percentile is never an average, and never covers less than its share.
+pub fn no_short_percentile(packed: PackedInts, selected: Selection, part: Int, whole: Int) -> Bool {
+  require packed.size == selected.size, whole >= 1, 0 <= part <= whole
+
+  claim result
+
+  values = selected_values(packed, selected)
+  found = packed.percentile(part, whole, selected) else return values.is_empty()
+  values.has(found)
+    and i128(values.count(value => value <= found)) * whole >= i128(values.size) * part
+}
+
+// A top or bottom N never has too many positions or too few, or one that wasn't selected.
+pub fn no_miscounted_top(
+  packed: PackedInts,
+  selected: Selection,
+  count: Size,
+  position: Int,
+) -> Bool {
+  require packed.size == selected.size
+
+  claim result
+
+  (top, bottom) = (packed.top(count, selected), packed.bottom(count, selected))
+  top.count() == min(count, selected.count())
+    and bottom.count() == top.count()
+    and (selected.has(position) or not (top.has(position) or bottom.has(position)))
+}
+
+// A position never loses its place to a worse value, or to an equal one that comes later.
+pub fn no_unfair_cut(
+  packed: PackedInts,
+  selected: Selection,
+  count: Size,
+  earlier: Int,
+  later: Int,
+) -> Bool {
+  require packed.size == selected.size, selected.has(earlier), selected.has(later), earlier < later
+
+  claim result
+
+  values = packed.to_list()
+  (top, bottom) = (packed.top(count, selected), packed.bottom(count, selected))
+  (higher, not_higher) = if values[later] > values[earlier] {
+    (later, earlier)
+  } else {
+    (earlier, later)
+  }
+
+  (lower, not_lower) = if values[later] < values[earlier] {
+    (later, earlier)
+  } else {
+    (earlier, later)
+  }
+
+  prove selected.members().has(earlier) and selected.members().has(later)
+  (top.has(higher) or not top.has(not_higher)) and (bottom.has(lower) or not bottom.has(not_lower))
+}
+
+// A breakdown never loses a position, or counts one twice.
+pub fn breakdown_adds_up(packed: PackedInts, keys: PackedInts, selected: Selection) -> Bool {
+  require packed.size == keys.size, packed.size == selected.size
+
+  claim result
+
+  entries = packed.breakdown(keys, selected)
+  proof totaling(packed, selected, packed.size)
+  entries.sum(entry => entry.count) == selected.count()
+    and entries.sum(entry => entry.total) == packed.total_at(selected)
+}
+
+// Leaving a position out of a total is the same as adding 0 for it.
+proof fn totaling(packed: PackedInts, selected: Selection, end: Int) {
+  require 0 <= end <= packed.size
+  decreases end
+
+  spec positions = range_list(0, end)
+  claim positions.filter(at => selected.contains(at)).map(at => packed.value(at)).sum()
+    == positions.map(at => if selected.contains(at) { packed.values()[at] } else { 0 }).sum()
+
+  if end > 0 { totaling(packed, selected, end - 1) }
+}
+
+// A selected value is never missing from its own key's entry.
+pub fn no_misfiled_value(
+  packed: PackedInts,
+  keys: PackedInts,
+  selected: Selection,
+  position: Int,
+) -> Bool {
+  require packed.size == keys.size, packed.size == selected.size, selected.has(position)
+
+  claim result
+
+  (key, value) = (keys.to_list()[position], packed.to_list()[position])
+  prove selected.members().has(position)
+  spec pairs = packed.pairs_at(keys, packed.covered(selected))
+  spec index = selected.members().find(position) else 0
+  prove pairs[index].0 == key and pairs[index].1 == value
+
+  entries = packed.breakdown(keys, selected)
+  entry = entries.first_where(each => each.key == key) else return false
+  entry.least <= value <= entry.greatest
+}

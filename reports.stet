@@ -142,13 +142,19 @@ pub fn PackedInts.breakdown(
   require keys.size == @size
   require within is none or within?.size == @size
 
-  claim summary.is_breakdown(result, @pairs_at(keys, @covered(within)))
+  spec pairs = @pairs_at(keys, @covered(within))
+  claim summary.is_breakdown(result, pairs)
+  claim result.sum(entry => entry.count) == @covered(within).size
+  claim result.sum(entry => entry.total) == @values_within(within).sum()
 
   if @size == 0 { return [] }
-  @report_on(within, selected => {
+  summaries = @report_on(within, selected => {
     proof all_segments(self, keys, selected)
     @summarize_segments(keys, selected, 0, @segments.size)
   })
+
+  proof summary.adding_up(summaries, pairs)
+  summaries
 }
 
 // The key and the value of each position.

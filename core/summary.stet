@@ -13,13 +13,17 @@ pub spec fn is_summary(summary: KeySummary, pairs: [KeyValue]) -> Bool {
 
   key = summary.key
   summary.count == pairs.count(pair => pair.0 == key)
-    and summary.total == pairs.sum(pair => if pair.0 == key { pair.1 } else { 0 })
+    and summary.total == pairs.sum(pair => value_if(pair.0 == key, pair))
     and (every pair in pairs { pair.0 != key or summary.least <= pair.1 <= summary.greatest })
     and if summary.count == 0 {
       summary == empty(key)
     } else {
       pairs.has((key, summary.least)) and pairs.has((key, summary.greatest))
     }
+}
+
+pub spec fn value_if(is_counted: Bool, pair: KeyValue) -> Int {
+  if is_counted { pair.1 } else { 0 }
 }
 
 // Whether there's a true summary for each of the pairs' keys and no other, in rising order.

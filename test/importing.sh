@@ -21,6 +21,11 @@ fn main() {
   later = hours.saturating_add(PackedInts.of([2, 2, 0, 9]), cap: 23)
   chosen = hours.above(9).union(later.matching(hours)).intersection(later.at_least(10))
   Console.print("{later.to_list()} {chosen.positions()} {hours.total_at(chosen)} {hours.total()}")
+
+  ranked = [hours.least(chosen), hours.greatest(), hours.value_at_rank(1), hours.percentile(3, 4)]
+  totals = hours.breakdown(later).map(entry => (entry.key, entry.total))
+  ends = hours.top(1).union(hours.bottom(1, within: chosen))
+  Console.print("{ranked.filter_map(value => value)} {ends.positions()} {totals}")
 }
 END
 
@@ -30,4 +35,5 @@ if grep '^Proved' release.log; then
   exit 1
 fi
 
-test "$(out/main)" = "[10, 23, 9, 23] [1, 3] 40 57"
+test "$(out/main)" = "[10, 23, 9, 23] [1, 3] 40 57
+[17, 23, 9, 17] [1, 3] [(9, 9), (10, 8), (23, 40)]"

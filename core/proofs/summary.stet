@@ -74,3 +74,31 @@ spec fn has_merged(both: [KeySummary], a: [KeySummary], i: Int) -> Bool {
       every summary in both { summary.key < a[left].key }
     })
 }
+
+// The first `count` summaries account for the pairs that have their keys.
+proof fn adding_up_first(summaries: [KeySummary], pairs: [KeyValue], count: Int) {
+  require is_breakdown(summaries, pairs), 0 <= count <= summaries.size
+  decreases count
+
+  spec first = summaries[..count]
+  claim first.sum(summary => summary.count) == pairs.count(pair => has_key(first, pair.0))
+  claim first.sum(summary => summary.total)
+    == pairs.sum(pair => value_if(has_key(first, pair.0), pair))
+
+  if count == 0 { return }
+  adding_up_first(summaries, pairs, count - 1)
+  (earlier, last) = (summaries[..count - 1], summaries[count - 1])
+  prove is_summary(last, pairs) and not has_key(earlier, last.key)
+  prove every pair in pairs {
+    has_key(first, pair.0) == (has_key(earlier, pair.0) or pair.0 == last.key)
+  }
+}
+
+pub proof fn adding_up(summaries: [KeySummary], pairs: [KeyValue]) {
+  require is_breakdown(summaries, pairs)
+
+  claim summaries.sum(summary => summary.count) == pairs.size
+  claim summaries.sum(summary => summary.total) == pairs.sum(pair => value_if(true, pair))
+
+  adding_up_first(summaries, pairs, summaries.size)
+}
