@@ -210,14 +210,10 @@ proof fn ranking(values: [Int], sorted: [Int], rank: Int, found: Int) {
 
   claim sorted.get(rank) == found
 
-  prove sorted.count(value => value < found) <= rank < sorted.count(value => value <= found)
-
   if sorted[rank] < found {
     prove sorted[..rank + 1].count(value => value < found) == rank + 1
-    count_join(sorted[..rank + 1], sorted[rank + 1..], value => value < found)
   } else if sorted[rank] > found {
     prove sorted[rank..].count(value => value <= found) == 0
-    count_join(sorted[..rank], sorted[rank..], value => value <= found)
   }
 }
 

@@ -440,8 +440,6 @@ pub fn Bitmap.earliest(self, count: Size) -> Bitmap {
 
   var kept = Bitmap.empty(@size), low = 0, high = @size
   while kept.count < count {
-    invariant kept.count <= count and kept.is_start_of(self)
-
     middle = high - (high - low) / 2
     tried = @before(middle)
     if tried.count <= count { (kept, low) = (tried, middle) } else { high = middle - 1 }

@@ -30,13 +30,6 @@ pub fn find(layout: Layout, rows: [Row], selected: Bitmap, end: End) -> Int? {
     any at in 0..selected.size { selected.contains(at) and stored(layout, rows, at) == found }
   }
 
-  spec scores = scores_of(layout, rows, selected, end is :least)
-  prove every at in 0..selected.size {
-    if selected.contains(at) {
-      scores[at] == score(layout, rows, selected, end is :least, at)
-    }
-  }
-
   proof bitmap.emptiness(selected)
   if selected.count == 0 { return none }
 
@@ -73,7 +66,6 @@ simd fn greatest_of(layout: Layout, rows: [Row], selected: Bitmap, is_flipped: B
   simd512.enable()
   ones = layout.ones()
   flips = flips_for(layout, is_flipped)
-  proof starting(layout, scores)
   var greatest = zero_row, start = 0, group = 0
   while start < rows.size {
     invariant storage.starts_block(layout, start) and group == storage.first_group_of(layout, start)
@@ -82,11 +74,9 @@ simd fn greatest_of(layout: Layout, rows: [Row], selected: Bitmap, is_flipped: B
     }
 
     proof storage.next_block(layout, selected.size, start)
-    proof storage.group_of_next_block(layout, start)
     var bits = selected.bits_from(group)
     for index in start..start + layout.stride() {
       invariant if is_sound { has_best(layout, scores, greatest, index) }
-      invariant selected.has_bits(bits, group + index - start, 64 - (index - start))
 
       spec (before, row_bits, bit_count) = (greatest, bits, 64 - (index - start))
       storage.read_ahead(rows, index)
@@ -142,13 +132,8 @@ fn greatest_lane(layout: Layout, packed: u64) -> Value {
 
   var greatest = layout.lane_at(packed, 0), shift = 0
   while shift + 2 * layout.stride() <= 64 {
-    invariant 0 <= shift < 64 and starts_lane(layout, shift)
     invariant every done in 0..shift + 1 {
       if starts_lane(layout, done) { lane(layout, packed, done) <= greatest }
-    }
-
-    invariant any done in 0..64 {
-      starts_lane(layout, done) and lane(layout, packed, done) == greatest
     }
 
     proof word.next_lane(layout, shift)

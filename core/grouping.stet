@@ -116,6 +116,7 @@ fn of_runs(pairs: [KeyValue]) -> List<KeySummary> {
 
   var summaries = List<KeySummary>()
   for _done, (key, value) in pairs {
+    // The summaries are always complete for the pairs so far.
     invariant if are_sound { is_breakdown(summaries, pairs[.._done]) }
 
     spec before = summaries

@@ -41,7 +41,6 @@ fn PackedInts.search_rank(self, selected: Selection, rank: Int) -> Int {
   proof all_fit(self, selected)
   var candidates = selected, low = 0, high = @layout.largest(), count_below = 0
   while low < high {
-    invariant 0 <= low <= high <= @layout.largest()
     invariant @is_narrowed(selected, candidates, low, high)
     invariant count_below == @count_below(positions, low)
     invariant count_below <= rank < @count_below(positions, high + 1)

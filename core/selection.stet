@@ -149,6 +149,8 @@ pub fn earliest(take selected: Selection, count: Size) -> Selection {
   var wanted = count
   for _index, edit part in selected.bitmaps {
     invariant wanted == max(count - count_before(before, _index), 0)
+
+    // Each segment keeps as many as the earlier ones left wanting.
     invariant selected.bitmaps.size == before.size and every i in 0..before.size {
       if i < _index {
         has_its_share(selected.bitmaps[i], before, i, count)

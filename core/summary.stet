@@ -96,15 +96,19 @@ pub fn merged(
     }
 
     if j == b.size or (i < a.size and a[i].key < b[j].key) {
+      // Only `a` has this key.
       proof if are_sound { unshared(a[i], a_pairs, b, b_pairs) }
       both.push(a[i])
       i += 1
     } else if i == a.size or b[j].key < a[i].key {
+      // Only `b` has it.
       proof if are_sound { unshared(b[j], b_pairs, a, a_pairs) }
       both.push(b[j])
       j += 1
     } else {
       both.push(combined(a[i], b[j]))
+
+      // Each has some of its values.
       proof if are_sound { combining(a[i], b[j], both[both.size - 1], a_pairs, b_pairs) }
       (i, j) = (i + 1, j + 1)
     }

@@ -193,18 +193,8 @@ pub proof fn equality(a: Bitmap, b: Bitmap, size: Int) {
   }
 }
 
-proof fn counting_none(rows: [Row], end: Int) {
-  decreases end
-
-  claim (count_below(rows, end) == 0) == every at in 0..end { not is_set(rows, at) }
-
-  if end > 0 { counting_none(rows, end - 1) }
-}
-
 pub proof fn emptiness(part: Bitmap) {
   claim (part.count == 0) == every at in 0..part.size { not part.contains(at) }
-
-  counting_none(part.rows, part.rows.size * positions_per_row)
 }
 
 spec fn is_passed(at: Int, passes: fn(Offset) -> Bool) -> Bool {

@@ -80,8 +80,6 @@ spec fn best_of_words(layout: Layout, row: Row, shift: Shift, count: Int) -> Int
   max(best_of_words(layout, row, shift, count - 1), lane(layout, row[count - 1], shift))
 }
 
-proof fn starting(layout: Layout, scores: [Int]) { claim has_best(layout, scores, zero_row, 0) }
-
 // Flipping and masking a row leaves the scores of its positions.
 proof fn scoring(
   layout: Layout,

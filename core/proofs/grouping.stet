@@ -33,10 +33,6 @@ proof fn tabling(
     summary.has_added(before[at], after[at], pair.1)
 
   claim is_table(after, lowest, pairs + [pair])
-
-  prove every i in 0..after.size { is_summary(after[i], pairs + [pair]) } by {
-    summary.adding(before[i], after[i], pairs, pair)
-  }
 }
 
 proof fn dropping_unused(slots: [KeySummary], lowest: Int, pairs: [KeyValue]) {
@@ -45,9 +41,7 @@ proof fn dropping_unused(slots: [KeySummary], lowest: Int, pairs: [KeyValue]) {
   spec used = slots.filter(slot => slot.count > 0)
   claim is_breakdown(used, pairs)
 
-  prove every pair in pairs { used.has(slots[pair.0 - lowest]) } by {
-    summary.presence(slots[pair.0 - lowest], pairs)
-  }
+  prove every pair in pairs { used.has(slots[pair.0 - lowest]) }
 }
 
 proof fn extending_run(
@@ -69,11 +63,5 @@ proof fn extending_run(
 
   claim is_breakdown(after, pairs + [pair])
 
-  prove every each in before { each.key <= pair.0 } by { summary.presence(each, pairs) }
   if opened.size > before.size { summary.absent(opened[last], pairs) }
-  prove every i in 0..after.size {
-    after[i].key == opened[i].key and is_summary(after[i], pairs + [pair])
-  } by {
-    summary.adding(opened[i], after[i], pairs, pair)
-  }
 }

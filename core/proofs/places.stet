@@ -193,12 +193,3 @@ pub proof fn next_block(layout: Layout, size: Int, start: Int) {
   claim starts_block(layout, next)
   claim if start < rows_for(layout, size) { next <= rows_for(layout, size) }
 }
-
-pub proof fn group_of_next_block(layout: Layout, start: Int) {
-  require starts_block(layout, start)
-
-  claim first_group_of(layout, start + layout.width + 1)
-    == first_group_of(layout, start) + block_groups(layout)
-
-  rows_from_block(layout, start, layout.width + 1)
-}

@@ -70,7 +70,6 @@ proof fn tightening(
   selection.membership(selected)
   selection.membership(kept)
   count_same(positions, at => packed.value(at) < least, at => packed.value(at) < low)
-  count_same(positions, at => packed.value(at) < greatest + 1, at => packed.value(at) < high + 1)
 }
 
 // A value covers a share just if `needed` values are no greater, which is the share rounded up.
@@ -83,12 +82,6 @@ proof fn sharing(values: [Int], found: Int, part: Int, whole: Int, needed: Int) 
   claim values.has(found) and covers_share(values, found, part, whole)
   claim every limit in values {
     if limit < found { not covers_share(values, limit, part, whole) }
-  } by {
-    prove 1 <= values.count(value => value <= limit) <= values.count(value => value < found)
-  }
-
-  if not values.has(found) {
-    count_same(values, value => value < found, value => value <= found)
   }
 }
 
@@ -127,7 +120,6 @@ proof fn counting_cut(
   claim tied.members().size == at_most - below
   claim beyond.members().size == if end is :least { below } else { positions.size - at_most }
 
-  counting_range(packed, selected, tied, cut, cut)
   if end is :least {
     selection.narrowing(selected, beyond, at => packed.value(at) < cut)
   } else {

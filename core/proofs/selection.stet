@@ -68,11 +68,6 @@ pub proof fn narrowing(selected: Selection, kept: Selection, passes: fn(Int) -> 
   }
 
   claim kept.members().size == selected.members().count(passes)
-
-  prove every end in 0..selected.size + 1 {
-    range_list(0, end).filter(at => kept.contains(at)).size
-      == range_list(0, end).filter(at => selected.contains(at)).count(passes)
-  }
 }
 
 // How many positions the first `count` bitmaps have.
@@ -89,15 +84,6 @@ spec fn has_its_share(kept: Bitmap, bitmaps: [Bitmap], index: Int, count: Int) -
   0 <= index < bitmaps.size
     and kept.is_start_of(bitmaps[index])
     and kept.count == min(bitmaps[index].count, max(count - count_before(bitmaps, index), 0))
-}
-
-proof fn counts_rise(bitmaps: [Bitmap], from: Int, to: Int) {
-  require 0 <= from <= to <= bitmaps.size
-  decreases to
-
-  claim count_before(bitmaps, from) <= count_before(bitmaps, to)
-
-  if from < to { counts_rise(bitmaps, from, to - 1) }
 }
 
 proof fn sharing_out(kept: Selection, whole: Selection, count: Int) {
@@ -127,7 +113,6 @@ proof fn sharing_out(kept: Selection, whole: Selection, count: Int) {
     (i, j) = (earlier / segments.full_size, at / segments.full_size)
     if i < j {
       bitmap.emptiness(kept.bitmaps[j])
-      counts_rise(whole.bitmaps, i + 1, j)
       bitmap.keeping_all(kept.bitmaps[i], whole.bitmaps[i])
     }
   }

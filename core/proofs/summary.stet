@@ -1,23 +1,10 @@
-// Why adding values to summaries, and merging lists of them, keeps each one true of its key.
+// Why summaries stay true as their pairs are reordered or joined, and why they add up.
 part of summary
-
-pub proof fn adding(before: KeySummary, after: KeySummary, pairs: [KeyValue], pair: KeyValue) {
-  require is_summary(before, pairs), 0 <= pair.1 <= Int.max_value()
-  require if pair.0 == before.key { has_added(before, after, pair.1) } else { after == before }
-
-  claim is_summary(after, pairs + [pair])
-}
 
 pub proof fn absent(summary: KeySummary, pairs: [KeyValue]) {
   require summary == empty(summary.key), every pair in pairs { pair.0 != summary.key }
 
   claim is_summary(summary, pairs)
-}
-
-pub proof fn presence(summary: KeySummary, pairs: [KeyValue]) {
-  require is_summary(summary, pairs)
-
-  claim (summary.count > 0) == any pair in pairs { pair.0 == summary.key }
 }
 
 pub proof fn reordering(summaries: [KeySummary], pairs: [KeyValue], reordered: [KeyValue]) {
@@ -54,8 +41,6 @@ proof fn unshared(
   claim is_summary(summary, pairs + other_pairs) and is_summary(summary, other_pairs + pairs)
 
   prove every pair in other_pairs { pair.0 != summary.key }
-
-  absent(empty(summary.key), other_pairs)
 }
 
 spec fn has_combined(a: KeySummary, b: KeySummary, both: KeySummary) -> Bool {
