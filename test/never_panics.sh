@@ -31,7 +31,7 @@ END
 
 # A call that gains the claim has to be added above.
 calls=$(awk -F '[.(]' '/^pub fn/ { name = $2 } /^  claim never panics/ { print name }' \
-  "$package/guardbits.stet" "$package/core/selection.stet")
+  "$package/guardbits.stet" "$package/reports.stet" "$package/core/selection.stet")
 test -n "$calls"
 for call in $calls; do
   grep -qF ".$call(" src/careful.stet || { echo "this test doesn't call $call"; exit 1; }
