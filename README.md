@@ -120,23 +120,25 @@ bench/table.stet loads ten million rows into six columns, which take 50 MB, and 
 requests. That takes about 3.8 s on four cores and 13 s on one, mostly in waiting for memory.
 
 bench/reports.stet times the reports on a random half of ten million rows. The plain loops are given
-the selected positions as a list.
+the selected positions as a list. These are medians of three runs, on a machine whose times vary by
+about half.
 
 | | Over a `List<Int>` | Packed, on one core | On four cores |
 |-|-:|-:|-:|
-| The least, of five-bit values | 8.7 ms | 0.54 ms | 0.14 ms |
-| The median (plain: `select_nth`) | 43 ms | 2.8 ms | 0.90 ms |
-| The top 100 (plain: a heap) | 8.7 ms | 4.8 ms | 1.6 ms |
-| The least, of 40-bit values | 8.9 ms | 8.6 ms | 1.3 ms |
-| Their median | 39 ms | 63 ms | 11 ms |
-| Their top 100 | 9.2 ms | 79 ms | 14 ms |
-| A breakdown by the keys 0 to 4,999 (plain: a table) | 27 ms | 42 ms | 11 ms |
-| By 5,000 keys that are far apart (plain: a Map) | 69 ms | 180 ms | 44 ms |
-| By keys that all differ (plain: a Map) | 1,200 ms | 820 ms | 330 ms |
+| The least, of five-bit values | 14 ms | 0.37 ms | 0.13 ms |
+| The median (plain: `select_nth`) | 56 ms | 2.5 ms | 1.0 ms |
+| The top 100 (plain: a heap) | 13 ms | 4.4 ms | 1.7 ms |
+| The least, of 40-bit values | 13 ms | 10 ms | 2.5 ms |
+| Their median | 45 ms | 70 ms | 19 ms |
+| Their top 100 | 12 ms | 92 ms | 23 ms |
+| A breakdown by the keys 0 to 4,999 (plain: a table) | 23 ms | 27 ms | 12 ms |
+| By 5,000 keys that are far apart (plain: a Map) | 41 ms | 120 ms | 47 ms |
+| By keys that all differ (plain: a Map) | 1,200 ms | 520 ms | 400 ms |
 
 A rank, a percentile or a top N scans the packed values several times, with a few bits of scratch
-memory for each position, so wide lanes can lose to a plain list. A breakdown takes memory for the
-keys that it finds, however large they are, and some tens of megabytes at most for each core.
+memory for each position, so wide lanes can lose to a plain list. A breakdown's memory depends on
+how many keys it finds, and not on how large they are. On ten million rows, 5,000 huge keys take
+about 40 MB, and keys that all differ take 930 MB, half of which is the answer.
 
 core/word.stet has the arithmetic on one word, core/storage.stet describes where each value lies,
 and core/segments.stet shares the work among the cores.
@@ -158,15 +160,24 @@ in every call that returns:
 - **Lanes widen only when a new value or a sum doesn't fit,** and only as far as it needs.
 - **Storing fails exactly when a value is negative,** and then changes nothing. For a list, the
   failure names the first one.
+- **The least, the greatest and the value at a rank are what sorting the selected values gives,**
+  and are none just when there's no such value.
+- **A percentile is the least selected value that covers its exact share,** and is none just when
+  nothing is selected.
+- **A top or bottom N has exactly N of the selected positions,** or all of them if there are fewer.
+  Each beats every selected one that's left out, by its value or else by being earlier.
+- **A breakdown has each selected key once, in rising order, and no other.** Each entry's count,
+  total, least and greatest are those of that key's selected values, and the counts and totals add
+  up to the selection's own.
 
 It's also proved that `get` never panics, and that only a caller's mistake can make `Selection.of`,
 `has`, `count`, `intersection`, `union` or `complement` panic. So you can call those under
-`must not panic`, but you can't store, compare, add, total or list values there.
+`must not panic`, but you can't store, compare, add, total, list or report on values there.
 
-The claims are at the top of each call, in guardbits.stet and core/selection.stet. proved.stet says
-most of them again with only a user's calls, and the lemmas are in core/proofs/. The proofs assume
-the claims of Stet's standard library, that memory and time don't run out, and that a parallel loop
-gives a plain loop's result.
+The claims are at the top of each call, in guardbits.stet, reports.stet and core/selection.stet.
+proved.stet says most of them again with only a user's calls, and the lemmas are in core/proofs/. The
+proofs assume the claims of Stet's standard library, that memory and time don't run out, and that a
+parallel loop gives a plain loop's result.
 
 Your program only proves these claims again if it relies on them, in its own claims or by
 `must not panic`. That takes up to a minute on four cores, the first time. To prove two selections
@@ -177,7 +188,7 @@ equal, write `proof a.equality(b)`.
 - **That the other calls return** isn't proved. Some of their indexes and sums are checked at run
   time, so a slip could panic or hang, though it couldn't give a wrong answer. They're tested against
   plain lists for every pair of widths, through generated series of changes, across the edges of
-  segments, and on ten million values on several cores.
+  segments, and on ten million values on several cores. So are the reports, at every width.
 - **A caller's mistakes** are checked on every call, and tests show that each one panics.
 - **`byte_size()`** and the wording of a failure are only tested.
-- **Speed and memory** are only measured, by bench/.
+- **Speed and memory** are only measured, by bench/ and by hand.
