@@ -1,7 +1,9 @@
 # Notes
 
 ## Open questions
-None.
+- **Should setting an empty selection widen the lanes?** The ticket for `set_at` says that they widen
+  if the value doesn't fit, and doesn't mention an empty selection. No value is stored then, so we
+  kept rule 5, and the array stays just as it was.
 
 ## Rules that must always hold
 1. I get back exactly the values that I stored, however often they've been repacked.
@@ -16,6 +18,8 @@ None.
    same ones on any number of cores.
 9. In a breakdown, each selected position is counted once, under its own key, so the counts and
    totals add up to the selection's own.
+10. After I set a selection to a value, each selected position holds that value, and every other
+    holds just what it held before.
 
 ## Other rules
 - Values are unsigned: any Int from 0 up can be stored, and a negative one is refused.
@@ -25,6 +29,7 @@ None.
 - A valid call doesn't panic. The owner accepts tests of that, so long as README.md says so.
 - The least, the greatest, a rank, a percentile and a top or bottom N never make a plain list of the
   values or of their positions.
+- Setting a selection never makes a plain list of the values or of their positions.
 - A breakdown never scans the array once for each key, and huge keys don't cost it huge memory.
 - Where each value lies in memory is private, and isn't a format for saving.
 - An empty array, and one of only zeros, have a width of 1.
