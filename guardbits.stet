@@ -9,6 +9,7 @@ import parallel
 import ./core/add
 import ./core/extreme { End }
 import ./core/grouping { Lanes }
+import ./core/overwrite
 import ./core/proofs/sums as sum_laws
 import ./core/scan
 import ./core/segments { SegmentSize }
@@ -119,6 +120,21 @@ pub fn PackedInts.set(edit self, position: Int, value: Int) fails NegativeValue 
   @widen_to(Layout.fitting(value))
   edit rows = @segments[segments.index_of(position)]
   storage.store(@layout, edit rows, segments.offset_of(position), value)
+}
+
+// Sets every selected position to one value, and widens the lanes if it doesn't fit. If nothing is
+// selected, nothing is stored, so they don't widen.
+pub fn PackedInts.set_at(edit self, selected: Selection, value: Int) fails NegativeValue {
+  require selected.size == @size
+
+  if value < 0 { fail NegativeValue { value } }
+  if selected.count() == 0 { return }
+  @widen_to(Layout.fitting(value))
+  layout = @layout
+  bitmaps = selection.bitmaps_of(selected)
+  @segments.parallel_each((i, edit rows) => {
+    overwrite.set_selected(layout, edit rows, bitmaps[i], value)
+  })
 }
 
 // Adds a value at the end, and widens the lanes if it doesn't fit.

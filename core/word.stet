@@ -97,6 +97,9 @@ pub fn Layout.even_lanes(self) -> u64 { @mask_of(even_ones_by_width[@width]) }
 // Turns each lane that holds 1 into a mask of its value bits. The other lanes have to hold 0.
 pub inline fn Layout.mask_of(self, flags: u64) -> u64 { (flags <<% @width) -% flags }
 
+// Takes the bits under the mask from `b`, and the rest from `a`.
+pub inline fn blend(a: u64, b: u64, mask: u64) -> u64 { (a & ~mask) | (b & mask) }
+
 // Adds two clean words, lane by lane, and stops each sum at that lane of `caps`.
 pub inline fn Layout.capped_sums(self, a: u64, b: u64, caps: u64) -> u64 {
   guards = @guards()

@@ -44,6 +44,16 @@ test "setting or selecting a position panics just when it's outside the array" {
   })
 }
 
+test "setting a selection panics just when its size differs, whatever the value" {
+  packed = each(PackedInts.new(), fares())
+  selected = zeros(each(0, 7, 8, 9)).equal_to(each(0, 1))
+  value = each(-1, 0, 1000)
+  expect (selected.size != packed.size) == panics(() => {
+    var changed = copy packed
+    changed.set_at(selected, value) catch _ {}  // A refusal isn't a panic.
+  })
+}
+
 test "one bad position panics, wherever it is in the list" {
   var positions = [0, 1, 2]
   positions[each(0..3)] = 3

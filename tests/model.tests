@@ -15,6 +15,7 @@ type Step =
   | push(Source)
   | extend(Source, u8)
   | set(u16, Source)
+  | set_at(Source, Source)
   | add(Source, Source?)
   | refused(Source)
 
@@ -34,6 +35,14 @@ fn take_step(step: Step, edit packed: PackedInts, edit model: Model) {
       position = Int(pick) % packed.size
       packed.set(position, source.value())
       model.values[position] = source.value()
+    }
+    :set_at(probe, source) => {
+      keys = probe.values(packed.size)
+      limit = probe.value()
+      packed.set_at(PackedInts.of(keys).below(limit), source.value())
+      for i, key in keys {
+        if key < limit { model.values[i] = source.value() }
+      }
     }
     :add(source, cap_source) => {
       others = source.values(packed.size)
