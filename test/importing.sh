@@ -26,6 +26,9 @@ fn main() {
   totals = hours.breakdown(later).map(entry => (entry.key, entry.total))
   ends = hours.top(1).union(hours.bottom(1, within: chosen))
   Console.print("{ranked.filter_map(value => value)} {ends.positions()} {totals}")
+
+  hours.set_at(chosen, 200)
+  Console.print("{hours.to_list()}")
 }
 END
 
@@ -36,4 +39,5 @@ if grep '^Proved' release.log; then
 fi
 
 test "$(out/main)" = "[10, 23, 9, 23] [1, 3] 40 57
-[17, 23, 9, 17] [1, 3] [(9, 9), (10, 8), (23, 40)]"
+[17, 23, 9, 17] [1, 3] [(9, 9), (10, 8), (23, 40)]
+[8, 200, 9, 200]"

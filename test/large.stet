@@ -1,6 +1,6 @@
 // Checks every operation against plain loops, on ten million values. Only a built program
 // like this one runs the segments on several cores at once.
-import guardbits { PackedInts }
+import guardbits { PackedInts, Selection }
 import random
 
 // It isn't a round number, so the last word has unused lanes.
@@ -48,6 +48,18 @@ fn verify_all(a: [Int], b: [Int], limit: Int) {
   verify("push", packed_a.to_list() == a + [Int.max_value()])
 }
 
+// Sets about half of the positions, and then a few to a value that widens the lanes.
+fn verify_setting(a: [Int], b: [Int], limit: Int) {
+  var packed = PackedInts.of(b), expected = copy b
+  few = List.filled_by(1000, i => size - 1 - i * 9973)
+  for (positions, value) in [(positions_where(i => a[i] < limit), 1), (few, Int.max_value())] {
+    packed.set_at(Selection.of(size, positions), value)
+    for position in positions { expected[position] = value }
+    verify("set_at {value}", packed.to_list() == expected)
+    verify("total after set_at {value}", packed.total() == expected.sum(each => i128(each)))
+  }
+}
+
 // The search for a carry goes by stretches of segments, and has to find one in any of them.
 fn verify_lone_carries() {
   var packed = PackedInts.of(List.filled(size, 3))
@@ -70,5 +82,6 @@ fn main() {
     a = List.filled_by(size, _ => rng.below(1 << a_width))
     b = List.filled_by(size, _ => rng.below(1 << b_width))
     verify_all(a, b, 1 << (a_width - 1))
+    verify_setting(a, b, 1 << (a_width - 1))
   }
 }
