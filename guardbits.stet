@@ -127,6 +127,21 @@ pub fn PackedInts.set(edit self, position: Int, value: Int) fails NegativeValue 
 pub fn PackedInts.set_at(edit self, selected: Selection, value: Int) fails NegativeValue {
   require selected.size == @size
 
+  claim fails == (value < 0)
+  claim if fails refusal { refusal.value == value and identical(self, old self) }
+  claim @size == old @size
+  claim if succeeds {
+    every at in 0..@size {
+      @values()[at] == if selected.contains(at) { value } else { (old self).values()[at] }
+    }
+  }
+
+  claim if selected.members().size == 0 { identical(self, old self) }
+  claim if succeeds and selected.members().size > 0 {
+    widens_as_needed(old @width(), @width(), [value])
+  }
+
+  proof selection.membership(selected)
   if value < 0 { fail NegativeValue { value } }
   if selected.count() == 0 { return }
   @widen_to(Layout.fitting(value))

@@ -31,6 +31,37 @@ pub fn neighbor_is_kept(
   packed.get(neighbor) == before and packed.get(position) == value
 }
 
+// Setting a selection never misses one of its positions, or disturbs any other.
+pub fn no_stray_write(
+  take packed: PackedInts,
+  selected: Selection,
+  value: Int,
+  position: Int,
+) -> Bool fails NegativeValue {
+  require packed.size == selected.size
+
+  claim if value >= 0 { succeeds and result }
+
+  before = packed.get(position)
+  packed.set_at(selected, value)
+  if selected.has(position) {
+    packed.get(position) == value
+  } else {
+    packed.get(position) == before
+  }
+}
+
+// Setting a selection never narrows the lanes, or widens them for a value that isn't stored.
+pub fn no_widening_for_nothing(take packed: PackedInts, selected: Selection, value: Int) -> Bool {
+  require packed.size == selected.size
+
+  claim result
+
+  before = packed.width()
+  packed.set_at(selected, value) catch _ { return value < 0 and packed.width() == before }
+  packed.width() == if selected.count() == 0 { before } else { max(before, value.bit_width()) }
+}
+
 // An unused lane holds 0, but no match is ever a position without a value, or one out of range.
 pub fn no_false_match(packed: PackedInts, low: Int, high: Int) -> Bool {
   claim result

@@ -222,6 +222,24 @@ pub proof fn selecting(layout: Layout, packed: u64, bits: u64, shift: Shift) {
   prove lane(layout, packed, shift) & value_mask(layout) == lane(layout, packed, shift) by bits
 }
 
+// Blending gives a selected lane the new value, and leaves any other as it was.
+pub proof fn overwriting(layout: Layout, packed: u64, value: Value, bits: u64, shift: Shift) {
+  require starts_lane(layout, shift), is_clean(layout, packed), value <= value_mask(layout)
+
+  spec values = layout.repeated(value)
+  spec mask = layout.mask_of(bits & layout.ones())
+  claim is_clean(layout, blend(packed, values, mask))
+  claim lane(layout, blend(packed, values, mask), shift)
+    == if has_bit(bits, shift) { u64(value) } else { lane(layout, packed, shift) }
+
+  repetition(layout, value, shift)
+  masking(layout, bits, shift)
+  blending(layout, mask, packed, values, shift)
+  lane_of_both(layout, ~mask, packed, shift)
+  lane_of_both(layout, mask, values, shift)
+  lanes_of_either(layout, packed & ~mask, values & mask)
+}
+
 pub proof fn next_lane(layout: Layout, shift: Shift) {
   require starts_lane(layout, shift)
 

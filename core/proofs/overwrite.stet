@@ -1,0 +1,137 @@
+// From what blending does in one word to what it does at each position.
+part of overwrite
+
+// Whether `after` is a sound segment that has `value` at the selected positions, and the values of
+// `before` at the others.
+pub spec fn is_overwritten(
+  layout: Layout,
+  before: [Row],
+  after: [Row],
+  selected: Bitmap,
+  value: Int,
+) -> Bool {
+  is_segment(layout, after, selected.size) and every at in 0..selected.size {
+    stored(layout, after, at) == new_value(layout, before, selected, value, at)
+  }
+}
+
+pub spec fn new_value(layout: Layout, before: [Row], selected: Bitmap, value: Int, at: Int) -> Int {
+  if selected.contains(at) { value } else { stored(layout, before, at) }
+}
+
+spec fn is_new_row(
+  layout: Layout,
+  before: [Row],
+  selected: Bitmap,
+  value: Int,
+  row: Row,
+  index: Int,
+) -> Bool {
+  opaque
+
+  index >= 0 and is_clean_row(layout, row) and every k in 0..columns {
+    every shift in 0..64 {
+      if starts_lane(layout, shift) {
+        lane(layout, row[k], shift)
+          == new_value(layout, before, selected, value, position_of(layout, index, k, shift))
+      }
+    }
+  }
+}
+
+// Whether the first `count` rows have their new values, and the rest haven't been touched.
+spec fn has_set_rows(
+  layout: Layout,
+  before: [Row],
+  after: [Row],
+  selected: Bitmap,
+  value: Int,
+  count: Int,
+) -> Bool {
+  after.size == before.size and every i, row in after {
+    if i < count { is_new_row(layout, before, selected, value, row, i) } else { row == before[i] }
+  }
+}
+
+proof fn setting_row(
+  layout: Layout,
+  before: [Row],
+  selected: Bitmap,
+  value: Value,
+  index: Int,
+  bits: Row,
+  bit_count: Int,
+  row: Row,
+) {
+  require is_segment(layout, before, selected.size), value <= value_mask(layout)
+  require 0 <= index < before.size, bit_count + layout.width >= 64
+  require selected.has_bits(bits, storage.first_group_of(layout, index), bit_count)
+  require every k in 0..columns {
+    row[k] == word.blend(
+      before[index][k],
+      layout.repeated(value),
+      layout.mask_of(bits[k] & layout.ones()),
+    )
+  }
+
+  claim is_new_row(layout, before, selected, value, row, index)
+
+  prove every k in 0..columns { is_clean(layout, row[k]) } by {
+    word.overwriting(layout, before[index][k], value, bits[k], 0)
+  }
+
+  prove every k in 0..columns {
+    every shift in 0..64 {
+      if starts_lane(layout, shift) {
+        lane(layout, row[k], shift)
+          == new_value(layout, before, selected, value, position_of(layout, index, k, shift))
+      }
+    }
+  } by {
+    storage.stored_in_lane(layout, before, index, k, shift)
+    word.overwriting(layout, before[index][k], value, bits[k], shift)
+  }
+}
+
+// A block in which nothing is selected has its new values already.
+proof fn skipping_block(layout: Layout, before: [Row], selected: Bitmap, value: Int, start: Int) {
+  require is_segment(layout, before, selected.size), storage.starts_block(layout, start)
+  require start + layout.width < before.size
+  require selected.has_bits(zero_row, storage.first_group_of(layout, start), 64)
+
+  claim every index in start..start + layout.width + 1 {
+    is_new_row(layout, before, selected, value, before[index], index)
+  } by {
+    storage.row_in_block(layout, start, index - start)
+    storage.stored_in_row(layout, before, index)
+    prove every k in 0..columns {
+      every shift in 0..64 {
+        if starts_lane(layout, shift) {
+          not selected.contains(position_of(layout, index, k, shift))
+        }
+      }
+    } by {
+      prove not has_bit(zero_row[k], index - start + shift)
+    }
+  }
+}
+
+proof fn setting_all_rows(
+  layout: Layout,
+  before: [Row],
+  after: [Row],
+  selected: Bitmap,
+  value: Int,
+) {
+  require is_segment(layout, before, selected.size)
+  require has_set_rows(layout, before, after, selected, value, before.size)
+
+  claim is_overwritten(layout, before, after, selected, value)
+
+  prove every at in 0..2 * segments.full_size {
+    stored(layout, after, at) == new_value(layout, before, selected, value, at)
+  } by {
+    storage.lane_of_position(layout, after, selected.size, at)
+    storage.lane_of_position(layout, before, selected.size, at)
+  }
+}
