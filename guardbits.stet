@@ -141,7 +141,6 @@ pub fn PackedInts.set_at(edit self, selected: Selection, value: Int) fails Negat
     widens_as_needed(old @width(), @width(), [value])
   }
 
-  proof selection.membership(selected)
   if value < 0 { fail NegativeValue { value } }
   if selected.count() == 0 { return }
   @widen_to(Layout.fitting(value))

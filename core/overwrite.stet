@@ -44,7 +44,6 @@ pub simd fn set_selected(layout: Layout, edit rows: [Row], selected: Bitmap, val
         for k in 0..columns { bits[k] >>= 1 }
         rows[index] = row
 
-        proof bitmap.shifting(selected, row_bits, bits, group + index - start, bit_count)
         proof if is_sound {
           storage.row_in_block(layout, start, index - start)
           setting_row(layout, old rows, selected, value, index, row_bits, bit_count, row)

@@ -102,7 +102,6 @@ proof fn skipping_block(layout: Layout, before: [Row], selected: Bitmap, value: 
   claim every index in start..start + layout.width + 1 {
     is_new_row(layout, before, selected, value, before[index], index)
   } by {
-    storage.row_in_block(layout, start, index - start)
     storage.stored_in_row(layout, before, index)
     prove every k in 0..columns {
       every shift in 0..64 {
@@ -131,7 +130,6 @@ proof fn setting_all_rows(
   prove every at in 0..2 * segments.full_size {
     stored(layout, after, at) == new_value(layout, before, selected, value, at)
   } by {
-    storage.lane_of_position(layout, after, selected.size, at)
     storage.lane_of_position(layout, before, selected.size, at)
   }
 }
