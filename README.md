@@ -43,6 +43,7 @@ demo/main.stet is a longer example, on a million rows. Run it with `stet run dem
 | `size`, `width()`, `byte_size()` | The number of values, the bits in a lane, and roughly the packed words' bytes. |
 | `get(position)`, `to_list()` | Reads values back. `get` returns none outside the array. |
 | `set(position, value)`, `push(value)`, `extend(values)` | Stores values, and widens the lanes if one doesn't fit. |
+| `set_at(selection, value)` | Sets every selected position to one value, in place. |
 | `between(low, high)` | Selects the values in a range, including both ends. A bound can be any Int. |
 | `equal_to(n)`, `below(n)`, `at_most(n)`, `at_least(n)`, `above(n)` | Selects the values that compare so with `n`. |
 | `matching(other)` | Selects the positions at which two arrays have the same value. |
@@ -71,6 +72,23 @@ A `Selection` is a set of positions, at one bit each, and works with any array o
   is below 1 or whose `part` isn't from 0 to `whole`. It panics even if nothing is selected.
 - **Large arrays use all the cores.** Those are arrays of over 262,144 values. The answers are the
   same on any number of cores, which `STET_CORES` limits. Inside a server's request, Stet uses one.
+
+## Setting a selection
+
+`set_at` gives many rows the same value, and works on the packed words.
+
+```stet
+var fares = PackedInts.of([40, 7, 25, 7, 90, 25, 25, 3])
+zones = PackedInts.of([2, 9, 2, 0, 9, 9, 2, 5])
+
+fares.set_at(fares.above(30), 30)  // [30, 7, 25, 7, 30, 25, 25, 3]
+fares.set_at(zones.equal_to(9), 0)  // [30, 0, 25, 7, 0, 0, 25, 3]
+```
+
+The selection can come from any array of the same size, or be made by hand, and is left as it was.
+The lanes widen if the value doesn't fit, as they do for `set`. If nothing is selected, nothing is
+stored, so they don't. A negative value is refused whatever is selected, and a selection of another
+size panics whatever the value.
 
 ## Reports
 
@@ -140,6 +158,21 @@ memory for each position, so wide lanes can lose to a plain list. A breakdown's 
 how many keys it finds, and not on how large they are. On ten million rows, 5,000 huge keys take
 about 40 MB, and keys that all differ take 930 MB, half of which is the answer.
 
+bench/setting.stet times `set_at` on ten million rows, beside listing the selected positions and
+calling `set` for each. These are medians of three runs too.
+
+| | Setting each, on four cores | `set_at`, on one core | On four cores |
+|-|-:|-:|-:|
+| A random half of five-bit values | 45 ms | 0.35 ms | 0.16 ms |
+| The same, to a value that needs six bits | | 2.1 ms | 1.1 ms |
+| One in 1,000 of them | 0.46 ms | 0.39 ms | 0.13 ms |
+| A random half of 40-bit values | 64 ms | 9.0 ms | 4.4 ms |
+| One in 1,000 of them | 0.76 ms | 6.1 ms | 4.2 ms |
+| One in 100,000 of them | 0.24 ms | 0.21 ms | 0.09 ms |
+
+`set_at` rewrites a block of up to 1,024 values at a time, and skips most of those that have nothing
+selected. So on wide lanes, a selection with about one position in each block is slower than `set`.
+
 core/word.stet has the arithmetic on one word, core/storage.stet describes where each value lies,
 and core/segments.stet shares the work among the cores.
 
@@ -149,6 +182,9 @@ These hold of the tuned code itself, for every size, every width or pair of widt
 in every call that returns:
 - **You get back what you stored.** After `of`, `set`, `push` or `extend`, `get` and `to_list` give
   just what a plain list would, however often the array has been repacked.
+- **Setting a selection changes just its positions.** After `set_at`, each of them holds the new
+  value, every other holds what it held before, and the size is the same. An empty selection changes
+  nothing, not even the width.
 - **A comparison selects exactly the positions that pass it.** That covers `between`, the five
   comparisons with one number, and `matching`. Two arrays are `==` just when their values are.
 - **A selection is a set of the array's positions.** `has`, `count()` and `positions()` agree, and
@@ -188,7 +224,8 @@ equal, write `proof a.equality(b)`.
 - **That the other calls return** isn't proved. Some of their indexes and sums are checked at run
   time, so a slip could panic or hang, though it couldn't give a wrong answer. They're tested against
   plain lists for every pair of widths, through generated series of changes, across the edges of
-  segments, and on ten million values on several cores. So are the reports, at every width.
+  segments, and on ten million values on several cores. So are `set_at` and the reports, at every
+  width.
 - **A caller's mistakes** are checked on every call, and tests show that each one panics.
 - **`byte_size()`** and the wording of a failure are only tested.
 - **Speed and memory** are only measured, by bench/ and by hand.
