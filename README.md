@@ -216,8 +216,11 @@ proofs assume the claims of Stet's standard library, that memory and time don't 
 parallel loop gives a plain loop's result.
 
 Your program only proves these claims again if it relies on them, in its own claims or by
-`must not panic`. That takes up to a minute on four cores, the first time. To prove two selections
-equal, write `proof a.equality(b)`.
+`must not panic`. That takes up to a minute and a half on four cores, the first time. To prove two
+selections equal, write `proof a.equality(b)`.
+
+`sh slow/relying.sh` checks that an importer can prove them. It's too slow for `stet test --scripts`,
+so run it by hand after changing a claim or a proof.
 
 ## What's only tested, or checked at run time
 
