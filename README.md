@@ -178,8 +178,8 @@ and core/segments.stet shares the work among the cores.
 
 ## What's proved
 
-These hold of the tuned code itself, for every size, every width or pair of widths, and all values,
-in every call that returns:
+These are proved of the code that you run, for every size, every width or pair of widths, and all
+values. They say what a call does if it returns, and not that it will.
 - **You get back what you stored.** After `of`, `set`, `push` or `extend`, `get` and `to_list` give
   just what a plain list would, however often the array has been repacked.
 - **Setting a selection changes just its positions.** After `set_at`, each of them holds the new
@@ -188,8 +188,8 @@ in every call that returns:
 - **A comparison selects exactly the positions that pass it.** That covers `between`, the five
   comparisons with one number, and `matching`. Two arrays are `==` just when their values are.
 - **A selection is a set of the array's positions.** `has`, `count()` and `positions()` agree, and
-  the positions are in rising order. `Selection.of`, `intersection`, `union`, `complement` and `==`
-  are those of sets.
+  the positions are in rising order. `Selection.of`, `intersection`, `union` and `complement` work
+  as they do for sets. Two selections are `==` just when they have the same `size` and positions.
 - **Each sum is the lesser of the true sum and the cap,** and **each total is exact.**
 - **No carry or borrow reaches a neighbor.** Every array's guard bits are clear, however it was made.
 - **Unused lanes never show.** They hold 0 in every array, and no selection has a bit for one.
@@ -198,10 +198,11 @@ in every call that returns:
   failure names the first one.
 - **The least, the greatest and the value at a rank are what sorting the selected values gives,**
   and are none just when there's no such value.
-- **A percentile is the least selected value that covers its exact share,** and is none just when
-  nothing is selected.
+- **A percentile is the least selected value for which at least that share of them are no greater.**
+  It's none just when nothing is selected.
 - **A top or bottom N has exactly N of the selected positions,** or all of them if there are fewer.
-  Each beats every selected one that's left out, by its value or else by being earlier.
+  None that's left out has a greater value (or a lesser, for `bottom`) than one that's kept, and
+  earlier positions win a tie.
 - **A breakdown has each selected key once, in rising order, and no other.** Each entry's count,
   total, least and greatest are those of that key's selected values, and the counts and totals add
   up to the selection's own.
@@ -224,11 +225,11 @@ so run it by hand after changing a claim or a proof.
 
 ## What's only tested, or checked at run time
 
-- **That the other calls return** isn't proved. Some of their indexes and sums are checked at run
-  time, so a slip could panic or hang, though it couldn't give a wrong answer. They're tested against
-  plain lists for every pair of widths, through generated series of changes, across the edges of
-  segments, and on ten million values on several cores. So are `set_at` and the reports, at every
-  width.
+- **That storing, comparing, adding, totaling, listing and reporting never panic or hang** is only
+  tested. Some of their indexes and sums are checked at run time, so a slip could stop a call, though
+  it couldn't give a wrong answer. They're tested against plain lists at every width, through
+  generated series of changes, across the edges of segments, and on ten million values on several
+  cores. Matching and adding two arrays are tested for every pair of widths.
 - **A caller's mistakes** are checked on every call, and tests show that each one panics.
 - **`byte_size()`** and the wording of a failure are only tested.
 - **Speed and memory** are only measured, by bench/ and by hand.
