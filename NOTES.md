@@ -1,9 +1,7 @@
 # Notes
 
 ## Open questions
-- **Should setting an empty selection widen the lanes?** The ticket for `set_at` says that they widen
-  if the value doesn't fit, and doesn't mention an empty selection. No value is stored then, so we
-  kept rule 5, and the array stays just as it was.
+None.
 
 ## Rules that must always hold
 1. I get back exactly the values that I stored, however often they've been repacked.
@@ -24,6 +22,7 @@
 ## Other rules
 - Values are unsigned: any Int from 0 up can be stored, and a negative one is refused.
 - The cap on a sum is optional. By default it's the largest value that the wider array's lanes hold.
+- Comparing two whole arrays needn't stop at the first difference.
 - `byte_size()` is the number that README.md describes. An array may hold more memory than that:
   each segment ends with a whole block, and one that has been added to has room to grow.
 - A valid call doesn't panic. The owner accepts tests of that, so long as README.md says so.

@@ -67,6 +67,12 @@ test "an empty selection stores nothing, so the lanes don't widen" {
   expect packed.to_list() == before.to_list() and packed.width() == before.width()
 }
 
+test "setting an empty selection doesn't raise the default cap on a sum" {
+  var packed = PackedInts.of([20, 30])
+  packed.set_at(packed.above(30), 1000)
+  expect packed.width() == 5 and packed.saturating_add(packed).to_list() == [31, 31]
+}
+
 test "a negative value is refused whatever the selection, and changes nothing" {
   var packed = fares()
   selected = each(packed.above(30), packed.above(90), packed.at_least(0))
