@@ -1,16 +1,8 @@
 #!/bin/sh
 # A program's own claims can rely on the package's. It then proves those again, without the
 # package's saved proofs and with less taken for granted, so that they pass here isn't enough.
-set -eu
+. test/support/importer.sh
 
-package=$PWD
-app=$(mktemp -d)
-trap 'rm -rf "$app"' EXIT
-cd "$app"
-
-stet new . tool empty
-stet add "$package" local/guardbits
-rm -f src/main.tests
 cat > src/hours.stet <<'END'
 import local/guardbits { PackedInts }
 

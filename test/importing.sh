@@ -1,16 +1,8 @@
 #!/bin/sh
 # A program that imports the package is released without proving the package's claims again. One
 # `proved require` on a `pub fn` would undo that, and cost each importer minutes.
-set -eu
+. test/support/importer.sh
 
-package=$PWD
-app=$(mktemp -d)
-trap 'rm -rf "$app"' EXIT
-cd "$app"
-
-stet new . tool empty
-stet add "$package" local/guardbits
-rm -f src/main.tests
 cat > src/main.stet <<'END'
 import local/guardbits { PackedInts }
 
