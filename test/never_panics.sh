@@ -1,7 +1,9 @@
 #!/bin/sh
-# Code that's under `must not panic` can make the calls that claim never to panic. That line doesn't
-# go by the claim: each guard has to be proved in the function that holds it.
+# Code that's under `must not panic` can make the calls that claim never to panic, whatever else the
+# program calls. That line doesn't go by the claim: each guard has to be proved in the function that
+# holds it, from type claims that all the program's other calls have to keep.
 . test/support/importer.sh
+. "$package/test/support/every_call.sh"
 
 cat > src/careful.stet <<'END'
 must not panic
@@ -18,6 +20,20 @@ pub fn is_in_just_one(selected: Selection, positions: [Int], position: Int) -> B
   listed = Selection.of(selected.size, positions)
   in_both = selected.intersection(listed)
   selected.union(listed).intersection(in_both.complement()).has(position)
+}
+END
+
+cat > src/main.stet <<'END'
+import local/guardbits { PackedInts }
+import ./careful
+import ./every_call
+
+fn main() {
+  every_call.run()
+  packed = PackedInts.of([8, 3])
+  high = packed.above(5)
+  Console.print("{careful.value_at(packed, 0) else -1} {careful.count_of(high)}")
+  Console.print("{careful.is_in_just_one(high, [], 0)}")
 }
 END
 
