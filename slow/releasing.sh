@@ -53,3 +53,23 @@ import ./careful
 fn main() { Console.print("{careful.count_all(PackedInts.of([8, 3]))}") }
 END
 release_prints 2
+
+rm src/careful.stet
+{ echo "must only panic explicitly"; echo; readme_example 1; } > src/main.stet
+release_prints "[2, 3]
+1275
+[10, 23, 9, 23]
+2
+7"
+
+cat > src/main.stet <<'END'
+must only panic explicitly
+
+import local/guardbits { PackedInts }
+
+fn main() {
+  hours = PackedInts.of([8, 23, 9, 17])
+  Console.print("{hours.total_at(hours.between(9, 17))}")
+}
+END
+release_prints 26

@@ -10,3 +10,8 @@ cd "$app"
 stet new . tool empty
 stet add "$package" local/guardbits
 rm -f src/main.tests
+
+# Prints the code of README.md's example with this number, counting from 1.
+readme_example() {
+  awk -v wanted="$1" '/^```/ { on = /stet/ && ++seen == wanted; next } on' "$package/README.md"
+}
