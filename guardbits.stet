@@ -309,7 +309,8 @@ inline fn PackedInts.widen_to(edit self, needed: Layout) {
 
 // Adds values that fit the lanes, and all belong in one segment.
 inline fn PackedInts.extend_segment(edit self, values: [Int]) {
-  spec do_fit = 0 < values.size <= segments.full_size - segments.offset_of(old @size)
+  // A `proved require` can only call spec functions, or no importer's `must` line could rely on it.
+  spec do_fit = 0 < values.size <= segments.full_size - old @size % segments.full_size
     and (every value in values { 0 <= value <= word.value_mask(old @layout) })
   proved require do_fit
 

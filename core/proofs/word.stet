@@ -22,12 +22,18 @@ pub spec fn is_guard_set(layout: Layout, packed: u64, shift: Shift) -> Bool {
 }
 
 // `storing` shows that this rules out no word that can be made by storing values in a word of 0.
+//
+// It mustn't call ordinary code, even `Layout.ones`. It's part of some `proved require` lines,
+// whose proofs would then assume that the code returns, and an importer's `must` line accepts no
+// such proof.
 pub spec fn is_clean(layout: Layout, packed: u64) -> Bool {
   opaque
-  packed & ~(layout.guards() -% layout.ones()) == 0
+
+  ones = ones_by_width[layout.width]
+  packed & ~((ones <<% layout.width) -% ones) == 0
 }
 
-// The code and `is_clean` share these two masks, so this says what they are.
+// The code and `is_clean` get these two masks from the same table, so this says what they are.
 pub proof fn lane_masks(layout: Layout, shift: Shift) {
   claim ((layout.ones() >> shift) & 1 == 1) == starts_lane(layout, shift) by bits
   claim layout.guards() == layout.ones() <<% layout.width
