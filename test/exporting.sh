@@ -1,0 +1,28 @@
+#!/bin/sh
+# A program that imports the package can pass what it returns on to another language.
+command -v python3 > /dev/null || { echo "it needs python3" > "$SKIP_FILE"; exit 0; }
+. test/support/importer.sh
+
+cat > src/fares.stet <<'END'
+import local/guardbits { KeySummary, NegativeValue, PackedInts }
+
+export fn by_zone(fares: [Int], zones: [Int]) -> List<KeySummary> fails NegativeValue {
+  PackedInts.of(fares).breakdown(PackedInts.of(zones))
+}
+END
+
+stet release src/fares.stet --lib python -o dist
+python3 -m zipfile --extract dist/*.whl wheel
+PYTHONPATH=wheel python3 - <<'END'
+from stet_fares import by_zone
+
+def entries(fares, zones):
+    return [(e.key, e.count, e.total, e.least, e.greatest) for e in by_zone(fares, zones)]
+
+assert entries([40, 7, 25, 7, 90, 25, 25, 3], [2, 9, 2, 0, 9, 9, 2, 5]) == [
+    (0, 1, 7, 7, 7), (2, 3, 90, 25, 40), (5, 1, 3, 3, 3), (9, 3, 122, 7, 90)]
+
+# A total can be too large for 64 bits.
+most = 2**63 - 1
+assert entries([most] * 3, [most] * 3) == [(most, 3, 3 * most, most, most)]
+END
