@@ -117,6 +117,9 @@ for zone in fares.breakdown(zones, within: usual) {
 `least`, `greatest` and `percentile` return none if nothing is selected, and `value_at_rank` does for
 a rank outside the selected values. `keys` is an array of the same size, and of any width.
 
+Your own `export fn` can return a breakdown to another language, such as Python, just as it is. To
+pass an array or a selection, keep it in a private field of your own type.
+
 ## Speed
 
 These times are for ten million five-bit values, which take 8 MB packed and 80 MB as a `List<Int>`,

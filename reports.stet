@@ -129,8 +129,8 @@ pub spec fn PackedInts.are_best(
   }
 }
 
-// One entry of a breakdown: a `key`, and its values' `count`, `total`, `least` and `greatest`.
-pub type KeySummary = summary.KeySummary
+// One entry of a breakdown: the selected values that have one key. There's at least one.
+pub data KeySummary { key: Int, count: Int, total: i128, least: Int, greatest: Int }
 
 // Summarizes the selected values for each key that's at a selected position, in rising order of
 // key.

@@ -3,10 +3,11 @@ part proofs/grouping
 
 import masks
 import cpu/simd512
+import ../guardbits { KeySummary }
 import ./bitmap { Bitmap }
 import ./extreme
 import ./storage { Row, columns }
-import ./summary { KeySummary, KeyValue, is_breakdown, is_summary }
+import ./summary { KeyValue, is_breakdown, is_summary }
 import ./word { Layout, Value }
 
 // One segment of an array.

@@ -1,8 +1,7 @@
 // What a breakdown says about each key, and how the breakdowns of two stretches are joined.
 part proofs/summary
 
-// The selected values that have one key. There's at least one.
-pub data KeySummary { key: Int, count: Int, total: i128, least: Int, greatest: Int }
+import ../guardbits { KeySummary }
 
 // A position's key and its value.
 pub type KeyValue = (Int, Int)
