@@ -1,0 +1,55 @@
+// Checks the top and the bottom few rows of small selections, on ten million values. They should
+// take no more than twice what the same selection's median does.
+import cores
+import guardbits { PackedInts, Selection }
+import random
+import extra/timing
+
+const size = 10_000_000
+
+data Mismatch { report: Text }
+
+data TooSlow { report: Text, times_median: F64 }
+
+fn verify(report: Str, found: Selection, positions: [Int]) {
+  if found.positions() != positions { fail Mismatch { report } }
+}
+
+// It compares the best of several rounds, which a busy machine hardly changes.
+fn verify_time(name: Str, packed: PackedInts, zone: Selection, count: Size) {
+  counts = timing.inputs([count])
+  report = timing.run(timing.Options { rounds: 10, time_per_case: 20ms }, (edit bench) => {
+    bench.time("median", counts, _ => packed.percentile(1, 2, zone))
+    bench.time("top", counts, wanted => packed.top(wanted, zone))
+    bench.time("bottom", counts, wanted => packed.bottom(wanted, zone))
+  })
+
+  for case in report.cases[1..] {
+    times_median = case.best() / report.cases[0].best()
+    title = "{name}: the {case.name} {count} of {zone.count()}"
+    Console.print("{title} takes {times_median.to_fixed(2)} times the median")
+    if times_median > 2.0 { fail TooSlow { report: title, times_median } }
+  }
+}
+
+fn main() {
+  close = PackedInts.of(List.filled_by(size, position => (1 << 39) + position % 1000))
+  five = Selection.of(size, [5, 1005, 262_144, 9_000_007, 9_999_999])
+  verify("top 3", close.top(3, five), [262_144, 9_000_007, 9_999_999])
+  verify("top 4", close.top(4, five), [5, 262_144, 9_000_007, 9_999_999])
+  verify("bottom 1", close.bottom(1, five), [5])
+  verify("bottom 3", close.bottom(3, five), [5, 1005, 9_000_007])
+
+  // Times on several cores would depend on the other scripts.
+  cores.at_most(1)
+  var rng = random.new(1)
+  packed = PackedInts.of(List.filled_by(size, _ => rng.below(1 << 40)))
+  for (rows, count) in [(2, 1), (2003, 3)] {
+    verify_time(
+      "random",
+      packed,
+      Selection.of(size, List.filled_by(rows, _ => rng.below(size))),
+      count,
+    )
+  }
+}
