@@ -11,6 +11,22 @@ data Mismatch { report: Text }
 
 data TooSlow { report: Text, times_median: F64 }
 
+// How the values are spread decides how long a search takes, and not equally for every rank.
+type Shape = wide | narrow | close | tied_at_top | tied_at_bottom | mostly_zero | skewed | equal
+
+fn Shape.draw(self, edit rng: random.Rng) -> Int {
+  match self {
+    :wide => rng.below(1 << 40)
+    :narrow => rng.below(1 << 10)
+    :close => (1 << 39) + rng.below(1000)
+    :tied_at_top => min(rng.below(1 << 40), 1_000_000_000_000)
+    :tied_at_bottom => max(rng.below(1 << 40), 100_000_000_000)
+    :mostly_zero => if rng.below(10) < 7 { 0 } else { rng.below(1 << 40) }
+    :skewed => rng.below(1 << (1 + rng.below(62)))
+    :equal => 1 << 39
+  }
+}
+
 fn verify(report: Str, found: Selection, positions: [Int]) {
   if found.positions() != positions { fail Mismatch { report } }
 }
@@ -43,13 +59,11 @@ fn main() {
   // Times on several cores would depend on the other scripts.
   cores.at_most(1)
   var rng = random.new(1)
-  packed = PackedInts.of(List.filled_by(size, _ => rng.below(1 << 40)))
-  for (rows, count) in [(2, 1), (2003, 3)] {
-    verify_time(
-      "random",
-      packed,
-      Selection.of(size, List.filled_by(rows, _ => rng.below(size))),
-      count,
-    )
+  for shape in Shape.all {
+    packed = PackedInts.of(List.filled_by(size, _ => shape.draw(edit rng)))
+    for (rows, count) in [(2, 1), (100, 50), (2003, 3)] {
+      zone = Selection.of(size, List.filled_by(rows, _ => rng.below(size)))
+      verify_time(shape.name, packed, zone, count)
+    }
   }
 }
