@@ -47,7 +47,7 @@ fn PackedInts.search_rank(self, selected: Selection, rank: Int) -> Int {
 
     count_before = candidates.count()
     middle = low + (high - low) / 2
-    lower = @at_most_within(candidates, middle)
+    lower = @between_within(candidates, low, middle)
     proof counting_range(self, selected, lower, low, middle)
     if rank < count_below + lower.count() {
       (candidates, high) = (lower, middle)
@@ -68,17 +68,17 @@ fn PackedInts.search_rank(self, selected: Selection, rank: Int) -> Int {
   low
 }
 
-fn PackedInts.at_most_within(self, selected: Selection, limit: Int) -> Selection {
+fn PackedInts.between_within(self, selected: Selection, low: Int, high: Int) -> Selection {
   require selected.size == @size
 
   claim result.size == @size
   claim every at in 0..@size {
-    result.contains(at) == (selected.contains(at) and @value(at) <= limit)
+    result.contains(at) == (selected.contains(at) and low <= @value(at) <= high)
   }
 
   bitmaps = selection.bitmaps_of(selected)
   kept =
-    segments.map(@size, (i, _) => scan.at_most_within(@layout, @segments[i], bitmaps[i], limit))
+    segments.map(@size, (i, _) => scan.between_within(@layout, @segments[i], bitmaps[i], low, high))
   selection.of_bitmaps(kept, @size)
 }
 
@@ -95,8 +95,14 @@ fn PackedInts.nearest_to(self, end: End, count: Int, selected: Selection) -> Sel
 
   // Every value beyond the cut is taken, and the earliest of those at it make up the number.
   cut = @search_rank(selected, if end is :least { count - 1 } else { selected.count() - count })
-  beyond = (if end is :least { @below(cut) } else { @above(cut) }).intersection(selected)
-  tied = @equal_to(cut).intersection(selected)
+  largest = @layout.largest()
+  beyond = match end {
+    :least if cut > 0 => @between_within(selected, 0, cut - 1)
+    :greatest if cut < largest => @between_within(selected, cut + 1, largest)
+    else => Selection.of(@size, [])
+  }
+
+  tied = @between_within(selected, cut, cut)
   proof counting_cut(self, end, selected, cut, beyond, tied)
   spec (all_beyond, all_tied) = (beyond, tied)
   winners = selection.earliest(tied, count - beyond.count())

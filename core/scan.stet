@@ -55,22 +55,28 @@ pub simd fn between(
   gatherer.finish(size)
 }
 
-// Keeps the selected positions whose values are at most `limit`, which has to fit in a lane.
-pub simd fn at_most_within(layout: Layout, rows: [Row], selected: Bitmap, limit: Value) -> Bitmap {
+// Keeps the selected positions whose values are from `low` to `high`, which have to fit in a lane.
+pub simd fn between_within(
+  layout: Layout,
+  rows: [Row],
+  selected: Bitmap,
+  low: Value,
+  high: Value,
+) -> Bitmap {
   spec is_sound = is_segment(layout, rows, selected.size)
   claim if is_sound { result.size == selected.size }
   claim if is_sound {
     every at in 0..selected.size {
-      result.contains(at) == (selected.contains(at) and stored(layout, rows, at) <= limit)
+      result.contains(at) == (selected.contains(at) and low <= stored(layout, rows, at) <= high)
     }
   }
 
   // Testing one value takes about as long as scanning two rows.
   if selected.count * 2 < rows.size {
-    return selected.filter(offset => storage.value_at(layout, rows, offset) <= limit)
+    return selected.filter(offset => low <= storage.value_at(layout, rows, offset) <= high)
   }
 
-  var kept = between(layout, rows, selected.size, 0, limit)
+  var kept = between(layout, rows, selected.size, low, high)
   kept.intersect(selected)
   kept
 }

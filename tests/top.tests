@@ -38,6 +38,21 @@ test "a top or bottom N matches a stable sort, at every width" {
   }
 }
 
+test "a top or bottom N of a few scattered rows matches a stable sort, at every width" {
+  width = each(1..=63)
+  values = sample(width, 24_001)
+  packed = PackedInts.of(values)
+  for gap in [12_000, 1200, 1024, 400] {
+    positions = positions_where(values.size, i => i % gap == 0)
+    selected = Selection.of(values.size, positions)
+    (rising, falling) = (positions.sorted_by(i => values[i]), positions.sorted_by(i => -values[i]))
+    for count in 0..=positions.size {
+      expect packed.top(count, selected).positions() == falling[..count].sorted()
+      expect packed.bottom(count, selected).positions() == rising[..count].sorted()
+    }
+  }
+}
+
 test "a tie can be cut anywhere, and never takes an unused lane" {
   zeros = PackedInts.of(List.filled(2 * full_size + 9, 0))
   count = each(1, 17, 1024, full_size - 1, full_size, full_size + 1, 2 * full_size + 8)
