@@ -14,6 +14,7 @@ import ./core/proofs/sums as sum_laws
 import ./core/scan
 import ./core/segments { SegmentSize }
 import ./core/selection
+import ./core/split { Split }
 import ./core/storage { Segment }
 import ./core/summary
 import ./core/total

@@ -149,42 +149,39 @@ simd fn count_ones(rows: [Row]) -> Size {
   counts.sum()
 }
 
-// Maps the selected positions in no particular order. It's quick if few words have any.
-pub inline fn Bitmap.map_unordered<T: Plain>(self, convert: pure fn(Offset) -> T) -> List<T> {
-  claim result.size == @unordered().size
-  claim every i, at in @unordered() {
-    0 <= at < segments.full_size and identical(result[i], convert(at))
-  }
-
-  var items = List<T>()
-  items.reserve_exact(@count)
-  spec var done: List<Int> = []
+// Calls `visit(done, offset)` for each selected position, in no particular order, where `done`
+// counts the earlier calls. It's quick if few words have any.
+pub inline fn Bitmap.each_unordered(self, visit: fn(Int, Offset)) {
+  var done = 0
+  spec all = @unordered()
+  spec var visited: List<Int> = []
   for index, row in @rows {
-    // `done` is the positions that have been mapped.
-    invariant done == by_word(@rows, index * columns)
+    invariant visited == by_word(@rows, index * columns) and done == visited.size
 
     storage.read_ahead(@rows, index)
     var words = u64(masks.bitmask_x16(k => row[k] != 0))
     spec var next = 0
     while words != 0 {
-      invariant 0 <= next <= columns and done == by_word(@rows, index * columns + next)
+      invariant 0 <= next <= columns and visited == by_word(@rows, index * columns + next)
+      invariant done == visited.size
       invariant every k in 0..64 { has_bit(words, k) == (next <= k < columns and row[k] != 0) }
-      invariant items.size == done.size and every i, at in done {
-        0 <= at < segments.full_size and identical(items[i], convert(at))
-      }
 
       k = masks.first_set_bit(words)
       first = index * positions_per_row + k
       proof skipping(@rows, index, next, k)
+      proof starting_with(@rows, index * columns + k + 1, @rows.size * columns)
       var bits = row[k]
       while bits != 0 {
-        invariant done + set_bits(bits, first, columns, 64)
+        invariant visited + set_bits(bits, first, columns, 64)
           == by_word(@rows, index * columns + k + 1)
+        invariant done == visited.size
 
         proof lowest_bit(bits, first, columns, 64)
         offset = first + masks.first_set_bit(bits) * columns
-        items.push(convert(offset))
-        spec done = done + [offset]
+        prove done < all.size and all[done] == offset
+        visit(done, offset)
+        done += 1
+        spec visited = visited + [offset]
         bits = masks.clear_first_set_bit(bits)
       }
 
@@ -195,6 +192,25 @@ pub inline fn Bitmap.map_unordered<T: Plain>(self, convert: pure fn(Offset) -> T
 
     proof skipping(@rows, index, next, columns)
   }
+}
+
+// Maps the selected positions in no particular order. It's quick if few words have any.
+pub inline fn Bitmap.map_unordered<T: Plain>(self, convert: pure fn(Offset) -> T) -> List<T> {
+  claim result.size == @unordered().size
+  claim every i, at in @unordered() {
+    0 <= at < segments.full_size and identical(result[i], convert(at))
+  }
+
+  var items = List<T>()
+  items.reserve_exact(@count)
+  @each_unordered((_done, offset) => {
+    invariant items.size == _done and _done <= @unordered().size
+    invariant every i, at in @unordered()[.._done] {
+      0 <= at < segments.full_size and identical(items[i], convert(at))
+    }
+
+    items.push(convert(offset))
+  })
 
   items
 }

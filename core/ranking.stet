@@ -68,6 +68,60 @@ fn PackedInts.search_rank(self, selected: Selection, rank: Int) -> Int {
   low
 }
 
+// Like `search_rank`, but it makes no selections, and reads each selected value again for each
+// half.
+fn PackedInts.search_few(self, selected: Selection, rank: Int) -> Int {
+  require selected.size == @size, 0 <= rank < selected.count()
+
+  spec positions = selected.members()
+  claim @count_below(positions, result) <= rank < @count_below(positions, result + 1)
+
+  proof all_fit(self, selected)
+  var low = 0, high = @layout.largest()
+  while low < high {
+    invariant @count_below(positions, low) <= rank < @count_below(positions, high + 1)
+
+    halves = @split_at(selected, low + (high - low) / 2)
+    if rank < halves.count { high = halves.lower } else { low = halves.upper }
+  }
+
+  low
+}
+
+fn PackedInts.split_at(self, selected: Selection, limit: Int) -> Split {
+  require selected.size == @size, 0 <= limit < Int.max_value()
+
+  spec positions = selected.members()
+  claim @count_below(positions, result.lower + 1) == result.count
+  claim @count_below(positions, result.upper) == result.count
+
+  bitmaps = selection.bitmaps_of(selected)
+  parts = segments.map(@size, (i, _) => split.of_segment(@layout, @segments[i], bitmaps[i], limit))
+  var whole = Split {}
+  for _index, part in parts {
+    spec start = min(_index * segments.full_size, @size)
+
+    invariant whole.lower <= limit < whole.upper
+    invariant every bound in whole.lower..whole.upper {
+      whole.count == @count_up_to(selected, start, bound)
+    }
+
+    spec size = segments.part_size(_index, @size)
+    prove every bound in part.lower..part.upper {
+      @count_up_to(selected, start + size, bound)
+        == @count_up_to(selected, start, bound) + part.count
+    } by {
+      counting_segment(self, selected, _index, bound, size)
+    }
+
+    whole = split.joined(whole, part)
+  }
+
+  proof counting_members(self, selected, @size, whole.lower)
+  proof counting_members(self, selected, @size, whole.upper - 1)
+  whole
+}
+
 fn PackedInts.between_within(self, selected: Selection, low: Int, high: Int) -> Selection {
   require selected.size == @size
 
@@ -82,6 +136,9 @@ fn PackedInts.between_within(self, selected: Selection, low: Int, high: Int) -> 
   selection.of_bitmaps(kept, @size)
 }
 
+// Up to one position in this many, `search_few` is the quicker search at any width.
+const rows_per_few = 1000
+
 // The positions of the `count` selected values that are nearest to one end of their sorted order.
 fn PackedInts.nearest_to(self, end: End, count: Int, selected: Selection) -> Selection {
   require selected.size == @size, count >= 0
@@ -94,7 +151,9 @@ fn PackedInts.nearest_to(self, end: End, count: Int, selected: Selection) -> Sel
   if count >= selected.count() { return selected }
 
   // Every value beyond the cut is taken, and the earliest of those at it make up the number.
-  cut = @search_rank(selected, if end is :least { count - 1 } else { selected.count() - count })
+  rank = if end is :least { count - 1 } else { selected.count() - count }
+  is_small = selected.count() <= @size / rows_per_few
+  cut = if is_small { @search_few(selected, rank) } else { @search_rank(selected, rank) }
   largest = @layout.largest()
   beyond = match end {
     :least if cut > 0 => @between_within(selected, 0, cut - 1)

@@ -101,7 +101,7 @@ pub proof fn listing_stretch(part: Bitmap, start: Int, size: Int, is_chosen: fn(
   }
 }
 
-// The selected positions, in the order that `map_unordered` takes them.
+// The selected positions, in the order that `each_unordered` takes them.
 pub spec fn Bitmap.unordered(self) -> [Int] { by_word(@rows, @rows.size * columns) }
 
 // That order has each selected position once, so it gives the same sums as any other.
@@ -129,4 +129,13 @@ proof fn skipping(rows: [Row], index: Int, from: Int, to: Int) {
   if to == from { return }
   skipping(rows, index, from, to - 1)
   lowest_bit(0, index * positions_per_row + to - 1, columns, 64)
+}
+
+proof fn starting_with(rows: [Row], fewer: Int, words: Int) {
+  require 0 <= fewer <= words <= rows.size * columns
+  decreases words
+
+  claim by_word(rows, fewer).is_prefix_of(by_word(rows, words))
+
+  if words > fewer { starting_with(rows, fewer, words - 1) }
 }

@@ -72,6 +72,47 @@ proof fn tightening(
   count_same(positions, at => packed.value(at) < least, at => packed.value(at) < low)
 }
 
+// How many of the selected positions below `end` have values of at most `bound`.
+spec fn PackedInts.count_up_to(self, selected: Selection, end: Int, bound: Int) -> Int {
+  decreases end
+
+  if end <= 0 { return 0 }
+  @count_up_to(selected, end - 1, bound)
+    + Int(selected.contains(end - 1) and @value(end - 1) <= bound)
+}
+
+proof fn counting_segment(
+  packed: PackedInts,
+  selected: Selection,
+  index: Int,
+  bound: Int,
+  count: Int,
+) {
+  require selected.size == packed.size, 0 <= index < packed.segments.size
+  require 0 <= count <= segments.part_size(index, packed.size)
+  decreases count
+
+  spec start = index * segments.full_size
+  spec part = selection.bitmaps_of(selected)[index]
+  spec flags = split.flags_at_most(packed.layout, packed.segments[index], part, bound)
+  claim packed.count_up_to(selected, start + count, bound)
+    == packed.count_up_to(selected, start, bound) + flags[..count].sum()
+
+  if count == 0 { return }
+  counting_segment(packed, selected, index, bound, count - 1)
+  prove selected.contains(start + count - 1) == part.contains(count - 1)
+}
+
+proof fn counting_members(packed: PackedInts, selected: Selection, end: Int, bound: Int) {
+  require end >= 0
+  decreases end
+
+  spec positions = range_list(0, end).filter(at => selected.contains(at))
+  claim packed.count_up_to(selected, end, bound) == packed.count_below(positions, bound + 1)
+
+  if end > 0 { counting_members(packed, selected, end - 1, bound) }
+}
+
 // A value covers a share just if `needed` values are no greater, which is the share rounded up.
 proof fn sharing(values: [Int], found: Int, part: Int, whole: Int, needed: Int) {
   require whole >= 1, (needed - 1) * whole < values.size * part <= needed * whole
