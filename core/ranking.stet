@@ -32,11 +32,14 @@ fn PackedInts.extreme_of(self, selected: Selection, end: End) -> Int? {
 }
 
 // Halves the range that the answer is in, and keeps the positions whose values are in that half.
-fn PackedInts.search_rank(self, selected: Selection, rank: Int) -> Int {
+// If that leaves no more than `few`, `search_few` finishes the job.
+fn PackedInts.search_rank(self, selected: Selection, rank: Int, few: Size = 0) -> Int {
   require selected.size == @size, 0 <= rank < selected.count()
 
   spec positions = selected.members()
   claim @count_below(positions, result) <= rank < @count_below(positions, result + 1)
+
+  if selected.count() <= few { return @search_few(selected, rank) }
 
   proof all_fit(self, selected)
   var candidates = selected, low = 0, high = @layout.largest(), count_below = 0
@@ -54,6 +57,12 @@ fn PackedInts.search_rank(self, selected: Selection, rank: Int) -> Int {
     } else {
       count_below += lower.count()
       (candidates, low) = (lower.complement().intersection(candidates), middle + 1)
+    }
+
+    if low < high and candidates.count() <= few {
+      found = @search_few(candidates, rank - count_below)
+      proof ranking_within(self, selected, candidates, low, high, found)
+      return found
     }
 
     // Values that are close together in wide lanes would otherwise take a scan for every bit.
@@ -152,8 +161,7 @@ fn PackedInts.nearest_to(self, end: End, count: Int, selected: Selection) -> Sel
 
   // Every value beyond the cut is taken, and the earliest of those at it make up the number.
   rank = if end is :least { count - 1 } else { selected.count() - count }
-  is_small = selected.count() <= @size / rows_per_few
-  cut = if is_small { @search_few(selected, rank) } else { @search_rank(selected, rank) }
+  cut = @search_rank(selected, rank, few: @size / rows_per_few)
   largest = @layout.largest()
   beyond = match end {
     :least if cut > 0 => @between_within(selected, 0, cut - 1)

@@ -46,6 +46,7 @@ fn main() {
   var rng = random.new(1)
   all = List.filled_by(size, i => i)
   half = all.filter(_ => rng.below(2) == 0)
+  few = all.filter(_ => rng.below(5000) == 0)
 
   // The keys are close together, then few and far apart, and then all different.
   for (width, key_count, key_gap) in [(5, 5000, 1), (20, 7, 1 << 60), (62, 1 << 62, 1)] {
@@ -54,6 +55,7 @@ fn main() {
     keys = List.filled_by(size, _ => rng.below(key_count) * key_gap)
     verify_ranks(values, all, none)
     verify_ranks(values, half, Selection.of(size, half))
+    verify_ranks(values, few, Selection.of(size, few))
     verify_breakdown(values, keys, all, none)
     verify_breakdown(values, keys, half, Selection.of(size, half))
   }

@@ -3,13 +3,13 @@
 import cores
 import guardbits { PackedInts, Selection }
 import random
-import extra/timing
+import unix
 
 const size = 10_000_000
 
 data Mismatch { report: Text }
 
-data TooSlow { report: Text, times_median: F64 }
+data TooSlow { times: Text }
 
 // How the values are spread decides how long a search takes, and not equally for every rank.
 type Shape = wide | narrow | close | tied_at_top | tied_at_bottom | mostly_zero | skewed | equal
@@ -31,21 +31,29 @@ fn verify(report: Str, found: Selection, positions: [Int]) {
   if found.positions() != positions { fail Mismatch { report } }
 }
 
-// It compares the best of several rounds, which a busy machine hardly changes.
-fn verify_time(name: Str, packed: PackedInts, zone: Selection, count: Size) {
-  counts = timing.inputs([count])
-  report = timing.run(timing.Options { rounds: 10, time_per_case: 20ms }, (edit bench) => {
-    bench.time("median", counts, _ => packed.percentile(1, 2, zone))
-    bench.time("top", counts, wanted => packed.top(wanted, zone))
-    bench.time("bottom", counts, wanted => packed.bottom(wanted, zone))
-  })
+fn cpu_micros() -> Int {
+  :ok(user, system, _) = Process.resource_usage() else panic("a process can read its own usage")
+  user + system
+}
 
-  for case in report.cases[1..] {
-    times_median = case.best() / report.cases[0].best()
-    title = "{name}: the {case.name} {count} of {zone.count()}"
-    Console.print("{title} takes {times_median.to_fixed(2)} times the median")
-    if times_median > 2.0 { fail TooSlow { report: title, times_median } }
+// The other scripts share the machine, so this compares CPU times, and the best of several rounds.
+fn verify_time(name: Str, packed: PackedInts, zone: Selection, count: Size) {
+  var median = Int.max_value(), top = Int.max_value(), bottom = Int.max_value()
+  for _ in 0..30 {
+    start = cpu_micros()
+    if packed.percentile(1, 2, zone) is none { fail Mismatch { report: "median" } }
+    after_median = cpu_micros()
+    if packed.top(count, zone).count() != count { fail Mismatch { report: "top" } }
+    after_top = cpu_micros()
+    if packed.bottom(count, zone).count() != count { fail Mismatch { report: "bottom" } }
+    bottom = min(bottom, cpu_micros() - after_top)
+    top = min(top, after_top - after_median)
+    median = min(median, after_median - start)
   }
+
+  times = "{name}, {count} of {zone.count()}: median {median} us, top {top} us, bottom {bottom} us"
+  Console.print(times)
+  if max(top, bottom) > 2 * median { fail TooSlow { times } }
 }
 
 fn main() {
@@ -56,12 +64,12 @@ fn main() {
   verify("bottom 1", close.bottom(1, five), [5])
   verify("bottom 3", close.bottom(3, five), [5, 1005, 9_000_007])
 
-  // Times on several cores would depend on the other scripts.
+  // Idle cores would add to the CPU time as they wait for work.
   cores.at_most(1)
   var rng = random.new(1)
   for shape in Shape.all {
     packed = PackedInts.of(List.filled_by(size, _ => shape.draw(edit rng)))
-    for (rows, count) in [(2, 1), (100, 50), (2003, 3)] {
+    for (rows, count) in [(2, 1), (100, 50), (2003, 3), (12_000, 3)] {
       zone = Selection.of(size, List.filled_by(rows, _ => rng.below(size)))
       verify_time(shape.name, packed, zone, count)
     }

@@ -48,6 +48,32 @@ proof fn counting_range(
   selection.narrowing(selected, kept, at => low <= packed.value(at) <= high)
 }
 
+// A value's rank among those in a range differs from its full rank by how many are below the range.
+proof fn ranking_within(
+  packed: PackedInts,
+  selected: Selection,
+  kept: Selection,
+  low: Int,
+  high: Int,
+  found: Int,
+) {
+  require packed.is_narrowed(selected, kept, low, high)
+  require packed.count_below(kept.members(), found) < packed.count_below(kept.members(), found + 1)
+
+  spec positions = selected.members()
+  claim packed.count_below(positions, found)
+    == packed.count_below(positions, low) + packed.count_below(kept.members(), found)
+  claim packed.count_below(positions, found + 1)
+    == packed.count_below(positions, low) + packed.count_below(kept.members(), found + 1)
+
+  selection.membership(kept)
+  prove low <= found <= high
+  prove every limit in low..high + 2 {
+    packed.count_below(positions, limit)
+      == packed.count_below(positions, low) + packed.count_below(kept.members(), limit)
+  }
+}
+
 // A range can shrink to the least and the greatest value in it, and no count changes.
 proof fn tightening(
   packed: PackedInts,
