@@ -157,9 +157,21 @@ about half.
 | By keys that all differ (plain: a Map) | 1,200 ms | 520 ms | 400 ms |
 
 A rank, a percentile or a top N scans the packed values several times, with a few bits of scratch
-memory for each position, so wide lanes can lose to a plain list. A breakdown's memory depends on
-how many keys it finds, and not on how large they are. On ten million rows, 5,000 huge keys take
-about 40 MB, and keys that all differ take 930 MB, half of which is the answer.
+memory for each position, so wide lanes can lose to a plain list.
+
+A breakdown's memory depends on how many keys it finds, how far apart they are and how many cores it
+uses. On ten million rows, the limit is **25 MB for each core, plus 600 bytes for each key on each
+core.** That second part is never more than 1 GB in all. On a hundred million rows, with up to
+260,000 keys, allow half as much again. These are measured peaks for all of ten million rows:
+
+| Keys | On one core | On four cores |
+|-|-:|-:|
+| 0 and 1 | 1.2 MB | 1.4 MB |
+| 0 and 262,000 | 14 MB | 57 MB |
+| 0 and 2^50 | 10 MB | 37 MB |
+| 5,000 that are far apart | 13 MB | 43 MB |
+| 0 to 262,143 | 130 MB | 250 MB |
+| All different, where half the memory is the answer | 970 MB | 970 MB |
 
 bench/setting.stet times `set_at` on ten million rows, beside listing the selected positions and
 calling `set` for each. These are medians of three runs too.
@@ -235,4 +247,5 @@ so run it by hand after changing a claim or a proof.
   cores. Matching and adding two arrays are tested for every pair of widths.
 - **A caller's mistakes** are checked on every call, and tests show that each one panics.
 - **`byte_size()`** and the wording of a failure are only tested.
-- **Speed and memory** are only measured, by bench/ and by hand.
+- **A breakdown's limit on memory** is only tested, on ten million rows.
+- **Other speeds and memory** are only measured, by bench/ and by hand.
