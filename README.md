@@ -159,6 +159,23 @@ about half.
 A rank, a percentile or a top N scans the packed values several times, with a few bits of scratch
 memory for each position, so wide lanes can lose to a plain list.
 
+bench/zones.stet times a small selection of ten million 40-bit values, as medians of three runs. A
+bottom N takes about as long as a top N.
+
+| | On one core | On four cores |
+|-|-:|-:|
+| The top 1 of two rows | 0.52 ms | 0.17 ms |
+| Their median | 0.65 ms | 0.48 ms |
+| The top 3 of 2,003 rows | 1.6 ms | 0.39 ms |
+| Their median | 5.3 ms | 2.3 ms |
+| Listing and sorting them by hand | 0.73 ms | 0.24 ms |
+| The top 3 of 20,000 rows | 5.4 ms | 1.3 ms |
+| Their median | 5.3 ms | 2.2 ms |
+
+With up to one row in 1,000 selected, a top or bottom N takes no more than about twice what the
+median does, however the values are spread. In a larger selection it can take several times as long,
+if more rows than that are tied at the cut.
+
 A breakdown's memory depends on how many keys it finds, how far apart they are and how many cores it
 uses. On ten million rows, the limit is **25 MB for each core, plus 600 bytes for each key on each
 core.** That second part is never more than 1 GB in all. On a hundred million rows, with up to
@@ -247,5 +264,6 @@ so run it by hand after changing a claim or a proof.
   cores. Matching and adding two arrays are tested for every pair of widths.
 - **A caller's mistakes** are checked on every call, and tests show that each one panics.
 - **`byte_size()`** and the wording of a failure are only tested.
-- **A breakdown's limit on memory** is only tested, on ten million rows.
+- **A small top N's time beside its median's,** and **a breakdown's limit on memory,** are only
+  tested, on ten million rows.
 - **Other speeds and memory** are only measured, by bench/ and by hand.
