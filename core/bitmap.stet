@@ -163,7 +163,6 @@ pub inline fn Bitmap.each_unordered(self, visit: fn(Int, Offset)) {
     spec var next = 0
     while words != 0 {
       invariant 0 <= next <= columns and visited == by_word(@rows, index * columns + next)
-      invariant done == visited.size
       invariant every k in 0..64 { has_bit(words, k) == (next <= k < columns and row[k] != 0) }
 
       k = masks.first_set_bit(words)

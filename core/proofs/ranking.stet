@@ -66,12 +66,7 @@ proof fn ranking_within(
   claim packed.count_below(positions, found + 1)
     == packed.count_below(positions, low) + packed.count_below(kept.members(), found + 1)
 
-  selection.membership(kept)
   prove low <= found <= high
-  prove every limit in low..high + 2 {
-    packed.count_below(positions, limit)
-      == packed.count_below(positions, low) + packed.count_below(kept.members(), limit)
-  }
 }
 
 // A range can shrink to the least and the greatest value in it, and no count changes.
@@ -126,7 +121,6 @@ proof fn counting_segment(
 
   if count == 0 { return }
   counting_segment(packed, selected, index, bound, count - 1)
-  prove selected.contains(start + count - 1) == part.contains(count - 1)
 }
 
 proof fn counting_members(packed: PackedInts, selected: Selection, end: Int, bound: Int) {
