@@ -18,6 +18,9 @@ None.
    totals add up to the selection's own.
 10. After I set a selection to a value, each selected position holds that value, and every other
     holds just what it held before.
+11. A program that uses the package as README.md says it can is released, under either `must` line.
+12. A program with no claims of its own and neither `must` line is released without proving the
+    package's claims again.
 
 ## Other rules
 - Values are unsigned: any Int from 0 up can be stored, and a negative one is refused.

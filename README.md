@@ -241,19 +241,25 @@ values. They say what a call does if it returns, and not that it will.
 
 It's also proved that `get` never panics, and that only a caller's mistake can make `Selection.of`,
 `has`, `count`, `intersection`, `union` or `complement` panic. So you can call those under
-`must not panic`, but you can't store, compare, add, total, list or report on values there.
+`must not panic`, but you can't store, compare, add, total, list or report on values there. The rest
+of your program can.
+
+Under `must only panic explicitly` you can make any call, and the examples above are released as
+they are. Your program has to prove that it makes no caller's mistake, which the claims do for sizes
+that it can see. A function that's given two arrays has to `require a.size == b.size`.
 
 The claims are at the top of each call, in guardbits.stet, reports.stet and core/selection.stet.
 proved.stet says most of them again with only a user's calls, and the lemmas are in core/proofs/. The
 proofs assume the claims of Stet's standard library, that memory and time don't run out, and that a
 parallel loop gives a plain loop's result.
 
-Your program only proves these claims again if it relies on them, in its own claims or by
-`must not panic`. That takes up to a minute and a half on four cores, the first time. To prove two
-selections equal, write `proof a.equality(b)`.
+Your program only proves these claims again if it relies on them, in its own claims or by either
+`must` line. That takes up to two minutes on four cores, the first time. To prove two selections
+equal, write `proof a.equality(b)`.
 
-`sh slow/relying.sh` checks that an importer can prove them. It's too slow for `stet test --scripts`,
-so run it by hand after changing a claim or a proof.
+`stet test --scripts` checks that an importer can rely on the claims about sums and equal selections,
+and can use both `must` lines. The scripts in slow/ check that for every call. They're too slow for
+the gate, so run each by hand, as in `sh slow/relying.sh`, after changing a claim or a proof.
 
 ## What's only tested, or checked at run time
 
