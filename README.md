@@ -254,12 +254,13 @@ proofs assume the claims of Stet's standard library, that memory and time don't 
 parallel loop gives a plain loop's result.
 
 Your program only proves these claims again if it relies on them, in its own claims or by either
-`must` line. That takes up to two minutes on four cores, the first time. To prove two selections
+`must` line. That takes one or two minutes on four cores, the first time. To prove two selections
 equal, write `proof a.equality(b)`.
 
-`stet test --scripts` checks that an importer can rely on the claims about sums and equal selections,
-and can use both `must` lines. The scripts in slow/ check that for every call. They're too slow for
-the gate, so run each by hand, as in `sh slow/relying.sh`, after changing a claim or a proof.
+`stet test --scripts` checks that an importer can rely on the claims about sums and equal
+selections, and can use both `must` lines. The scripts in slow/ check that for every call. They're
+too slow for the gate, so run each by hand, as in `sh slow/relying.sh`, after changing a claim or a
+proof.
 
 ## What's only tested, or checked at run time
 

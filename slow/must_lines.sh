@@ -1,7 +1,7 @@
 #!/bin/sh
-# A program that makes every call, and has all of the README's examples, is released with both `must`
-# lines. Under `must only panic explicitly`, it has to prove that the sizes match wherever it passes
-# an array or a selection to a call, and the package's claims are enough for that.
+# A program that makes every call, and has all of the README's examples, is released with both
+# `must` lines. Under `must only panic explicitly`, it has to prove that the sizes match wherever it
+# passes an array or a selection to a call, and the package's claims are enough for that.
 . test/support/importer.sh
 . "$package/test/support/careful.sh"
 . "$package/test/support/every_call.sh"
