@@ -4,5 +4,5 @@ set -eu
 
 built=$(mktemp -d)
 trap 'rm -rf "$built"' EXIT
-stet build test/support/small_top.stet -o "$built/small_top"
+stet build bench/small_top.stet -o "$built/small_top"
 "$built/small_top"

@@ -1,5 +1,5 @@
 // Checks the top and the bottom few rows of small selections, on ten million values. They should
-// take no more than twice what the same selection's median does.
+// take no more than twice what the same selection's median does. test/small_top.sh runs this.
 import cores
 import guardbits { PackedInts, Selection }
 import random
