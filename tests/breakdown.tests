@@ -1,6 +1,8 @@
 import guardbits { KeySummary, PackedInts, Selection }
 import /core/segments { full_size }
-import ./samples { edge_sizes, fares, plain_breakdown, positions_where, sample, sample_positions }
+import ./samples {
+  edge_sizes, fares, long_cycle, plain_breakdown, positions_where, sample, sample_positions,
+}
 
 fn entry(key: Int, count: Int, total: i128, least: Int, greatest: Int) -> KeySummary {
   KeySummary { key, count, total, least, greatest }
@@ -57,8 +59,8 @@ test "keys that are close together leave out those between them, however large t
 }
 
 test "a key's values are gathered from every segment" {
-  values = PackedInts.of(List.filled_by(600_000, i => 1 + i % 3))
-  keys = PackedInts.of(List.filled_by(600_000, i => i % 2))
+  values = long_cycle()
+  keys = PackedInts.of(List.filled_by(values.size, i => i % 2))
   expect values.breakdown(keys)
     == [entry(0, 300_000, 600_000, 1, 3), entry(1, 300_000, 600_000, 1, 3)]
 }

@@ -1,6 +1,6 @@
 import guardbits { PackedInts, Selection }
 import /core/segments { full_size }
-import ./samples { edge_sizes, fares, largest_of, sample, sample_positions }
+import ./samples { edge_sizes, fares, largest_of, long_cycle, sample, sample_positions }
 
 test "the least and the greatest are of the selected values, or else of them all" {
   usual = fares().between(5, 50)
@@ -110,7 +110,7 @@ test "every rank is right among values that are bunched in wide lanes" {
 }
 
 test "ranks count through every segment" {
-  packed = PackedInts.of(List.filled_by(600_000, i => 1 + i % 3))
+  packed = long_cycle()
   expect packed.least() == 1
   expect packed.value_at_rank(199_999) == 1 and packed.value_at_rank(200_000) == 2
 }

@@ -49,6 +49,9 @@ pub fn sample_positions(size: Size, seed: Int = 1) -> List<Int> {
 // Those from 5 to 50 are at positions 0, 1, 2, 3, 5 and 6.
 pub fn fares() -> PackedInts { PackedInts.of([40, 7, 25, 7, 90, 25, 25, 3]) }
 
+// The values 1, 2, 3, 1, 2, 3 and so on. There are 600,000, which reach into a third segment.
+pub fn long_cycle() -> PackedInts { PackedInts.of(List.filled_by(600_000, at => 1 + at % 3)) }
+
 // A breakdown of plain lists, made the slow and obvious way.
 pub fn plain_breakdown(values: [Int], keys: [Int], positions: [Int]) -> List<KeySummary> {
   summaries = positions.group_by(i => keys[i]).map((key, with_key) => {

@@ -1,7 +1,7 @@
 // Setting all the selected positions to one value.
 import guardbits { NegativeValue, PackedInts, Selection }
 import /core/segments { full_size }
-import ./samples { edge_sizes, fares, largest_of, sample, sample_positions, width_of }
+import ./samples { edge_sizes, fares, largest_of, long_cycle, sample, sample_positions, width_of }
 
 // Checks `set_at` against setting each position of a plain list.
 fn expect_plain_result(values: [Int], positions: [Int], value: Int) {
@@ -101,7 +101,7 @@ test "a few positions can be set, at every width" {
 }
 
 test "values are set on both sides of a segment's edge" {
-  var packed = PackedInts.of(List.filled_by(600_000, p => 1 + p % 3))
+  var packed = long_cycle()
   packed.set_at(packed.equal_to(2), 1000)
   expect packed.width() == 10 and packed.total() == 200_800_000
   expect packed.get(262_143) == 1 and packed.get(262_144) == 1000 and packed.get(262_145) == 3

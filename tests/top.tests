@@ -1,6 +1,6 @@
 import guardbits { PackedInts, Selection }
 import /core/segments { full_size }
-import ./samples { edge_sizes, fares, positions_where, sample, sample_positions }
+import ./samples { edge_sizes, fares, long_cycle, positions_where, sample, sample_positions }
 
 test "earlier positions win a tie, for the top and the bottom alike" {
   usual = fares().between(5, 50)
@@ -61,6 +61,6 @@ test "a tie can be cut anywhere, and never takes an unused lane" {
 }
 
 test "a top N takes its ties from as many segments as it needs" {
-  packed = PackedInts.of(List.filled_by(600_000, i => 1 + i % 3))
+  packed = long_cycle()
   expect packed.top(100_000).positions() == positions_where(300_000, i => i % 3 == 2)
 }
