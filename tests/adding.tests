@@ -6,6 +6,19 @@ test "by default, sums stop at the most that the wider array's lanes hold" {
   expect sums.to_list() == [3, 31, 0, 31] and sums.width() == 5
 }
 
+test "equal arrays of different widths have different default caps" {
+  var wide = PackedInts.of([20, 30])
+  wide.set(1, 1000)
+  wide.set(1, 30)
+  expect wide.width() == 10 and wide.saturating_add(wide).to_list() == [40, 60]
+
+  narrow = PackedInts.of(wide.to_list())
+  expect narrow == wide and narrow.width() == 5
+  expect narrow.saturating_add(narrow).to_list() == [31, 31]
+  expect narrow.saturating_add(wide).to_list() == [40, 60]
+  expect wide.saturating_add(narrow).to_list() == [40, 60]
+}
+
 test "a high cap widens the lanes only if a sum needs it" {
   levels = PackedInts.of([30, 1])
   expect levels.saturating_add(PackedInts.of([1, 30]), cap: 1000).width() == 5

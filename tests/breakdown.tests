@@ -25,6 +25,12 @@ test "a breakdown has just the keys at selected positions, in rising order" {
   ]
 }
 
+test "an array can be its own keys, within a selection of its own" {
+  packed = fares()
+  expect packed.breakdown(packed, packed.bottom(5))
+    == [entry(3, 1, 3, 3, 3), entry(7, 2, 14, 7, 7), entry(25, 2, 50, 25, 25)]
+}
+
 test "keys may be huge and far apart, and a total may outgrow an Int" {
   most = Int.max_value()
   (values, keys) = (PackedInts.of([most, 0, most, 1]), PackedInts.of([most, 0, most, 1 << 40]))

@@ -1,5 +1,5 @@
 import guardbits { NegativeValue, PackedInts }
-import ./samples { largest_of, sample }
+import ./samples { fares, largest_of, sample }
 
 test "lanes widen only when a value doesn't fit, and never narrow" {
   var packed = PackedInts.of([16, 2])
@@ -66,6 +66,12 @@ test "a negative value is refused, and changes nothing" {
   expect packed.set(0, Int.min_value()) fails NegativeValue { .. }
   expect packed.extend([1000, -7, -8]) fails NegativeValue { value: -7 }
   expect packed.to_list() == [1, 2, 3] and packed.width() == original.width()
+}
+
+test "a refused set names its value" {
+  var packed = fares()
+  expect packed.set(2, -5) fails NegativeValue { value: -5 }
+  expect packed.to_list() == [40, 7, 25, 7, 90, 25, 25, 3] and packed.width() == 7
 }
 
 expect "{NegativeValue { value: -7 }}" == "-7 can't be packed, because it's negative"

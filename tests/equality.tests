@@ -1,5 +1,5 @@
 import guardbits { PackedInts }
-import ./samples { SampleSize, Width, edge_sizes, positions_where, sample }
+import ./samples { SampleSize, Width, edge_sizes, long_cycle, positions_where, sample }
 
 test "a difference in any one bit is found, at every width" {
   width = each(1..=63)
@@ -35,4 +35,16 @@ test "== looks at the values and not the width" {
   expect widened != PackedInts.of([1, 3])
   expect widened != PackedInts.of([1, 2, 0])
   expect PackedInts.new() == PackedInts.of([])
+}
+
+test "a long copy that widens leaves the original alone, and equals it once it's set back" {
+  original = long_cycle()
+  var changed = copy original
+  changed.set(599_999, 1000)
+  expect original.width() == 2 and original.total() == 1_200_000
+  expect changed.width() == 10 and changed.total() == 1_200_997
+  expect changed != original and changed.matching(original).complement().positions() == [599_999]
+
+  changed.set(599_999, 3)
+  expect changed == original and changed.width() == 10
 }

@@ -13,6 +13,11 @@ test "five-bit values go ten to a word" {
   expect PackedInts.of(List.filled(4800, 31)).byte_size() == 480 * 8
 }
 
+test "byte_size() goes up by 384 bytes for every 480 five-bit values" {
+  (size, bytes) = each((0, 0), (1, 384), (480, 384), (481, 768))
+  expect PackedInts.of(List.filled(size, 31)).byte_size() == bytes
+}
+
 test "values come back as they went in, at every width" {
   width = each(1..=63)
   for size in edge_sizes(width) {

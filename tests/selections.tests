@@ -1,5 +1,5 @@
 import guardbits { Selection }
-import ./samples { SampleSize, positions_where, sample_positions }
+import ./samples { SampleSize, fares, positions_where, sample_positions }
 
 test "positions may be given in any order, and more than once" {
   chosen = Selection.of(1000, [999, 3, 512, 3])
@@ -34,4 +34,14 @@ test "a complement stops at the array's end, wherever that is in a row" {
 test "selections with the same positions are one key" {
   seen = Set.of([Selection.of(3, [0, 2]), Selection.of(3, [1]).complement(), Selection.of(3, [1])])
   expect seen.size == 2
+}
+
+test "a selection keeps its positions when the array that it came from changes and widens" {
+  var packed = fares()
+  high = packed.above(30)
+  packed.set(0, 1000)
+  packed.set(1, 500)
+  expect packed.width() == 10 and high.positions() == [0, 4]
+  expect packed.total_at(high) == 1090 and packed.least(high) == 90
+  expect packed.top(1, high).positions() == [0]
 }

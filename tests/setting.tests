@@ -34,6 +34,14 @@ test "the selection can come from an array of another width" {
   expect packed.total() == 100 and packed.equal_to(0).positions() == [1, 4, 5]
 }
 
+test "an array's own top rows can be set, and later reports see the new values" {
+  var packed = fares()
+  packed.set_at(packed.top(3), 0)
+  expect packed.to_list() == [0, 7, 0, 7, 0, 25, 25, 3] and packed.width() == 7
+  expect packed.percentile(1, 2) == 3
+  expect packed.top(1).positions() == [5] and packed.bottom(2).positions() == [0, 2]
+}
+
 test "the lanes widen just as far as the value needs" {
   (value, width, total) = each(
     (127, 7, i128(528)),
