@@ -4,10 +4,9 @@ import cores
 import guardbits { PackedInts, Selection }
 import random
 import unix
+import /test/support/checks { verify }
 
 const size = 10_000_000
-
-data Mismatch { report: Text }
 
 data TooSlow { times: Text }
 
@@ -27,10 +26,6 @@ fn Shape.draw(self, edit rng: random.Rng) -> Int {
   }
 }
 
-fn verify(report: Str, found: Selection, positions: [Int]) {
-  if found.positions() != positions { fail Mismatch { report } }
-}
-
 fn cpu_micros() -> Int {
   :ok(user, system, _) = Process.resource_usage() else panic("a process can read its own usage")
   user + system
@@ -41,11 +36,11 @@ fn verify_time(name: Str, packed: PackedInts, zone: Selection, count: Size) {
   var median = Int.max_value(), top = Int.max_value(), bottom = Int.max_value()
   for _ in 0..30 {
     start = cpu_micros()
-    if packed.percentile(1, 2, zone) is none { fail Mismatch { report: "median" } }
+    verify("median", packed.percentile(1, 2, zone) is not none)
     after_median = cpu_micros()
-    if packed.top(count, zone).count() != count { fail Mismatch { report: "top" } }
+    verify("top", packed.top(count, zone).count() == count)
     after_top = cpu_micros()
-    if packed.bottom(count, zone).count() != count { fail Mismatch { report: "bottom" } }
+    verify("bottom", packed.bottom(count, zone).count() == count)
     bottom = min(bottom, cpu_micros() - after_top)
     top = min(top, after_top - after_median)
     median = min(median, after_median - start)
@@ -59,10 +54,10 @@ fn verify_time(name: Str, packed: PackedInts, zone: Selection, count: Size) {
 fn main() {
   close = PackedInts.of(List.filled_by(size, position => (1 << 39) + position % 1000))
   five = Selection.of(size, [5, 1005, 262_144, 9_000_007, 9_999_999])
-  verify("top 3", close.top(3, five), [262_144, 9_000_007, 9_999_999])
-  verify("top 4", close.top(4, five), [5, 262_144, 9_000_007, 9_999_999])
-  verify("bottom 1", close.bottom(1, five), [5])
-  verify("bottom 3", close.bottom(3, five), [5, 1005, 9_000_007])
+  verify("top 3", close.top(3, five).positions() == [262_144, 9_000_007, 9_999_999])
+  verify("top 4", close.top(4, five).positions() == [5, 262_144, 9_000_007, 9_999_999])
+  verify("bottom 1", close.bottom(1, five).positions() == [5])
+  verify("bottom 3", close.bottom(3, five).positions() == [5, 1005, 9_000_007])
 
   // Idle cores would add to the CPU time as they wait for work.
   cores.at_most(1)

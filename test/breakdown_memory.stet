@@ -2,10 +2,9 @@
 import cores
 import guardbits { KeySummary, PackedInts }
 import unix
+import ./support/checks { verify }
 
 const size = 10_000_000
-
-data Mismatch { report: Text }
 
 data TooLarge { usage: Text }
 
@@ -42,7 +41,7 @@ fn main() {
     KeySummary { key: 0, count: 5_000_000, total: 0, least: 0, greatest: 0 },
     KeySummary { key: 262_000, count: 5_000_000, total: 35_000_000, least: 7, greatest: 7 },
   ]
-  if values.breakdown(all_keys[0]) != expected { fail Mismatch { report: "two keys" } }
+  verify("two keys", values.breakdown(all_keys[0]) == expected)
 
   for keys in all_keys {
     key_count = values.breakdown(keys).size

@@ -22,7 +22,7 @@ export fn Chosen.total(self) -> i128 { @fares.total_at(@selected) }
 END
 
 # A new public type has to be added above.
-types=$(awk '/^pub (type|data)/ { print $3 }' "$package/guardbits.stet" "$package/reports.stet")
+types=$(public_source | awk '/^pub (type|data)/ { print $3 }')
 test -n "$types"
 for type in $types; do
   grep -v '^import' src/fares.stet | grep -qw "$type" || { echo "no export has $type"; exit 1; }

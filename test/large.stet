@@ -2,15 +2,10 @@
 // like this one runs the segments on several cores at once.
 import guardbits { PackedInts, Selection }
 import random
+import ./support/checks { verify }
 
 // It isn't a round number, so the last word has unused lanes.
 const size = 10_000_003
-
-data Mismatch { operation: Text }
-
-fn verify(operation: Str, is_right: Bool) {
-  if not is_right { fail Mismatch { operation } }
-}
 
 fn positions_where(passes: fn(Int) -> Bool) -> List<Int> {
   var positions = List<Int>()

@@ -2,15 +2,10 @@
 // one runs the segments on several cores at once.
 import guardbits { KeySummary, PackedInts, Selection }
 import random
+import ./support/checks { verify }
 
 // It isn't a round number, so the last word has unused lanes.
 const size = 10_000_003
-
-data Mismatch { report: Text }
-
-fn verify(report: Str, is_right: Bool) {
-  if not is_right { fail Mismatch { report } }
-}
 
 fn verify_ranks(values: [Int], positions: [Int], within: Selection?) {
   packed = PackedInts.of(values)

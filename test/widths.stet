@@ -2,8 +2,7 @@
 // plan for lining them up changes. The claims about these calls say nothing of one that panics.
 import guardbits { PackedInts }
 import random { Rng }
-
-data Mismatch { operation: Text, narrow: Int, wide: Int, size: Int }
+import ./support/checks { verify }
 
 fn largest_of(width: Int) -> Int { Int.max_value() >> (63 - width) }
 
@@ -18,8 +17,9 @@ fn sample(width: Int, size: Size, edit rng: Rng) -> List<Int> {
   })
 }
 
-// Returns the first operation that disagrees with a plain loop.
-fn find_mismatch(narrow: Int, wide: Int, size: Size, edit rng: Rng) -> Text? {
+// Checks each operation against a plain loop.
+fn verify_pair(narrow: Int, wide: Int, size: Size, edit rng: Rng) {
+  inputs = "{size} values of widths {narrow} and {wide}"
   a = sample(narrow, size, edit rng)
   var b = sample(wide, size, edit rng)
   for i in 1..size by 4 { b[i] = a[i] }
@@ -28,18 +28,17 @@ fn find_mismatch(narrow: Int, wide: Int, size: Size, edit rng: Rng) -> Text? {
 
   same = packed_a.matching(packed_b)
   expected = List.filled_by(size, i => i).filter(i => a[i] == b[i])
-  if same.positions() != expected or packed_b.matching(packed_a) != same { return "matching" }
-  if packed_b.total_at(same) != expected.sum(i => i128(b[i])) { return "total_at" }
+  verify("matching, {inputs}", same.positions() == expected and packed_b.matching(packed_a) == same)
+  verify("total_at, {inputs}", packed_b.total_at(same) == expected.sum(i => i128(b[i])))
 
   sums = List.filled_by(size, i => a[i].saturating_add(b[i]))
   packed_sums = packed_a.saturating_add(packed_b, cap: Int.max_value())
-  if packed_sums.to_list() != sums { return "saturating_add" }
-  if packed_sums.total() != sums.sum(sum => i128(sum)) { return "total" }
+  verify("saturating_add, {inputs}", packed_sums.to_list() == sums)
+  verify("total, {inputs}", packed_sums.total() == sums.sum(sum => i128(sum)))
 
   // A batch is ORed into the unused lanes that repacking left.
   packed_a.extend(b)
-  if packed_a.to_list() != a + b { return "extend" }
-  none
+  verify("extend, {inputs}", packed_a.to_list() == a + b)
 }
 
 fn main() {
@@ -49,11 +48,7 @@ fn main() {
       (narrow_block, wide_block) = (block_size(narrow), block_size(wide))
       period = narrow_block / narrow_block.gcd(wide_block) * wide_block
       edges = [1, 16, narrow_block, wide_block].flat_map(edge => [edge - 1, edge, edge + 1])
-      for size in edges + [period, period + 1] {
-        if find_mismatch(narrow, wide, size, edit rng) is some(operation) {
-          fail Mismatch { operation, narrow, wide, size }
-        }
-      }
+      for size in edges + [period, period + 1] { verify_pair(narrow, wide, size, edit rng) }
     }
   }
 }

@@ -20,8 +20,8 @@ pub fn is_in_just_one(selected: Selection, positions: [Int], position: Int) -> B
 END
 
 # A call that gains the claim has to be added above.
-calls=$(awk -F '[.(]' '/^pub fn/ { name = $2 } /^  claim never panics/ { print name }' \
-  "$package/guardbits.stet" "$package/reports.stet" "$package/core/selection.stet")
+calls=$(public_source |
+  awk -F '[.(]' '/^pub fn/ { name = $2 } /^  claim never panics/ { print name }')
 test -n "$calls"
 for call in $calls; do
   grep -qF ".$call(" src/careful.stet || { echo "this test doesn't call $call"; exit 1; }

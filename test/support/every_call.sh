@@ -35,8 +35,7 @@ every_call_prints="17 7 512
 [8, 200, 9, 200]"
 
 # A new call has to be added above.
-calls=$(awk -F '[.(]' '/^pub fn (PackedInts|Selection)\./ { print $2 }' \
-  "$package/guardbits.stet" "$package/reports.stet" "$package/core/selection.stet")
+calls=$(public_source | awk -F '[.(]' '/^pub fn (PackedInts|Selection)\./ { print $2 }')
 test -n "$calls"
 for call in $calls; do
   grep -qF ".$call(" src/every_call.stet || { echo "every_call doesn't call $call"; exit 1; }

@@ -15,3 +15,8 @@ rm -f src/main.tests
 readme_example() {
   awk -v wanted="$1" '/^```/ { on = /stet/ && ++seen == wanted; next } on' "$package/README.md"
 }
+
+# Prints the files that declare the package's public calls and types.
+public_source() {
+  cat "$package/guardbits.stet" "$package/reports.stet" "$package/core/selection.stet"
+}
