@@ -259,7 +259,7 @@ equal, write `proof a.equality(b)`.
 
 `stet test --scripts` checks that an importer can rely on the claims about sums and equal
 selections, and can use both `must` lines. The scripts in slow/ check that for every call. They're
-too slow for the gate, so run each by hand, as in `sh slow/relying.sh`, after changing a claim or a
+too slow for the gate, so run each by hand, as in `sh slow/every_claim.sh`, after changing a claim or a
 proof.
 
 ## What's only tested, or checked at run time

@@ -2,8 +2,8 @@
 // So they'd still catch a slip in the spec functions that the package's own claims are written in.
 //
 // This file is only here for its proofs, and the package's users can't import it.
-// slow/relying.sh proves it again as part of an importing program, so every call that has a claim
-// should be used here.
+// slow/every_claim.sh proves it again as part of an importing program, so every call that has a
+// claim should be used here.
 import ./guardbits { Cap, NegativeValue, PackedInts, Selection }
 
 // No value is lost or changed on its way in and out.

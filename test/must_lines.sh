@@ -1,7 +1,7 @@
 #!/bin/sh
 # The README's first example stores, compares and adds values. It's ready to release under
-# `must only panic explicitly`, beside a module that's under `must not panic`. slow/must_lines.sh
-# has the rest of the package's calls.
+# `must only panic explicitly`, beside a module that's under `must not panic`.
+# slow/every_example_and_call.sh has the rest of the package's calls.
 . test/support/importer.sh
 . "$package/test/support/careful.sh"
 

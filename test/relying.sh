@@ -2,8 +2,8 @@
 # A program's own claims can rely on the package's. It then proves those again, without the
 # package's saved proofs and with less taken for granted, so that they pass here isn't enough.
 #
-# This has the two claims that importers have been unable to prove before. slow/relying.sh relies on
-# every call.
+# This has the two claims that importers have been unable to prove before. slow/every_claim.sh relies
+# on every call.
 . test/support/importer.sh
 
 cat > src/hours.stet <<'END'

@@ -4,7 +4,7 @@ import cores
 import guardbits { PackedInts, Selection }
 import random
 import unix
-import /test/support/checks { verify }
+import ./checks { verify }
 
 const size = 10_000_000
 
@@ -51,7 +51,7 @@ fn verify_time(name: Str, packed: PackedInts, zone: Selection, count: Size) {
   if max(top, bottom) > 2 * median { fail TooSlow { times } }
 }
 
-fn main() {
+pub fn run() {
   close = PackedInts.of(List.filled_by(size, position => (1 << 39) + position % 1000))
   five = Selection.of(size, [5, 1005, 262_144, 9_000_007, 9_999_999])
   verify("top 3", close.top(3, five).positions() == [262_144, 9_000_007, 9_999_999])
