@@ -8,7 +8,7 @@ part reports, core/breakdown, core/pair, core/proofs/breakdown, core/proofs/rank
 import parallel
 import ./core/add
 import ./core/extreme { End }
-import ./core/grouping { Lanes }
+import ./core/grouping { SegmentView }
 import ./core/overwrite
 import ./core/proofs/sums as sum_laws
 import ./core/scan
@@ -292,7 +292,7 @@ pub fn PackedInts.total_at(self, selected: Selection) -> i128 {
     segments.map(@size, (i, size) => total.of_selected(@layout, @segments[i], size, bitmaps[i]))
   prove every i in 0..totals.size { totals[i] == sum_laws.piece(terms, i).sum() } by {
     prove sum_laws.piece(terms, i)
-      == total.terms_of(@layout, @segments[i], segments.part_size(i, @size), bitmaps[i])
+      == total.terms_of(@layout, @segments[i], segments.spec_size_of(i, @size), bitmaps[i])
   }
 
   proof sum_laws.by_segment(terms, totals, totals.size)

@@ -279,10 +279,11 @@ pub simd fn Bitmap.list(self, start: Size, edit positions: [Int]) {
 
   var done: Size = 0
   for index, row in @rows {
-    for part, bits in in_order(row) {
-      invariant positions[..done] == members(@rows, start, index * positions_per_row + part * 64)
+    for word_index, bits in in_order(row) {
+      invariant positions[..done]
+        == members(@rows, start, index * positions_per_row + word_index * 64)
 
-      offset = index * positions_per_row + part * 64
+      offset = index * positions_per_row + word_index * 64
       proof listing_word(@rows, start, offset, bits, 64)
       done = list_word(bits, start + offset, edit positions, done)
     }

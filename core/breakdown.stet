@@ -45,16 +45,16 @@ fn PackedInts.summarize_segment(
   spec pairs = @pairs_in(keys, selected, index, index + 1)
   claim summary.is_breakdown(result, pairs)
 
-  part = selection.bitmaps_of(selected)[index]
-  (key_lanes, lanes) = (keys.lanes(index), @lanes(index))
-  prove grouping.pairs_below(key_lanes, lanes, part, part.size) == pairs by {
+  bitmap = selection.bitmaps_of(selected)[index]
+  (key_view, value_view) = (keys.view_of(index), @view_of(index))
+  prove grouping.pairs_below(key_view, value_view, bitmap, bitmap.size) == pairs by {
     one_segment(self, keys, selected, index, segments.full_size)
-    grouping.skipping(key_lanes, lanes, part, part.size, segments.full_size)
+    grouping.skipping(key_view, value_view, bitmap, bitmap.size, segments.full_size)
   }
 
-  grouping.summarize(key_lanes, lanes, part)
+  grouping.summarize(key_view, value_view, bitmap)
 }
 
-fn PackedInts.lanes(self, segment: Size) -> Lanes {
-  Lanes { layout: @layout, rows: @segments[segment] }
+fn PackedInts.view_of(self, segment: Size) -> SegmentView {
+  SegmentView { layout: @layout, rows: @segments[segment] }
 }

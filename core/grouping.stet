@@ -10,11 +10,16 @@ import ./storage { Row, columns }
 import ./summary { KeyValue, is_breakdown, is_summary }
 import ./word { Layout, Value }
 
-// One segment of an array.
-pub data Lanes { layout: Layout, rows: [Row] }
+// One segment of an array, with the layout that it's read in.
+pub data SegmentView { layout: Layout, rows: [Row] }
 
 // The key and the value of each selected position below `end`, in order.
-pub spec fn pairs_below(keys: Lanes, values: Lanes, selected: Bitmap, end: Int) -> [KeyValue] {
+pub spec fn pairs_below(
+  keys: SegmentView,
+  values: SegmentView,
+  selected: Bitmap,
+  end: Int,
+) -> [KeyValue] {
   decreases end
   claim every pair in result { 0 <= pair.1 <= Int.max_value() }
 
@@ -27,10 +32,10 @@ pub spec fn pairs_below(keys: Lanes, values: Lanes, selected: Bitmap, end: Int) 
   }
 }
 
-pub spec fn Lanes.at(self, position: Int) -> Int { storage.stored(@layout, @rows, position) }
+pub spec fn SegmentView.at(self, position: Int) -> Int { storage.stored(@layout, @rows, position) }
 
 // Returns a summary for each selected key, in rising order.
-pub fn summarize(keys: Lanes, values: Lanes, selected: Bitmap) -> List<KeySummary> {
+pub fn summarize(keys: SegmentView, values: SegmentView, selected: Bitmap) -> List<KeySummary> {
   claim is_breakdown(result, pairs_below(keys, values, selected, selected.size))
 
   lowest = extreme.find(keys.layout, keys.rows, selected, :least) else return []
@@ -74,8 +79,8 @@ Pile is Collector {
 }
 
 simd fn by_table(
-  keys: Lanes,
-  values: Lanes,
+  keys: SegmentView,
+  values: SegmentView,
   selected: Bitmap,
   lowest: Int,
   highest: Int,
@@ -91,7 +96,7 @@ simd fn by_table(
   table.slots.filter(slot => slot.count > 0)
 }
 
-simd fn by_sorting(keys: Lanes, values: Lanes, selected: Bitmap) -> List<KeySummary> {
+simd fn by_sorting(keys: SegmentView, values: SegmentView, selected: Bitmap) -> List<KeySummary> {
   spec unsorted = pairs_below(keys, values, selected, selected.size)
   claim is_breakdown(result, unsorted)
 
@@ -133,7 +138,12 @@ fn of_runs(pairs: [KeyValue]) -> List<KeySummary> {
 }
 
 // Adds each selected position's key and value, in order. They're unpacked a group at a time.
-inline fn collect(keys: Lanes, values: Lanes, selected: Bitmap, edit collector: any Collector) {
+inline fn collect(
+  keys: SegmentView,
+  values: SegmentView,
+  selected: Bitmap,
+  edit collector: any Collector,
+) {
   spec before = (old collector).added()
   claim collector.added() == before + pairs_below(keys, values, selected, selected.size)
 

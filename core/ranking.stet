@@ -105,30 +105,30 @@ fn PackedInts.split_at(self, selected: Selection, limit: Int) -> Split {
   claim @count_below(positions, result.upper) == result.count
 
   bitmaps = selection.bitmaps_of(selected)
-  parts = segments.map(@size, (i, _) => split.of_segment(@layout, @segments[i], bitmaps[i], limit))
-  var whole = Split {}
-  for _index, part in parts {
+  splits = segments.map(@size, (i, _) => split.of_segment(@layout, @segments[i], bitmaps[i], limit))
+  var joined = Split {}
+  for _index, next in splits {
     spec start = min(_index * segments.full_size, @size)
 
-    invariant whole.lower <= limit < whole.upper
-    invariant every bound in whole.lower..whole.upper {
-      whole.count == @count_up_to(selected, start, bound)
+    invariant joined.lower <= limit < joined.upper
+    invariant every bound in joined.lower..joined.upper {
+      joined.count == @count_up_to(selected, start, bound)
     }
 
-    spec size = segments.part_size(_index, @size)
-    prove every bound in part.lower..part.upper {
+    spec size = segments.spec_size_of(_index, @size)
+    prove every bound in next.lower..next.upper {
       @count_up_to(selected, start + size, bound)
-        == @count_up_to(selected, start, bound) + part.count
+        == @count_up_to(selected, start, bound) + next.count
     } by {
       counting_segment(self, selected, _index, bound, size)
     }
 
-    whole = split.joined(whole, part)
+    joined = split.joined(joined, next)
   }
 
-  proof counting_members(self, selected, @size, whole.lower)
-  proof counting_members(self, selected, @size, whole.upper - 1)
-  whole
+  proof counting_members(self, selected, @size, joined.lower)
+  proof counting_members(self, selected, @size, joined.upper - 1)
+  joined
 }
 
 fn PackedInts.between_within(self, selected: Selection, low: Int, high: Int) -> Selection {
@@ -146,7 +146,7 @@ fn PackedInts.between_within(self, selected: Selection, low: Int, high: Int) -> 
 }
 
 // Up to one position in this many, `search_few` is the quicker search at any width.
-const rows_per_few = 1000
+const positions_per_few = 1000
 
 // The positions of the `count` selected values that are nearest to one end of their sorted order.
 fn PackedInts.nearest_to(self, end: End, count: Int, selected: Selection) -> Selection {
@@ -161,7 +161,7 @@ fn PackedInts.nearest_to(self, end: End, count: Int, selected: Selection) -> Sel
 
   // Every value beyond the cut is taken, and the earliest of those at it make up the number.
   rank = if end is :least { count - 1 } else { selected.count() - count }
-  cut = @search_rank(selected, rank, few: @size / rows_per_few)
+  cut = @search_rank(selected, rank, few: @size / positions_per_few)
   largest = @layout.largest()
   beyond = match end {
     :least if cut > 0 => @between_within(selected, 0, cut - 1)

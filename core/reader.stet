@@ -1,17 +1,17 @@
 // Follows a plan's moves through one segment.
 part of widen
 
-// Prefetching keeps pace with the narrow rows by counting them in fractions this small.
-const parts_per_row = 1 << 16
+// Prefetching keeps pace with the narrow rows by counting them in *ticks*, or fractions this small.
+const ticks_per_row = 1 << 16
 
 pub type Reader {
   rows: [Row],
   moves: [Move],
   period_rows: Size,
-  parts_per_wide_row: Size,
+  ticks_per_wide_row: Size,
   period_start: Int = 0,
   next_move: Int = 0,
-  parts_read: Int = 0,
+  ticks_read: Int = 0,
 
   // For proofs only. `planned_size` is the whole array's, and `size` is the segment's.
   narrow: ProofOnly<Layout>,
@@ -57,7 +57,7 @@ pub inline fn Plan.reader(self, rows: [Row], size: SegmentSize) -> Reader {
     rows,
     moves: @moves,
     period_rows: @period_rows,
-    parts_per_wide_row: parts_per_row * @wide.lane_count() / @narrow.lane_count(),
+    ticks_per_wide_row: ticks_per_row * @wide.lane_count() / @narrow.lane_count(),
     narrow: proof_only(@narrow),
     wide: proof_only(@wide),
     planned_size: @size,
@@ -85,8 +85,8 @@ pub inline fn Reader.next(edit self) -> Row {
     @period_start += 1
     proof if is_needed { same_layout(@wide, @rows, index) }
   } else {
-    storage.read_ahead(@rows, @parts_read / parts_per_row)
-    @parts_read += @parts_per_wide_row
+    storage.read_ahead(@rows, @ticks_read / ticks_per_row)
+    @ticks_read += @ticks_per_wide_row
     spec in_period = row_after(@moves, @next_move)
     loop {
       invariant if is_planned {

@@ -11,11 +11,11 @@ import ./word { Layout, Shift, is_clean, lane, value_mask }
 // the lowest lane have moved down one.
 pub data Run { words: Row = zero_row, upper: Row = zero_row, odd: Row = zero_row }
 
-// Where the lowest lane, or the lower half, ends.
-pub inline fn split_of(layout: Layout) -> Int { min(layout.stride(), 32) }
+// The bits that the lowest lane and its guard bit take, or the lower half if that's less.
+pub inline fn span_of(layout: Layout) -> Int { min(layout.stride(), 32) }
 
-// A value is below 2^(split - 1), so a field of 2 * split bits has room for this many.
-pub inline fn most_rows(layout: Layout) -> Int { 2 << split_of(layout) }
+// A value is below 2^(span - 1), so a field of 2 * span bits has room for this many.
+pub inline fn most_rows(layout: Layout) -> Int { 2 << span_of(layout) }
 
 // The sum of a word's lanes, from the one at `shift` up.
 pub spec fn lanes_from(layout: Layout, packed: u64, shift: Int) -> Int {
@@ -32,18 +32,18 @@ pub spec fn Run.holds(self, layout: Layout, k: Int, count: Int, sum: Int) -> Boo
   0 <= k < columns and is_run(layout, @words[k], @upper[k], @odd[k], count, sum)
 }
 
-pub inline fn Run.add(edit self, split: Shift, even_lanes: u64, row: Row) {
-  claim @has_added(old self, split, even_lanes, row)
+pub inline fn Run.add(edit self, span: Shift, even_lanes: u64, row: Row) {
+  claim @has_added(old self, span, even_lanes, row)
 
   for k in 0..columns {
     @words[k] +%= row[k]
-    @upper[k] +%= row[k] >> split
-    @odd[k] +%= (row[k] >> split) & even_lanes
+    @upper[k] +%= row[k] >> span
+    @odd[k] +%= (row[k] >> span) & even_lanes
   }
 }
 
 // The sum of whole words may have wrapped, but what the lowest lanes gave it hasn't.
-inline fn lowest(words: u64, upper: u64, split: Shift) -> u64 { words -% (upper <<% split) }
+inline fn lowest(words: u64, upper: u64, span: Shift) -> u64 { words -% (upper <<% span) }
 
 // Takes the fields apart, and returns each column's sum. It's for lanes of under 32 bits.
 pub inline fn Run.field_sums(self, layout: Layout) -> Row {
@@ -53,10 +53,10 @@ pub inline fn Run.field_sums(self, layout: Layout) -> Row {
     }
   }
 
-  split = split_of(layout)
+  span = span_of(layout)
   var sums = zero_row, shift = 0
-  for k in 0..columns { sums[k] = lowest(@words[k], @upper[k], split) }
-  while shift < 64 - split {
+  for k in 0..columns { sums[k] = lowest(@words[k], @upper[k], span) }
+  while shift < 64 - span {
     invariant if layout.width < 32 {
       every k in 0..columns {
         @field_sum(layout, k) > u64.max_value()
@@ -67,35 +67,35 @@ pub inline fn Run.field_sums(self, layout: Layout) -> Row {
 
     spec before = sums
     for k in 0..columns {
-      sums[k] +%= two_fields(@odd[k], @upper[k] -% @odd[k], split, shift)
+      sums[k] +%= two_fields(@odd[k], @upper[k] -% @odd[k], span, shift)
     }
 
     prove every k in 0..columns {
       if layout.width < 32 and @field_sum(layout, k) <= u64.max_value() {
-        fields_from(layout, @odd[k], @upper[k] -% @odd[k], shift + 2 * split) + sums[k]
+        fields_from(layout, @odd[k], @upper[k] -% @odd[k], shift + 2 * span) + sums[k]
           == @field_sum(layout, k)
       }
     } by {
       taking_fields(layout, @odd[k], @upper[k] -% @odd[k], shift, before[k])
     }
 
-    shift += 2 * split
+    shift += 2 * span
   }
 
   sums
 }
 
 // An odd lane's field, plus that of the even lane above it.
-inline fn two_fields(odd: u64, even: u64, split: Shift, shift: Shift) -> u64 {
-  mask = u64.max_value() >> (64 - 2 * split)
-  ((odd >> shift) & mask) +% (((even >> split) >> shift) & mask)
+inline fn two_fields(odd: u64, even: u64, span: Shift, shift: Shift) -> u64 {
+  mask = u64.max_value() >> (64 - 2 * span)
+  ((odd >> shift) & mask) +% (((even >> span) >> shift) & mask)
 }
 
 pub spec fn Run.field_sum(self, layout: Layout, k: Int) -> Int {
   require 0 <= k < columns
 
   fields_from(layout, @odd[k], @upper[k] -% @odd[k], 0)
-    + lowest(@words[k], @upper[k], split_of(layout))
+    + lowest(@words[k], @upper[k], span_of(layout))
 }
 
 // A column's sum, for lanes of 32 bits or more.

@@ -15,13 +15,16 @@ pub inline fn index_of(position: Size) -> Size { position / full_size }
 
 pub inline fn offset_of(position: Size) -> Offset { position % full_size }
 
-// The number of segments in an array that has `size` values.
-pub spec fn part_count(size: Int) -> Int { (size + full_size - 1) / full_size }
+// The number of segments in an array that has `size` values, for claims.
+pub spec fn spec_count(size: Int) -> Int { (size + full_size - 1) / full_size }
 
-pub spec fn part_size(index: Int, size: Int) -> Int { min(size - index * full_size, full_size) }
+// The spec of `size_of`, for claims. It takes any Int, and has no guard that could fail.
+pub spec fn spec_size_of(index: Int, size: Int) -> Int { min(size - index * full_size, full_size) }
 
 // The size of one segment of an array that has `size` values.
 pub inline fn size_of(index: Size, size: Size) -> SegmentSize {
+  claim result == spec_size_of(index, size)
+
   min(size - index * full_size, full_size)
 }
 

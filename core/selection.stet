@@ -2,7 +2,7 @@
 part proofs/selection
 
 import parallel
-import ./bitmap { Bitmap }
+import ./bitmap { Bitmap, listing_stretch }
 import ./segments
 
 // `size` is the size of the array.
@@ -13,8 +13,8 @@ Selection is Equal
 
 // Whether there's a bitmap of the right size for each segment.
 pub spec fn is_selection(bitmaps: [Bitmap], size: Int) -> Bool {
-  bitmaps.size == segments.part_count(size)
-    and every i, part in bitmaps { part.size == segments.part_size(i, size) }
+  bitmaps.size == segments.spec_count(size)
+    and every i, bitmap in bitmaps { bitmap.size == segments.spec_size_of(i, size) }
 }
 
 // Whether a position is selected. The claims below are all in terms of this.
@@ -49,7 +49,7 @@ pub fn Selection.of(size: Size, positions: [Int]) -> Selection {
 pub inline fn of_bitmaps(take bitmaps: List<Bitmap>, size: Size) -> Selection {
   // As a `proved require`, this would make each importer's release prove the whole package again.
   require bitmaps.size == size.ceil_div(segments.full_size)
-  require every i, part in bitmaps { part.size == segments.size_of(i, size) }
+  require every i, bitmap in bitmaps { bitmap.size == segments.size_of(i, size) }
 
   Selection { bitmaps, size }
 }
@@ -77,8 +77,8 @@ pub fn Selection.count(self) -> Int {
   // The sum can't overflow. Only an importer's `must not panic` needs to be told, so put these
   // steps back if `stet prove --prune` removes them.
   proof counting(self, @bitmaps.size)
-  prove @bitmaps.sum(part => part.count) <= @size
-  @bitmaps.sum(part => part.count)
+  prove @bitmaps.sum(bitmap => bitmap.count) <= @size
+  @bitmaps.sum(bitmap => bitmap.count)
 }
 
 // The selected positions, in rising order.
@@ -86,20 +86,20 @@ pub fn Selection.positions(self) -> List<Int> {
   claim result == @members()
 
   var bounds: List<Int> = [0]
-  for index, part in @bitmaps {
+  for index, bitmap in @bitmaps {
     invariant bounds.size == index + 1
       and every i, bound in bounds { bound == @members_before(i).size }
 
     proof next_segment(self, index)
-    bounds.push(bounds[index] + part.count)
+    bounds.push(bounds[index] + bitmap.count)
   }
 
   var positions = List.filled(@count(), 0)
-  parallel.parts(edit positions, bounds, (index, edit part) => {
+  parallel.parts(edit positions, bounds, (index, edit listed) => {
     invariant @members_before(index).is_prefix_of(positions)
 
     proof next_segment(self, index)
-    @bitmaps[index].list(index * segments.full_size, edit part)
+    @bitmaps[index].list(index * segments.full_size, edit listed)
   })
 
   positions
@@ -115,7 +115,7 @@ pub fn Selection.intersection(take self, other: Selection) -> Selection {
     result.contains(at) == (@contains(at) and other.contains(at))
   }
 
-  @bitmaps.parallel_each((index, edit part) => part.intersect(other.bitmaps[index]))
+  @bitmaps.parallel_each((index, edit bitmap) => bitmap.intersect(other.bitmaps[index]))
   self
 }
 
@@ -127,7 +127,7 @@ pub fn Selection.union(take self, other: Selection) -> Selection {
   claim result.size == @size
   claim every at in 0..@size { result.contains(at) == (@contains(at) or other.contains(at)) }
 
-  @bitmaps.parallel_each((index, edit part) => part.unite(other.bitmaps[index]))
+  @bitmaps.parallel_each((index, edit bitmap) => bitmap.unite(other.bitmaps[index]))
   self
 }
 
@@ -136,7 +136,7 @@ pub fn Selection.complement(take self) -> Selection {
   claim never panics
   claim result.size == @size and every at in 0..@size { result.contains(at) != @contains(at) }
 
-  @bitmaps.parallel_each((_, edit part) => part.invert())
+  @bitmaps.parallel_each((_, edit bitmap) => bitmap.invert())
   self
 }
 
@@ -147,7 +147,7 @@ pub fn earliest(take selected: Selection, count: Size) -> Selection {
 
   spec before = selected.bitmaps
   var wanted = count
-  for _index, edit part in selected.bitmaps {
+  for _index, edit bitmap in selected.bitmaps {
     invariant wanted == max(count - count_before(before, _index), 0)
 
     // Each segment keeps as many as the earlier ones left wanting.
@@ -159,8 +159,8 @@ pub fn earliest(take selected: Selection, count: Size) -> Selection {
       }
     }
 
-    if part.count > wanted { part = part.earliest(wanted) }
-    wanted -= part.count
+    if bitmap.count > wanted { bitmap = bitmap.earliest(wanted) }
+    wanted -= bitmap.count
   }
 
   proof sharing_out(selected, old selected, count)

@@ -2,7 +2,7 @@
 part proofs/total
 
 import cpu/simd512
-import ./bitmap { Bitmap }
+import ./bitmap { Bitmap, shifting }
 import ./proofs/sums { strided, term }
 import ./run { Run }
 import ./segments { Offset, SegmentSize }
@@ -23,7 +23,7 @@ pub spec fn terms_of(layout: Layout, rows: [Row], size: Int, selected: Bitmap?) 
 }
 
 pub spec fn kept(selected: Bitmap?, at: Int, value: Int) -> Int {
-  if selected is some(part) and not part.contains(at) { 0 } else { value }
+  if selected is some(bitmap) and not bitmap.contains(at) { 0 } else { value }
 }
 
 pub simd fn of_all(layout: Layout, rows: [Row], size: SegmentSize) -> i128 {
@@ -51,37 +51,38 @@ simd fn of_few(layout: Layout, rows: [Row], _size: SegmentSize, selected: Bitmap
   spec terms = terms_of(layout, rows, _size, selected)
   claim if is_segment(layout, rows, _size) and selected.size == _size { result == terms.sum() }
 
-  lanes = selected.map_unordered(offset => Lane.requested(layout, rows, offset))
+  addresses = selected.map_unordered(offset => Address.requested(layout, rows, offset))
   spec offsets = selected.unordered()
   proof bitmap.summing(selected, terms)
 
   var total = i128(0)
-  for _done, found in lanes {
+  for _done, address in addresses {
     invariant if selected.size == _size { total == offsets[.._done].sum(at => term(terms, at)) }
 
-    prove found.is_of(layout, offsets[_done])
-    total += layout.lane_at(rows[found.row][found.column], found.shift)
+    prove address.is_of(layout, offsets[_done])
+    total += layout.lane_at(rows[address.row][address.column], address.shift)
   }
 
   total
 }
 
-type Lane { row: u32, column: u8, shift: u8 }
+// Where one value lies in its segment.
+type Address { row: u32, column: u8, shift: u8 }
 
-spec fn Lane.is_of(self, layout: Layout, at: Int) -> Bool {
+spec fn Address.is_of(self, layout: Layout, at: Int) -> Bool {
   at >= 0
     and @row == storage.row_of(layout, at / columns)
     and @column == at % columns
     and @shift == storage.shift_of(layout, at / columns)
 }
 
-// Finds a position's lane, and starts to fetch its word.
-inline fn Lane.requested(layout: Layout, rows: [Row], offset: Offset) -> Lane {
+// Finds a position's address, and starts to fetch its word.
+inline fn Address.requested(layout: Layout, rows: [Row], offset: Offset) -> Address {
   claim result.is_of(layout, offset)
 
   place = Place.of_group(layout, offset / columns)
   if rows.get(place.row()) is some(row) { row.prefetch(offset % columns) }
-  Lane { row: u32(place.row()), column: u8(offset % columns), shift: u8(place.shift) }
+  Address { row: u32(place.row()), column: u8(offset % columns), shift: u8(place.shift) }
 }
 
 simd fn of_many(layout: Layout, rows: [Row], size: SegmentSize, selected: Bitmap) -> i128 {
@@ -168,7 +169,7 @@ inline fn sum_blocks(
     has_summed(layout, terms, result, from, first_row(layout, end))
   }
 
-  (split, even_lanes, ones) = (run.split_of(layout), layout.even_lanes(), layout.ones())
+  (split, even_lanes, ones) = (run.span_of(layout), layout.even_lanes(), layout.ones())
   groups = storage.groups_per_block(layout)
   proof starting_run(layout, terms, from)
   var sum = Run {}
@@ -178,12 +179,12 @@ inline fn sum_blocks(
     }
 
     proof if is_sound { within_run(layout, start, block, end) }
-    var bits = if selected is some(part) { part.bits_from(block * groups) } else { zero_row }
+    var bits = if selected is some(bitmap) { bitmap.bits_from(block * groups) } else { zero_row }
     first = block * layout.stride()
     for index in first..first + layout.stride() {
       invariant if is_sound { has_summed(layout, terms, sum, from, index) }
-      invariant if selected is some(part) {
-        part.has_bits(bits, block * groups + index - first, 64 - (index - first))
+      invariant if selected is some(bitmap) {
+        bitmap.has_bits(bits, block * groups + index - first, 64 - (index - first))
       }
 
       storage.read_ahead(rows, index)
@@ -203,8 +204,8 @@ inline fn sum_blocks(
       }
 
       // The shift has lined the bits up with the next row's lanes.
-      proof if selected is some(part) {
-        bitmap.shifting(part, row_bits, bits, block * groups + index - first, 64 - (index - first))
+      proof if selected is some(bitmap) {
+        shifting(bitmap, row_bits, bits, block * groups + index - first, 64 - (index - first))
       }
 
       proof if is_sound {

@@ -216,15 +216,15 @@ simd fn Plan.repacked(self, rows: [Row], size: SegmentSize) -> Segment {
 }
 
 // Moves an array's values into wider lanes. Each segment is freed as soon as it has been replaced.
-pub fn repack(edit parts: [Segment], size: Size, narrow: Layout, wide: Layout) {
-  claim if storage.is_array(narrow, old parts, size) {
-    every i, rows in parts {
-      is_repacked(narrow, wide, (old parts)[i], rows, segments.part_size(i, size))
+pub fn repack(edit all_segments: [Segment], size: Size, narrow: Layout, wide: Layout) {
+  claim if storage.is_array(narrow, old all_segments, size) {
+    every i, rows in all_segments {
+      is_repacked(narrow, wide, (old all_segments)[i], rows, segments.spec_size_of(i, size))
     }
   }
 
   plan = Plan.new(narrow, wide, size)
-  parts.parallel_each((index, edit rows) => {
+  all_segments.parallel_each((index, edit rows) => {
     rows = plan.repacked(rows, segments.size_of(index, size))
   })
 }

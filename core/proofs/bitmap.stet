@@ -167,12 +167,12 @@ proof fn straddling(first: u64, second: u64, shift: Int, bit: Int) {
     } by bits
 }
 
-pub proof fn shifting(part: Bitmap, before: Row, after: Row, group: Int, count: Int) {
+pub proof fn shifting(bitmap: Bitmap, before: Row, after: Row, group: Int, count: Int) {
   require count <= 64,
-    part.has_bits(before, group, count),
+    bitmap.has_bits(before, group, count),
     every k in 0..columns { after[k] == before[k] >> 1 }
 
-  claim part.has_bits(after, group + 1, count - 1)
+  claim bitmap.has_bits(after, group + 1, count - 1)
 }
 
 pub proof fn equality(a: Bitmap, b: Bitmap, size: Int) {
@@ -193,8 +193,8 @@ pub proof fn equality(a: Bitmap, b: Bitmap, size: Int) {
   }
 }
 
-pub proof fn emptiness(part: Bitmap) {
-  claim (part.count == 0) == every at in 0..part.size { not part.contains(at) }
+pub proof fn emptiness(bitmap: Bitmap) {
+  claim (bitmap.count == 0) == every at in 0..bitmap.size { not bitmap.contains(at) }
 }
 
 spec fn is_passed(at: Int, passes: fn(Offset) -> Bool) -> Bool {

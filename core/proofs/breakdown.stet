@@ -28,13 +28,13 @@ proof fn one_segment(
   decreases count
 
   spec start = index * segments.full_size
-  spec part = selection.bitmaps_of(selected)[index]
-  claim grouping.pairs_below(keys.lanes(index), packed.lanes(index), part, count)
+  spec bitmap = selection.bitmaps_of(selected)[index]
+  claim grouping.pairs_below(keys.view_of(index), packed.view_of(index), bitmap, count)
     == packed.pairs_at(keys, range_list(start, start + count).filter(at => selected.contains(at)))
 
   if count == 0 { return }
   one_segment(packed, keys, selected, index, count - 1)
-  prove selected.contains(start + count - 1) == part.contains(count - 1)
+  prove selected.contains(start + count - 1) == bitmap.contains(count - 1)
 }
 
 proof fn all_segments(packed: PackedInts, keys: PackedInts, selected: Selection) {

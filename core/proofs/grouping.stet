@@ -1,7 +1,13 @@
 // Why a table of summaries, or a pass over sorted pairs, counts each pair once under its own key.
 part of grouping
 
-pub proof fn skipping(keys: Lanes, values: Lanes, selected: Bitmap, from: Int, to: Int) {
+pub proof fn skipping(
+  keys: SegmentView,
+  values: SegmentView,
+  selected: Bitmap,
+  from: Int,
+  to: Int,
+) {
   require 0 <= from <= to
   decreases to
 

@@ -83,21 +83,21 @@ proof fn listing_word(rows: [Row], start: Int, offset: Int, bits: u64, end: Int)
 }
 
 // A bitmap that stands for a stretch of an array lists that stretch's chosen positions.
-pub proof fn listing_stretch(part: Bitmap, start: Int, size: Int, is_chosen: fn(Int) -> Bool) {
+pub proof fn listing_stretch(bitmap: Bitmap, start: Int, size: Int, is_chosen: fn(Int) -> Bool) {
   require size >= 0,
-    part.size == size,
-    every at in 0..size { part.contains(at) == is_chosen(start + at) }
+    bitmap.size == size,
+    every at in 0..size { bitmap.contains(at) == is_chosen(start + at) }
 
-  claim part.positions(start) == range_list(start, start + size).filter(is_chosen)
-  claim part.positions(start).size == part.count
+  claim bitmap.positions(start) == range_list(start, start + size).filter(is_chosen)
+  claim bitmap.positions(start).size == bitmap.count
 
-  end = part.rows.size * positions_per_row
+  end = bitmap.rows.size * positions_per_row
   prove every n in 0..size + 1 {
-    members(part.rows, start, n) == range_list(start, start + n).filter(is_chosen)
+    members(bitmap.rows, start, n) == range_list(start, start + n).filter(is_chosen)
   }
 
   prove every n in size..end + 1 {
-    members(part.rows, start, n) == members(part.rows, start, size)
+    members(bitmap.rows, start, n) == members(bitmap.rows, start, size)
   }
 }
 
@@ -105,17 +105,17 @@ pub proof fn listing_stretch(part: Bitmap, start: Int, size: Int, is_chosen: fn(
 pub spec fn Bitmap.unordered(self) -> [Int] { by_word(@rows, @rows.size * columns) }
 
 // That order has each selected position once, so it gives the same sums as any other.
-pub proof fn summing(part: Bitmap, terms: [Int]) {
-  require every at, value in terms { part.contains(at) or value == 0 }
+pub proof fn summing(bitmap: Bitmap, terms: [Int]) {
+  require every at, value in terms { bitmap.contains(at) or value == 0 }
 
-  claim every at in part.unordered() { part.contains(at) }
-  claim if part.size == terms.size {
-    part.unordered().sum(at => sums.term(terms, at)) == terms.sum()
+  claim every at in bitmap.unordered() { bitmap.contains(at) }
+  claim if bitmap.size == terms.size {
+    bitmap.unordered().sum(at => sums.term(terms, at)) == terms.sum()
   }
 
-  words_list_members(part.rows, part.rows.size * columns)
-  summing_rows(part.rows, part.rows.size, terms)
-  sums.in_order(terms, part.rows.size * positions_per_row)
+  words_list_members(bitmap.rows, bitmap.rows.size * columns)
+  summing_rows(bitmap.rows, bitmap.rows.size, terms)
+  sums.in_order(terms, bitmap.rows.size * positions_per_row)
 }
 
 proof fn skipping(rows: [Row], index: Int, from: Int, to: Int) {

@@ -110,12 +110,12 @@ proof fn counting_segment(
   count: Int,
 ) {
   require selected.size == packed.size, 0 <= index < packed.segments.size
-  require 0 <= count <= segments.part_size(index, packed.size)
+  require 0 <= count <= segments.spec_size_of(index, packed.size)
   decreases count
 
   spec start = index * segments.full_size
-  spec part = selection.bitmaps_of(selected)[index]
-  spec flags = split.flags_at_most(packed.layout, packed.segments[index], part, bound)
+  spec bitmap = selection.bitmaps_of(selected)[index]
+  spec flags = split.flags_at_most(packed.layout, packed.segments[index], bitmap, bound)
   claim packed.count_up_to(selected, start + count, bound)
     == packed.count_up_to(selected, start, bound) + flags[..count].sum()
 

@@ -43,7 +43,7 @@ spec fn are_within(layout: Layout, odd: u64, even: u64, shift: Int, limit: Int) 
 spec fn is_run(layout: Layout, words: u64, upper: u64, odd: u64, count: Int, sum: Int) -> Bool {
   opaque
 
-  low = lowest(words, upper, split_of(layout))
+  low = lowest(words, upper, span_of(layout))
   if layout.width >= 32 {
     return low <= count << 32 and upper <= count << 32 and sum == low + upper * (1 << 32)
   }
@@ -56,11 +56,11 @@ spec fn is_run(layout: Layout, words: u64, upper: u64, odd: u64, count: Int, sum
     and sum == fields_from(layout, odd, even, 0) + low
 }
 
-pub spec fn Run.has_added(self, before: Run, split: Shift, even_lanes: u64, row: Row) -> Bool {
+pub spec fn Run.has_added(self, before: Run, span: Shift, even_lanes: u64, row: Row) -> Bool {
   every k in 0..columns {
     @words[k] == before.words[k] +% row[k]
-      and @upper[k] == before.upper[k] +% (row[k] >> split)
-      and @odd[k] == before.odd[k] +% ((row[k] >> split) & even_lanes)
+      and @upper[k] == before.upper[k] +% (row[k] >> span)
+      and @odd[k] == before.odd[k] +% ((row[k] >> span) & even_lanes)
   }
 }
 
@@ -92,33 +92,33 @@ spec fn lane_or_zero(layout: Layout, packed: u64, shift: Int) -> u64 {
   if 0 <= shift and shift + layout.width < 64 { lane(layout, packed, shift) } else { 0 }
 }
 
-spec fn odd_part(layout: Layout, packed: u64) -> u64 {
+spec fn odd_fields(layout: Layout, packed: u64) -> u64 {
   opaque
 
-  (packed >> split_of(layout)) & layout.even_lanes()
+  (packed >> span_of(layout)) & layout.even_lanes()
 }
 
-spec fn even_part(layout: Layout, packed: u64) -> u64 {
+spec fn even_fields(layout: Layout, packed: u64) -> u64 {
   opaque
 
-  (packed >> split_of(layout)) -% odd_part(layout, packed)
+  (packed >> span_of(layout)) -% odd_fields(layout, packed)
 }
 
-// Each lane but the lowest is alone in a field of one of the word's two parts.
-proof fn parting(layout: Layout, packed: u64, shift: Shift) {
+// Each lane but the lowest is alone in one of the odd or the even fields.
+proof fn separating(layout: Layout, packed: u64, shift: Shift) {
   require layout.width < 32, is_clean(layout, packed), starts_pair(layout, shift)
 
   spec stride = layout.width + 1
-  claim field(odd_part(layout, packed), shift, 2 * stride)
+  claim field(odd_fields(layout, packed), shift, 2 * stride)
     == lane_or_zero(layout, packed, shift + stride)
-  claim field(even_part(layout, packed), shift + stride, 2 * stride)
+  claim field(even_fields(layout, packed), shift + stride, 2 * stride)
     == lane_or_zero(layout, packed, shift + 2 * stride)
-  claim field(even_part(layout, packed), 0, stride) == 0 by bits
+  claim field(even_fields(layout, packed), 0, stride) == 0 by bits
 
   value_bits = (layout.guards() -% layout.ones()) >> stride
   (odd, even) = (value_bits & layout.even_lanes(), value_bits & ~layout.even_lanes())
-  prove odd_part(layout, packed) == (packed >> stride) & odd by bits
-  prove even_part(layout, packed) == (packed >> stride) & even by bits
+  prove odd_fields(layout, packed) == (packed >> stride) & odd by bits
+  prove even_fields(layout, packed) == (packed >> stride) & even by bits
   prove is_lane_mask(layout, odd, shift) by bits
   masked_field(layout, packed, odd, shift)
   masked_field(layout, packed, even, shift + stride)
@@ -140,8 +140,8 @@ proof fn masked_field(layout: Layout, packed: u64, mask: u64, shift: Int) {
 
 proof fn adding_fields(layout: Layout, odd: u64, even: u64, packed: u64, shift: Int, limit: Int) {
   spec stride = layout.width + 1
-  spec to_odd = odd_part(layout, packed)
-  spec to_even = even_part(layout, packed)
+  spec to_odd = odd_fields(layout, packed)
+  spec to_even = even_fields(layout, packed)
 
   require layout.width < 32, is_clean(layout, packed), starts_pair(layout, shift)
   require are_within(layout, odd, even, shift, limit),
@@ -155,7 +155,7 @@ proof fn adding_fields(layout: Layout, odd: u64, even: u64, packed: u64, shift: 
     == fields_from(layout, odd, even, shift) + lanes_from(layout, packed, shift + stride)
 
   if shift + stride >= 64 { return }
-  parting(layout, packed, shift)
+  separating(layout, packed, shift)
   adding_field(odd, to_odd, shift, 2 * stride)
   adding_field(even, to_even, shift + stride, 2 * stride)
   adding_fields(layout, odd, even, packed, shift + 2 * stride, limit)
@@ -164,10 +164,10 @@ proof fn adding_fields(layout: Layout, odd: u64, even: u64, packed: u64, shift: 
 proof fn adding_lowest(layout: Layout, words: u64, upper: u64, packed: u64) {
   require is_clean(layout, packed)
 
-  spec split = split_of(layout)
-  spec low = packed & ((u64(1) << split) - 1)
-  claim lowest(words +% packed, upper +% (packed >> split), split)
-    == lowest(words, upper, split) +% low
+  spec span = span_of(layout)
+  spec low = packed & ((u64(1) << span) - 1)
+  claim lowest(words +% packed, upper +% (packed >> span), span)
+    == lowest(words, upper, span) +% low
 
   claim if layout.width < 32 { low == lane(layout, packed, 0) } by bits
 }
@@ -196,8 +196,8 @@ pub proof fn adding_word(
   require is_run(layout, words, upper, odd, count, sum), is_clean(layout, packed)
   require count < most_rows(layout), count < 1 << 31
 
-  spec new_upper = upper +% (packed >> split_of(layout))
-  spec new_odd = odd +% ((packed >> split_of(layout)) & layout.even_lanes())
+  spec new_upper = upper +% (packed >> span_of(layout))
+  spec new_odd = odd +% ((packed >> span_of(layout)) & layout.even_lanes())
   claim is_run(
     layout,
     words +% packed,
@@ -213,11 +213,11 @@ pub proof fn adding_word(
   } else {
     even = upper -% odd
     having_room(layout, count)
-    prove starts_pair(layout, 0) and new_odd == odd +% odd_part(layout, packed)
-    parting(layout, packed, 0)
-    no_first_carry(odd, odd_part(layout, packed))
-    no_first_carry(even, even_part(layout, packed))
-    adding_field(even, even_part(layout, packed), 0, layout.width + 1)
+    prove starts_pair(layout, 0) and new_odd == odd +% odd_fields(layout, packed)
+    separating(layout, packed, 0)
+    no_first_carry(odd, odd_fields(layout, packed))
+    no_first_carry(even, even_fields(layout, packed))
+    adding_field(even, even_fields(layout, packed), 0, layout.width + 1)
     adding_fields(layout, odd, even, packed, 0, count * value_mask(layout))
   }
 }

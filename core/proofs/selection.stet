@@ -12,12 +12,13 @@ proof fn next_segment(selected: Selection, index: Int) {
   require 0 <= index < selected.bitmaps.size
 
   spec start = index * segments.full_size
-  spec part = selected.bitmaps[index]
-  claim selected.members_before(index + 1) == selected.members_before(index) + part.positions(start)
-  claim part.positions(start).size == part.count
+  spec bitmap = selected.bitmaps[index]
+  claim selected.members_before(index + 1)
+    == selected.members_before(index) + bitmap.positions(start)
+  claim bitmap.positions(start).size == bitmap.count
 
-  size = segments.part_size(index, selected.size)
-  bitmap.listing_stretch(part, start, size, at => selected.contains(at))
+  size = segments.spec_size_of(index, selected.size)
+  listing_stretch(bitmap, start, size, at => selected.contains(at))
   range_list_join(0, start, start + size)
 }
 
@@ -25,7 +26,7 @@ proof fn counting(selected: Selection, count: Int) {
   require 0 <= count <= selected.bitmaps.size
   decreases count
 
-  claim selected.bitmaps[..count].sum(part => part.count) == selected.members_before(count).size
+  claim selected.bitmaps[..count].sum(bitmap => bitmap.count) == selected.members_before(count).size
 
   if count > 0 {
     counting(selected, count - 1)
@@ -44,7 +45,7 @@ pub proof fn Selection.equality(self, other: Selection) {
 
   if not have_same_positions { return }
   prove every i in 0..@bitmaps.size { @bitmaps[i] == other.bitmaps[i] } by {
-    size = segments.part_size(i, @size)
+    size = segments.spec_size_of(i, @size)
     prove every at in 0..size { @bitmaps[i].contains(at) == other.bitmaps[i].contains(at) } by {
       prove @contains(i * segments.full_size + at) == other.contains(i * segments.full_size + at)
     }
@@ -74,7 +75,7 @@ pub proof fn narrowing(selected: Selection, kept: Selection, passes: fn(Int) -> 
 spec fn count_before(bitmaps: [Bitmap], count: Int) -> Int {
   require count <= bitmaps.size
   decreases count
-  claim result == bitmaps[..max(count, 0)].sum(part => part.count)
+  claim result == bitmaps[..max(count, 0)].sum(bitmap => bitmap.count)
 
   if count <= 0 { 0 } else { count_before(bitmaps, count - 1) + bitmaps[count - 1].count }
 }

@@ -13,8 +13,8 @@ pub spec fn stored(layout: Layout, rows: [Row], position: Int) -> Int {
 }
 
 // The same, for a position of a whole array.
-pub spec fn value_in(layout: Layout, parts: [Segment], position: Int) -> Int {
-  rows = parts.get(position / segments.full_size) else return 0
+pub spec fn value_in(layout: Layout, all_segments: [Segment], position: Int) -> Int {
+  rows = all_segments.get(position / segments.full_size) else return 0
   stored(layout, rows, position % segments.full_size)
 }
 
@@ -43,9 +43,9 @@ pub spec fn is_segment(layout: Layout, rows: [Row], size: Int) -> Bool {
 }
 
 // Whether these are the sound segments of an array that has `size` values.
-pub spec fn is_array(layout: Layout, parts: [Segment], size: Int) -> Bool {
-  parts.size == segments.part_count(size)
-    and every i, rows in parts { is_segment(layout, rows, segments.part_size(i, size)) }
+pub spec fn is_array(layout: Layout, all_segments: [Segment], size: Int) -> Bool {
+  all_segments.size == segments.spec_count(size)
+    and every i, rows in all_segments { is_segment(layout, rows, segments.spec_size_of(i, size)) }
 }
 
 // Whether `after` has the `size` values of `before`, then the first `count` of `values`, and no

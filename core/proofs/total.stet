@@ -104,8 +104,8 @@ proof fn keeping_row(
   row: Row,
 ) {
   require is_segment(layout, rows, size), 0 <= index < rows.size, bit_count + layout.width >= 64
-  require if selected is some(part) {
-    part.has_bits(bits, storage.first_group_of(layout, index), bit_count)
+  require if selected is some(bitmap) {
+    bitmap.has_bits(bits, storage.first_group_of(layout, index), bit_count)
   }
 
   require every k in 0..columns {
@@ -194,7 +194,7 @@ proof fn adding_row(
     }
   } else {
     index - from < run.most_rows(layout)
-      and after.has_added(before, run.split_of(layout), layout.even_lanes(), row)
+      and after.has_added(before, run.span_of(layout), layout.even_lanes(), row)
   }
 
   claim every k in 0..columns { has_summed_column(layout, terms, after, k, from, index + 1) } by {
