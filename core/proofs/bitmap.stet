@@ -197,17 +197,6 @@ pub proof fn emptiness(bitmap: Bitmap) {
   claim (bitmap.count == 0) == every at in 0..bitmap.size { not bitmap.contains(at) }
 }
 
-spec fn is_passed(at: Int, passes: fn(Offset) -> Bool) -> Bool {
-  0 <= at < segments.full_size and passes(at)
-}
-
-// Whether `kept` has just those of a word's bits whose positions pass a test.
-spec fn is_filtered(kept: u64, word: u64, first: Int, passes: fn(Offset) -> Bool) -> Bool {
-  every b in 0..64 {
-    has_bit(kept, b) == (has_bit(word, b) and is_passed(first + b * columns, passes))
-  }
-}
-
 proof fn counting_subset(some_rows: [Row], all_rows: [Row], end: Int) {
   require every at in 0..end { is_set(all_rows, at) or not is_set(some_rows, at) }
   decreases end
