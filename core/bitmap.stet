@@ -104,19 +104,7 @@ pub simd fn Bitmap.intersect(edit self, other: Bitmap) {
     @contains(at) == ((old self).contains(at) and other.contains(at))
   }
 
-  for index, row in other.rows {
-    invariant index <= @rows.size and every i in 0..@rows.size {
-      every k in 0..columns {
-        @rows[i][k]
-          == if i < index { (old @rows)[i][k] & other.rows[i][k] } else { (old @rows)[i][k] }
-      }
-    }
-
-    storage.read_ahead(@rows, index)
-    storage.read_ahead(other.rows, index)
-    for k in 0..columns { @rows[index][k] &= row[k] }
-  }
-
+  combine(edit @rows, other.rows, (ours, theirs) => ours & theirs)
   @count = count_ones(@rows)
 }
 
@@ -127,20 +115,26 @@ pub simd fn Bitmap.unite(edit self, other: Bitmap) {
     @contains(at) == ((old self).contains(at) or other.contains(at))
   }
 
-  for index, row in other.rows {
-    invariant index <= @rows.size and every i in 0..@rows.size {
+  combine(edit @rows, other.rows, (ours, theirs) => ours | theirs)
+  @count = count_ones(@rows)
+}
+
+// Combines each word with the one at the same place in `others`.
+inline fn combine(edit rows: [Row], others: [Row], combined: pure fn(u64, u64) -> u64) {
+  require others.size == rows.size
+
+  for index, other in others {
+    invariant index <= rows.size and every i in 0..rows.size {
       every k in 0..columns {
-        @rows[i][k]
-          == if i < index { (old @rows)[i][k] | other.rows[i][k] } else { (old @rows)[i][k] }
+        rows[i][k]
+          == if i < index { combined((old rows)[i][k], others[i][k]) } else { (old rows)[i][k] }
       }
     }
 
-    storage.read_ahead(@rows, index)
-    storage.read_ahead(other.rows, index)
-    for k in 0..columns { @rows[index][k] |= row[k] }
+    storage.read_ahead(rows, index)
+    storage.read_ahead(others, index)
+    for k in 0..columns { rows[index][k] = combined(rows[index][k], other[k]) }
   }
-
-  @count = count_ones(@rows)
 }
 
 pub simd fn Bitmap.invert(edit self) {

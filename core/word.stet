@@ -108,12 +108,11 @@ pub inline fn Layout.capped_sums(self, a: u64, b: u64, caps: u64) -> u64 {
 
   // A sum has reached its cap if it carried into the guard bit, or if the rest of it is that large.
   reached = (sums & guards) | at_least(low_bits, caps, guards)
-  capped = @mask_of(reached >> @width)
-  (low_bits & ~capped) | (caps & capped)
+  blend(low_bits, caps, @mask_of(reached >> @width))
 }
 
 // Gives each lane the greater of its values in two clean words.
 pub inline fn Layout.greater(self, a: u64, b: u64) -> u64 {
   from_b = @mask_of(at_least(b, a, @guards()) >> @width)
-  (a & ~from_b) | (b & from_b)
+  blend(a, b, from_b)
 }
