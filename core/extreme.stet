@@ -3,8 +3,11 @@ part proofs/extreme
 
 import cpu/simd512
 import ./bitmap { Bitmap }
+import ./masking { Masker, are_masks }
 import ./proofs/sums { term }
-import ./storage { Row, columns, is_clean_row, is_segment, position_of, stored, zero_row }
+import ./storage {
+  Row, columns, first_row, is_clean_row, is_segment, position_of, stored, zero_row,
+}
 import ./word { Layout, Shift, Value, is_clean, lane, starts_lane, value_mask }
 
 // An end of the values' sorted order.
@@ -64,37 +67,29 @@ simd fn greatest_of(layout: Layout, rows: [Row], selected: Bitmap, is_flipped: B
   }
 
   simd512.enable()
-  ones = layout.ones()
   flips = flips_for(layout, is_flipped)
-  var greatest = zero_row, start = 0, group = 0
-  while start < rows.size {
-    invariant storage.starts_block(layout, start) and group == storage.first_group_of(layout, start)
-    invariant if is_sound {
-      start <= rows.size and has_best(layout, scores, greatest, start)
-    }
+  var greatest = zero_row
+  proof storage.whole_blocks(layout, selected.size)
+  for block in 0..storage.block_count(layout, rows.size) {
+    invariant if is_sound { has_best(layout, scores, greatest, first_row(layout, block)) }
 
-    proof storage.next_block(layout, selected.size, start)
-    var bits = selected.bits_from(group)
-    for index in start..start + layout.stride() {
+    var masker = Masker.new(layout, selected, block)
+    first = storage.start_of(layout, block)
+    for index in first..first + layout.stride() {
+      invariant masker.is_at(layout, selected, block, index)
       invariant if is_sound { has_best(layout, scores, greatest, index) }
 
-      spec (before, row_bits, bit_count) = (greatest, bits, 64 - (index - start))
+      spec before = greatest
       storage.read_ahead(rows, index)
       var row = copy rows[index]
-      for k in 0..columns { row[k] = (row[k] ^ flips) & layout.mask_of(bits[k] & ones) }
+      masks = masker.next()
+      for k in 0..columns { row[k] = (row[k] ^ flips) & masks[k] }
       for k in 0..columns { greatest[k] = layout.greater(greatest[k], row[k]) }
-      for k in 0..columns { bits[k] >>= 1 }
-
-      proof bitmap.shifting(selected, row_bits, bits, group + index - start, bit_count)
       proof if is_sound {
-        storage.row_in_block(layout, start, index - start)
-        scoring(layout, rows, selected, is_flipped, index, row_bits, bit_count, row)
+        scoring(layout, rows, selected, is_flipped, index, masks, row)
         keeping_best(layout, scores, before, greatest, row, index)
       }
     }
-
-    start += layout.stride()
-    group += storage.groups_per_block(layout)
   }
 
   found = greatest_in_row(layout, greatest)

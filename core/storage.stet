@@ -102,6 +102,18 @@ pub inline fn groups_per_block(layout: Layout) -> Int {
   layout.lane_count() * layout.stride()
 }
 
+// Every walk through a segment counts its blocks from 0 up to this, and takes each one's `stride`
+// rows from `start_of` on.
+pub inline fn block_count(layout: Layout, row_count: Size) -> Size { row_count / layout.stride() }
+
+// The index of a block's first row.
+pub inline fn start_of(layout: Layout, block: Size) -> Int {
+  claim result == first_row(layout, block) and starts_block(layout, result)
+  claim result + layout.width + 1 == first_row(layout, block + 1)
+
+  block * layout.stride()
+}
+
 pub fn rows_needed(layout: Layout, size: Size) -> Size {
   claim result == rows_for(layout, size)
 

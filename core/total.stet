@@ -2,12 +2,14 @@
 part proofs/total
 
 import cpu/simd512
-import ./bitmap { Bitmap, shifting }
+import ./bitmap { Bitmap }
+import ./masking { Masker, are_masks }
 import ./proofs/sums { strided, term }
 import ./run { Run }
 import ./segments { Offset, SegmentSize }
 import ./storage {
-  Place, Row, block_groups, columns, is_clean_row, is_segment, position_of, stored, zero_row,
+  Place, Row, block_groups, columns, first_row, is_clean_row, is_segment, position_of, stored,
+  zero_row,
 }
 import ./word { Layout, is_clean, lane, starts_lane, value_mask }
 
@@ -102,7 +104,7 @@ inline fn sum_lanes(
   spec is_sound = is_segment(layout, rows, size)
   claim if is_sound { result == terms.sum() }
 
-  block_count = rows.size / layout.stride()
+  block_count = storage.block_count(layout, rows.size)
   proof if is_sound { all_blocks(layout, terms, size, block_count) }
 
   // One-bit lanes would have very short runs, and their total is just a count of bits. Halves have
@@ -169,8 +171,7 @@ inline fn sum_blocks(
     has_summed(layout, terms, result, from, first_row(layout, end))
   }
 
-  (split, even_lanes, ones) = (run.span_of(layout), layout.even_lanes(), layout.ones())
-  groups = storage.groups_per_block(layout)
+  (span, even_lanes) = (run.span_of(layout), layout.even_lanes())
   proof starting_run(layout, terms, from)
   var sum = Run {}
   for block in start..end {
@@ -179,37 +180,33 @@ inline fn sum_blocks(
     }
 
     proof if is_sound { within_run(layout, start, block, end) }
-    var bits = if selected is some(bitmap) { bitmap.bits_from(block * groups) } else { zero_row }
-    first = block * layout.stride()
+    var masker: Masker? = none
+    if selected is some(bitmap) { masker = Masker.new(layout, bitmap, block) }
+    first = storage.start_of(layout, block)
     for index in first..first + layout.stride() {
       invariant if is_sound { has_summed(layout, terms, sum, from, index) }
       invariant if selected is some(bitmap) {
-        bitmap.has_bits(bits, block * groups + index - first, 64 - (index - first))
+        masker is some(active) and active.is_at(layout, bitmap, block, index)
+      } else {
+        masker is none
       }
 
+      spec before = sum
       storage.read_ahead(rows, index)
-      var row = copy rows[index]
-      spec (before, row_bits) = (sum, bits)
-      if selected is not none {
-        for k in 0..columns {
-          row[k] &= layout.mask_of(bits[k] & ones)
-          bits[k] >>= 1
-        }
+      var row = copy rows[index], masks = zero_row
+      if edit masker is some(active) {
+        masks = active.next()
+        for k in 0..columns { row[k] &= masks[k] }
       }
 
       if layout.width == 1 {
         for k in 0..columns { sum.words[k] +%= u64(row[k].count_ones()) }
       } else {
-        sum.add(split, even_lanes, row)
-      }
-
-      // The shift has lined the bits up with the next row's lanes.
-      proof if selected is some(bitmap) {
-        shifting(bitmap, row_bits, bits, block * groups + index - first, 64 - (index - first))
+        sum.add(span, even_lanes, row)
       }
 
       proof if is_sound {
-        keeping_row(layout, rows, _size, selected, index, row_bits, 64 - (index - first), row)
+        keeping_row(layout, rows, _size, selected, index, masks, row)
         adding_row(layout, terms, before, sum, from, index, row)
       }
     }

@@ -87,17 +87,13 @@ proof fn scoring(
   selected: Bitmap,
   is_flipped: Bool,
   index: Int,
-  bits: Row,
-  bit_count: Int,
+  masks: Row,
   row: Row,
 ) {
-  require is_segment(layout, rows, selected.size),
-    0 <= index < rows.size,
-    bit_count + layout.width >= 64
-  require selected.has_bits(bits, storage.first_group_of(layout, index), bit_count)
+  require is_segment(layout, rows, selected.size), 0 <= index < rows.size
+  require are_masks(layout, selected, masks, index)
   require every k in 0..columns {
-    row[k]
-      == (rows[index][k] ^ flips_for(layout, is_flipped)) & layout.mask_of(bits[k] & layout.ones())
+    row[k] == (rows[index][k] ^ flips_for(layout, is_flipped)) & masks[k]
   }
 
   spec scores = scores_of(layout, rows, selected, is_flipped)
@@ -106,7 +102,7 @@ proof fn scoring(
   flips = flips_for(layout, is_flipped)
   prove every k in 0..columns { is_clean(layout, row[k]) } by {
     flipping(layout, rows[index][k], is_flipped, 0)
-    word.selecting(layout, rows[index][k] ^ flips, bits[k], 0)
+    word.selecting(layout, rows[index][k] ^ flips, masks[k], 0)
   }
 
   prove every k in 0..columns {
@@ -118,7 +114,7 @@ proof fn scoring(
   } by {
     storage.stored_in_lane(layout, rows, index, k, shift)
     flipping(layout, rows[index][k], is_flipped, shift)
-    word.selecting(layout, rows[index][k] ^ flips, bits[k], shift)
+    word.selecting(layout, rows[index][k] ^ flips, masks[k], shift)
   }
 }
 

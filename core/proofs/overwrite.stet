@@ -59,25 +59,19 @@ proof fn setting_row(
   selected: Bitmap,
   value: Value,
   index: Int,
-  bits: Row,
-  bit_count: Int,
+  masks: Row,
   row: Row,
 ) {
   require is_segment(layout, before, selected.size), value <= value_mask(layout)
-  require 0 <= index < before.size, bit_count + layout.width >= 64
-  require selected.has_bits(bits, storage.first_group_of(layout, index), bit_count)
+  require 0 <= index < before.size, are_masks(layout, selected, masks, index)
   require every k in 0..columns {
-    row[k] == word.blend(
-      before[index][k],
-      layout.repeated(value),
-      layout.mask_of(bits[k] & layout.ones()),
-    )
+    row[k] == word.blend(before[index][k], layout.repeated(value), masks[k])
   }
 
   claim is_new_row(layout, before, selected, value, row, index)
 
   prove every k in 0..columns { is_clean(layout, row[k]) } by {
-    word.overwriting(layout, before[index][k], value, bits[k], 0)
+    word.overwriting(layout, before[index][k], value, masks[k], 0)
   }
 
   prove every k in 0..columns {
@@ -89,29 +83,29 @@ proof fn setting_row(
     }
   } by {
     storage.stored_in_lane(layout, before, index, k, shift)
-    word.overwriting(layout, before[index][k], value, bits[k], shift)
+    word.overwriting(layout, before[index][k], value, masks[k], shift)
   }
 }
 
 // A block in which nothing is selected has its new values already.
-proof fn skipping_block(layout: Layout, before: [Row], selected: Bitmap, value: Int, start: Int) {
-  require is_segment(layout, before, selected.size), storage.starts_block(layout, start)
-  require start + layout.width < before.size
-  require selected.has_bits(zero_row, storage.first_group_of(layout, start), 64)
+proof fn skipping_block(
+  layout: Layout,
+  before: [Row],
+  selected: Bitmap,
+  value: Int,
+  masker: Masker,
+  block: Int,
+) {
+  spec first = first_row(layout, block)
 
-  claim every index in start..start + layout.width + 1 {
+  require is_segment(layout, before, selected.size), 0 <= first, first + layout.width < before.size
+  require masker.is_at(layout, selected, block, first), masker.is_blank()
+
+  claim every index in first..first + layout.width + 1 {
     is_new_row(layout, before, selected, value, before[index], index)
   } by {
     storage.stored_in_row(layout, before, index)
-    prove every k in 0..columns {
-      every shift in 0..64 {
-        if starts_lane(layout, shift) {
-          not selected.contains(position_of(layout, index, k, shift))
-        }
-      }
-    } by {
-      prove not has_bit(zero_row[k], index - start + shift)
-    }
+    masking.blankness(masker, layout, selected, block, index)
   }
 }
 

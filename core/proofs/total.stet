@@ -5,14 +5,6 @@ part of total
 const most_blocks = 1 << 9
 const most_segment_rows = 1 << 15
 
-spec fn first_row(layout: Layout, block: Int) -> Int {
-  opaque
-
-  claim if block == 0 { result == 0 }
-
-  block * (layout.width + 1)
-}
-
 // The sum of the terms that one word has lanes for.
 spec fn word_sum(layout: Layout, terms: [Int], k: Int, row: Int) -> Int {
   opaque
@@ -80,11 +72,7 @@ spec fn is_short_enough(layout: Layout, start: Int, end: Int) -> Bool {
 proof fn within_run(layout: Layout, start: Int, block: Int, end: Int) {
   require 0 <= start <= block < end <= most_blocks
 
-  spec row = first_row(layout, block)
-  claim row == block * (layout.width + 1) and first_row(layout, block + 1) == row + layout.width + 1
-  claim storage.starts_block(layout, row)
-    and storage.first_group_of(layout, row) == block * block_groups(layout)
-  claim 0 <= first_row(layout, start) <= row
+  claim 0 <= first_row(layout, start) <= first_row(layout, block)
     and first_row(layout, block + 1) <= first_row(layout, end) <= most_segment_rows
 }
 
@@ -99,22 +87,14 @@ proof fn keeping_row(
   size: Int,
   selected: Bitmap?,
   index: Int,
-  bits: Row,
-  bit_count: Int,
+  masks: Row,
   row: Row,
 ) {
-  require is_segment(layout, rows, size), 0 <= index < rows.size, bit_count + layout.width >= 64
-  require if selected is some(bitmap) {
-    bitmap.has_bits(bits, storage.first_group_of(layout, index), bit_count)
-  }
+  require is_segment(layout, rows, size), 0 <= index < rows.size
+  require if selected is some(bitmap) { are_masks(layout, bitmap, masks, index) }
 
   require every k in 0..columns {
-    row[k]
-      == if selected is none {
-        rows[index][k]
-      } else {
-        rows[index][k] & layout.mask_of(bits[k] & layout.ones())
-      }
+    row[k] == if selected is none { rows[index][k] } else { rows[index][k] & masks[k] }
   }
 
   spec terms = terms_of(layout, rows, size, selected)
@@ -131,7 +111,7 @@ proof fn keeping_row(
     }
   } by {
     storage.stored_in_lane(layout, rows, index, k, shift)
-    word.selecting(layout, rows[index][k], bits[k], shift)
+    word.selecting(layout, rows[index][k], masks[k], shift)
   }
 }
 

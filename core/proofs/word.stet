@@ -107,11 +107,12 @@ pub proof fn addition(layout: Layout, a: u64, b: u64, cap: Value, shift: Shift) 
   blending(layout, layout.mask_of(reached >> layout.width), low_bits, caps, shift)
 }
 
-// The mask that a total uses keeps all of a selected lane, and none of any other.
+// A lane's lowest bit decides whether a mask has all of that lane, or none of it.
 pub proof fn masking(layout: Layout, bits: u64, shift: Shift) {
   require starts_lane(layout, shift)
 
   spec mask = lane(layout, layout.mask_of(bits & layout.ones()), shift)
+  claim is_clean(layout, layout.mask_of(bits & layout.ones())) by bits
   claim mask == (if (bits >> shift) & 1 == 1 { value_mask(layout) } else { 0 }) by bits
 }
 
@@ -215,31 +216,27 @@ pub proof fn guard_bit(layout: Layout, marks: u64, bit: Shift) {
     == (shift >= 0 and starts_lane(layout, shift) and is_guard_set(layout, marks, shift)) by bits
 }
 
-pub proof fn selecting(layout: Layout, packed: u64, bits: u64, shift: Shift) {
+// A mask keeps the value of a lane that it covers, and clears one that it doesn't.
+pub proof fn selecting(layout: Layout, packed: u64, mask: u64, shift: Shift) {
   require starts_lane(layout, shift), is_clean(layout, packed)
 
-  spec mask = layout.mask_of(bits & layout.ones())
+  spec (choice, kept) = (lane(layout, mask, shift), lane(layout, packed & mask, shift))
   claim is_clean(layout, packed & mask) by bits
-  claim lane(layout, packed & mask, shift)
-    == if has_bit(bits, shift) { lane(layout, packed, shift) } else { 0 }
-
-  masking(layout, bits, shift)
-  lane_of_both(layout, packed, mask, shift)
-  prove lane(layout, packed, shift) & value_mask(layout) == lane(layout, packed, shift) by bits
+  claim if choice == value_mask(layout) { kept == lane(layout, packed, shift) } by bits
+  claim if choice == 0 { kept == 0 } by bits
 }
 
-// Blending gives a selected lane the new value, and leaves any other as it was.
-pub proof fn overwriting(layout: Layout, packed: u64, value: Value, bits: u64, shift: Shift) {
+// Blending gives the new value to a lane that the mask covers, and leaves one that it doesn't.
+pub proof fn overwriting(layout: Layout, packed: u64, value: Value, mask: u64, shift: Shift) {
   require starts_lane(layout, shift), is_clean(layout, packed), value <= value_mask(layout)
 
   spec values = layout.repeated(value)
-  spec mask = layout.mask_of(bits & layout.ones())
-  claim is_clean(layout, blend(packed, values, mask))
-  claim lane(layout, blend(packed, values, mask), shift)
-    == if has_bit(bits, shift) { u64(value) } else { lane(layout, packed, shift) }
+  spec (choice, blended) = (lane(layout, mask, shift), blend(packed, values, mask))
+  claim is_clean(layout, blended)
+  claim if choice == value_mask(layout) { lane(layout, blended, shift) == value }
+  claim if choice == 0 { lane(layout, blended, shift) == lane(layout, packed, shift) }
 
   repetition(layout, value, shift)
-  masking(layout, bits, shift)
   blending(layout, mask, packed, values, shift)
   lane_of_both(layout, ~mask, packed, shift)
   lane_of_both(layout, mask, values, shift)
