@@ -6,7 +6,7 @@ import ./bitmap { Bitmap }
 import ./masking { Masker, are_masks }
 import ./proofs/sums { term }
 import ./storage {
-  Row, columns, first_row, is_clean_row, is_segment, position_of, stored, zero_row,
+  Block, Row, columns, is_block, is_clean_row, is_segment, position_of, stored, zero_row,
 }
 import ./word { Layout, Shift, Value, is_clean, lane, starts_lane, value_mask }
 
@@ -68,14 +68,16 @@ simd fn greatest_of(layout: Layout, rows: [Row], selected: Bitmap, is_flipped: B
 
   simd512.enable()
   flips = flips_for(layout, is_flipped)
-  var greatest = zero_row
-  proof storage.whole_blocks(layout, selected.size)
-  for block in 0..storage.block_count(layout, rows.size) {
-    invariant if is_sound { has_best(layout, scores, greatest, first_row(layout, block)) }
+  var greatest = zero_row, block = Block {}
+  while block.start < rows.size {
+    invariant is_block(layout, block)
+    invariant if is_sound {
+      block.start <= rows.size and has_best(layout, scores, greatest, block.start)
+    }
 
+    proof storage.next_block(layout, selected.size, block.start)
     var masker = Masker.new(layout, selected, block)
-    first = storage.start_of(layout, block)
-    for index in first..first + layout.stride() {
+    for index in block.start..block.end(layout) {
       invariant masker.is_at(layout, selected, block, index)
       invariant if is_sound { has_best(layout, scores, greatest, index) }
 
@@ -90,6 +92,8 @@ simd fn greatest_of(layout: Layout, rows: [Row], selected: Bitmap, is_flipped: B
         keeping_best(layout, scores, before, greatest, row, index)
       }
     }
+
+    block.advance(layout)
   }
 
   found = greatest_in_row(layout, greatest)

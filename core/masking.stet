@@ -12,24 +12,23 @@
 //     ones            0 0 1    0 0 1    0 0 1
 //
 // `bits & ones` keeps those, and `mask_of` spreads each over its lane. Shifting the bits by one
-// then brings the next row's into place. A block has at most 64 groups, so one fetch serves all its
-// rows.
+// then brings the next row's into place. A block has at most 64 groups, so one fetch is enough.
 part proofs/masking
 
 import ./bitmap { Bitmap }
-import ./storage { Row, columns, first_group_of, first_row, position_of, zero_row }
+import ./storage { Block, Row, columns, is_block, position_of, zero_row }
 import ./word { Layout, is_clean, lane, starts_lane, value_mask }
 
 pub type Masker {
   layout: Layout,
   bits: Row,
   selected: ProofOnly<Bitmap>,
-  block: ProofOnly<Size>,
+  block: ProofOnly<Block>,
   done: ProofOnly<Progress> = proof_only(Progress { rows: 0 }),
 }
 
 // Whether its next masks are for the row at `index`, counted from the segment's start.
-pub spec fn Masker.is_at(self, layout: Layout, selected: Bitmap, block: Int, index: Int) -> Bool {
+pub spec fn Masker.is_at(self, layout: Layout, selected: Bitmap, block: Block, index: Int) -> Bool {
   @layout == layout
     and identical(@selected, selected)
     and @block == block
@@ -53,11 +52,10 @@ pub spec fn are_masks(layout: Layout, selected: Bitmap, masks: Row, index: Int) 
   }
 }
 
-pub inline fn Masker.new(layout: Layout, selected: Bitmap, block: Size) -> Masker {
-  claim result.is_at(layout, selected, block, first_row(layout, block))
+pub inline fn Masker.new(layout: Layout, selected: Bitmap, block: Block) -> Masker {
+  claim if is_block(layout, block) { result.is_at(layout, selected, block, block.start) }
 
-  proof storage.numbered_block(layout, block)
-  bits = selected.bits_from(block * storage.groups_per_block(layout))
+  bits = selected.bits_from(block.group)
   Masker { layout, bits, selected: proof_only(selected), block: proof_only(block) }
 }
 

@@ -6,7 +6,7 @@ import ./bitmap { Bitmap }
 import ./masking { Masker, are_masks }
 import ./segments
 import ./storage {
-  Row, columns, first_row, is_clean_row, is_segment, position_of, stored, zero_row,
+  Block, Row, columns, is_block, is_clean_row, is_segment, position_of, stored, zero_row,
 }
 import ./word { Layout, Value, is_clean, lane, starts_lane, value_mask }
 
@@ -17,37 +17,38 @@ pub simd fn set_selected(layout: Layout, edit rows: [Row], selected: Bitmap, val
 
   simd512.enable()
   values = layout.repeated(value)
-  proof storage.whole_blocks(layout, selected.size)
-  for block in 0..storage.block_count(layout, rows.size) {
+  var block = Block {}
+  while block.start < rows.size {
+    invariant is_block(layout, block)
     invariant if is_sound {
-      has_set_rows(layout, old rows, rows, selected, value, first_row(layout, block))
+      block.start <= rows.size
+        and has_set_rows(layout, old rows, rows, selected, value, block.start)
     }
 
+    proof storage.next_block(layout, selected.size, block.start)
     var masker = Masker.new(layout, selected, block)
-    first = storage.start_of(layout, block)
+    proof if is_sound and masker.is_blank() {
+      skipping_block(layout, old rows, selected, value, masker, block)
+    }
 
     // A sparse selection leaves most blocks untouched.
-    if masker.is_blank() {
-      proof if is_sound {
-        skipping_block(layout, old rows, selected, value, masker, block)
-      }
+    if not masker.is_blank() {
+      for index in block.start..block.end(layout) {
+        invariant masker.is_at(layout, selected, block, index)
+        invariant if is_sound { has_set_rows(layout, old rows, rows, selected, value, index) }
 
-      continue
-    }
-
-    for index in first..first + layout.stride() {
-      invariant masker.is_at(layout, selected, block, index)
-      invariant if is_sound { has_set_rows(layout, old rows, rows, selected, value, index) }
-
-      storage.read_ahead(rows, index)
-      var row = copy rows[index]
-      masks = masker.next()
-      for k in 0..columns { row[k] = word.blend(row[k], values, masks[k]) }
-      rows[index] = row
-      proof if is_sound {
-        setting_row(layout, old rows, selected, value, index, masks, row)
+        storage.read_ahead(rows, index)
+        var row = copy rows[index]
+        masks = masker.next()
+        for k in 0..columns { row[k] = word.blend(row[k], values, masks[k]) }
+        rows[index] = row
+        proof if is_sound {
+          setting_row(layout, old rows, selected, value, index, masks, row)
+        }
       }
     }
+
+    block.advance(layout)
   }
 
   proof if is_sound { setting_all_rows(layout, old rows, rows, selected, value) }

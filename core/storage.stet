@@ -102,16 +102,24 @@ pub inline fn groups_per_block(layout: Layout) -> Int {
   layout.lane_count() * layout.stride()
 }
 
-// Every walk through a segment counts its blocks from 0 up to this, and takes each one's `stride`
-// rows from `start_of` on.
-pub inline fn block_count(layout: Layout, row_count: Size) -> Size { row_count / layout.stride() }
+// A block's first row and its first group, for a walk that reads a selection beside the rows. On
+// narrow lanes, advancing from `Block {}` is a few percent quicker than numbering each block.
+pub data Block { start: Int = 0, group: Int = 0 }
 
-// The index of a block's first row.
-pub inline fn start_of(layout: Layout, block: Size) -> Int {
-  claim result == first_row(layout, block) and starts_block(layout, result)
-  claim result + layout.width + 1 == first_row(layout, block + 1)
+pub inline fn Block.numbered(layout: Layout, number: Size) -> Block {
+  claim is_block(layout, result) and result.start == number * (layout.width + 1)
 
-  block * layout.stride()
+  Block { start: number * layout.stride(), group: number * groups_per_block(layout) }
+}
+
+// The row after its last.
+pub inline fn Block.end(self, layout: Layout) -> Int { @start + layout.stride() }
+
+pub inline fn Block.advance(edit self, layout: Layout) {
+  claim if is_block(layout, old self) { is_block(layout, self) }
+
+  @start += layout.stride()
+  @group += groups_per_block(layout)
 }
 
 pub fn rows_needed(layout: Layout, size: Size) -> Size {

@@ -3,16 +3,18 @@ part of masking
 
 spec data Progress { rows: Int }
 
-spec fn Masker.index(self) -> Int { first_row(@layout, @block) + @done.rows }
+spec fn Masker.index(self) -> Int { @block.start + @done.rows }
 
 // The group that bit 0 stands for.
-spec fn Masker.group(self) -> Int { @block * storage.block_groups(@layout) + @done.rows }
+spec fn Masker.group(self) -> Int { @block.group + @done.rows }
 
 // Each shift has cost one bit, at the top.
 spec fn Masker.is_sound(self) -> Bool {
   opaque
 
-  @done.rows >= 0 and @selected.has_bits(@bits, @group(), 64 - @done.rows)
+  is_block(@layout, @block)
+    and @done.rows >= 0
+    and @selected.has_bits(@bits, @group(), 64 - @done.rows)
 }
 
 proof fn spreading(masker: Masker, masks: Row) {
@@ -23,8 +25,7 @@ proof fn spreading(masker: Masker, masks: Row) {
 
   claim are_masks(layout, masker.selected, masks, masker.index())
 
-  storage.numbered_block(layout, masker.block)
-  storage.row_in_block(layout, first_row(layout, masker.block), masker.done.rows)
+  storage.row_in_block(layout, masker.block.start, masker.done.rows)
   prove every k in 0..columns { is_clean(layout, masks[k]) } by {
     word.masking(layout, masker.bits[k], 0)
   }
@@ -41,8 +42,8 @@ proof fn spreading(masker: Masker, masks: Row) {
   }
 }
 
-pub proof fn blankness(masker: Masker, layout: Layout, selected: Bitmap, block: Int, index: Int) {
-  spec first = first_row(layout, block)
+pub proof fn blankness(masker: Masker, layout: Layout, selected: Bitmap, block: Block, index: Int) {
+  spec first = block.start
 
   require masker.is_at(layout, selected, block, first), masker.is_blank()
   require first <= index <= first + layout.width
@@ -56,6 +57,5 @@ pub proof fn blankness(masker: Masker, layout: Layout, selected: Bitmap, block: 
     prove not has_bit(zero_row[k], index - first + shift)
   }
 
-  storage.numbered_block(layout, block)
   storage.row_in_block(layout, first, index - first)
 }

@@ -94,9 +94,9 @@ proof fn skipping_block(
   selected: Bitmap,
   value: Int,
   masker: Masker,
-  block: Int,
+  block: Block,
 ) {
-  spec first = first_row(layout, block)
+  spec first = block.start
 
   require is_segment(layout, before, selected.size), 0 <= first, first + layout.width < before.size
   require masker.is_at(layout, selected, block, first), masker.is_blank()

@@ -55,21 +55,16 @@ pub spec fn rows_for(layout: Layout, size: Int) -> Int {
   blocks_for(layout, size) * (layout.width + 1)
 }
 
-// The spec of `start_of`.
-pub spec fn first_row(layout: Layout, block: Int) -> Int {
-  opaque
-
-  claim if block == 0 { result == 0 }
-
-  block * (layout.width + 1)
-}
-
 pub spec fn starts_block(layout: Layout, row: Int) -> Bool {
   opaque
 
   claim if result { row >= 0 }
 
   row >= 0 and row % (layout.width + 1) == 0
+}
+
+pub spec fn is_block(layout: Layout, block: Block) -> Bool {
+  starts_block(layout, block.start) and block.group == first_group_of(layout, block.start)
 }
 
 pub spec fn is_place_of(layout: Layout, place: Place, group: Int) -> Bool {
@@ -188,14 +183,6 @@ pub proof fn row_is_needed(layout: Layout, size: Int, row: Int) {
   claim size > 0 and (first_group_of(layout, row) - 64) * columns < size
 }
 
-// Where a block starts, given its number.
-pub proof fn numbered_block(layout: Layout, block: Int) {
-  require block >= 0
-
-  spec row = first_row(layout, block)
-  claim starts_block(layout, row) and first_group_of(layout, row) == block * block_groups(layout)
-}
-
 pub proof fn row_in_block(layout: Layout, start: Int, count: Int) {
   require starts_block(layout, start), 0 <= count <= layout.width
 
@@ -209,13 +196,4 @@ pub proof fn next_block(layout: Layout, size: Int, start: Int) {
   spec next = start + layout.width + 1
   claim starts_block(layout, next)
   claim if start < rows_for(layout, size) { next <= rows_for(layout, size) }
-}
-
-// A segment ends where a block does.
-pub proof fn whole_blocks(layout: Layout, size: Int) {
-  require size >= 0
-
-  spec count = rows_for(layout, size) / (layout.width + 1)
-  claim first_row(layout, count) == rows_for(layout, size)
-  claim every block in 0..count + 1 { first_row(layout, block) <= rows_for(layout, size) }
 }

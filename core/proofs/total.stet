@@ -5,6 +5,14 @@ part of total
 const most_blocks = 1 << 9
 const most_segment_rows = 1 << 15
 
+spec fn first_row(layout: Layout, block: Int) -> Int {
+  opaque
+
+  claim if block == 0 { result == 0 }
+
+  block * (layout.width + 1)
+}
+
 // The sum of the terms that one word has lanes for.
 spec fn word_sum(layout: Layout, terms: [Int], k: Int, row: Int) -> Int {
   opaque
@@ -72,7 +80,9 @@ spec fn is_short_enough(layout: Layout, start: Int, end: Int) -> Bool {
 proof fn within_run(layout: Layout, start: Int, block: Int, end: Int) {
   require 0 <= start <= block < end <= most_blocks
 
-  claim 0 <= first_row(layout, start) <= first_row(layout, block)
+  spec row = first_row(layout, block)
+  claim row == block * (layout.width + 1) and first_row(layout, block + 1) == row + layout.width + 1
+  claim 0 <= first_row(layout, start) <= row
     and first_row(layout, block + 1) <= first_row(layout, end) <= most_segment_rows
 }
 
