@@ -1,4 +1,14 @@
-// Gathers the answers of a test from each row's guard bits into a Bitmap.
+// Gathers the answers of a test from each row's guard bits into a Bitmap. masking.stet goes the
+// other way, from bits to lanes.
+//
+// A row's answers are a lane apart, and a block has as many rows as a lane has bits. So shifting
+// what's been found by one before each row fills the gaps. At width 2, for a block's groups:
+//
+//                     lane 2   lane 1   lane 0
+//     a packed word   g v v    g v v    g v v
+//     after row 0     6 . .    3 . .    0 . .
+//     after row 1     7 6 .    4 3 .    1 0 .
+//     after row 2     8 7 6    5 4 3    2 1 0
 part proofs/gather
 
 import ./bitmap { Bitmap }

@@ -1,4 +1,8 @@
 // Tests all of a segment's lanes, and returns the answers as a Bitmap.
+//
+// `between` and `equal` each keep the same two loops, around the steps that they share in
+// gather.stet. With the loops in a helper that took the test as a closure, their claims weren't
+// proved. With one flat loop, and the Gatherer counting a block's rows, they took up to 30% longer.
 part proofs/scan
 
 import ./bitmap { Bitmap }
