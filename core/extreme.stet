@@ -18,20 +18,24 @@ pub spec fn End.prefers(self, a: Int, b: Int) -> Bool {
   if self is :least { a < b } else { a > b }
 }
 
+// Whether the answer is the selected value that's nearest to one end, or none if there's no value.
+pub spec fn is_found(
+  layout: Layout,
+  rows: [Row],
+  selected: Bitmap,
+  end: End,
+  answer: Int?,
+) -> Bool {
+  found = answer else return every at in 0..selected.size { not selected.contains(at) }
+  (any at in 0..selected.size { selected.contains(at) and stored(layout, rows, at) == found })
+    and every at in 0..selected.size {
+      if selected.contains(at) { not end.prefers(stored(layout, rows, at), found) }
+    }
+}
+
 // Returns none if nothing is selected.
 pub fn find(layout: Layout, rows: [Row], selected: Bitmap, end: End) -> Int? {
-  spec is_sound = is_segment(layout, rows, selected.size)
-  claim if is_sound {
-    every at in 0..selected.size {
-      if selected.contains(at) {
-        result is some(found) and not end.prefers(stored(layout, rows, at), found)
-      }
-    }
-  }
-
-  claim if is_sound and result is some(found) {
-    any at in 0..selected.size { selected.contains(at) and stored(layout, rows, at) == found }
-  }
+  claim if is_segment(layout, rows, selected.size) { is_found(layout, rows, selected, end, result) }
 
   proof bitmap.emptiness(selected)
   if selected.count == 0 { return none }

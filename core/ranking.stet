@@ -8,26 +8,7 @@ fn PackedInts.extreme_of(self, selected: Selection, end: End) -> Int? {
 
   bitmaps = selection.bitmaps_of(selected)
   answers = segments.map(@size, (i, _) => extreme.find(@layout, @segments[i], bitmaps[i], end))
-  proof selection.membership(selected)
-  prove every at in selected.members() {
-    answers[at / segments.full_size] is some(value) and not end.prefers(@value(at), value)
-  }
-
-  prove every i, answer in answers {
-    if answer is some(value) {
-      any at in selected.members() { @value(at) == value }
-    }
-  } by {
-    prove every at in 0..bitmaps[i].size {
-      if bitmaps[i].contains(at) {
-        selected.members().has(i * segments.full_size + at)
-          and @value(i * segments.full_size + at) == storage.stored(@layout, @segments[i], at)
-      }
-    } by {
-      prove selected.contains(i * segments.full_size + at)
-    }
-  }
-
+  proof covering_segments(self, selected, end, answers)
   extreme.among(answers, end)
 }
 
@@ -106,28 +87,9 @@ fn PackedInts.split_at(self, selected: Selection, limit: Int) -> Split {
 
   bitmaps = selection.bitmaps_of(selected)
   splits = segments.map(@size, (i, _) => split.of_segment(@layout, @segments[i], bitmaps[i], limit))
-  var joined = Split {}
-  for _index, next in splits {
-    spec start = min(_index * segments.full_size, @size)
-
-    invariant joined.lower <= limit < joined.upper
-    invariant every bound in joined.lower..joined.upper {
-      joined.count == @count_up_to(selected, start, bound)
-    }
-
-    spec size = segments.spec_size_of(_index, @size)
-    prove every bound in next.lower..next.upper {
-      @count_up_to(selected, start + size, bound)
-        == @count_up_to(selected, start, bound) + next.count
-    } by {
-      counting_segment(self, selected, _index, bound, size)
-    }
-
-    joined = split.joined(joined, next)
-  }
-
-  proof counting_members(self, selected, @size, joined.lower)
-  proof counting_members(self, selected, @size, joined.upper - 1)
+  joined = split.all_joined(splits)
+  proof joining_splits(self, selected, splits, joined.lower)
+  proof joining_splits(self, selected, splits, joined.upper - 1)
   joined
 }
 

@@ -35,7 +35,19 @@ pub simd fn of_segment(layout: Layout, rows: [Row], selected: Bitmap, limit: Val
   split
 }
 
+// They all have to be split at the same limit.
+pub fn all_joined(splits: [Split]) -> Split {
+  claim result.count == splits.sum(split => split.count)
+  claim every split in splits { split.lower <= result.lower and result.upper <= split.upper }
+  claim result.lower == 0 or any split in splits { split.lower == result.lower }
+  claim result.upper == Int.max_value() or any split in splits { split.upper == result.upper }
+
+  var all = Split {}
+  for split in splits { all = joined(all, split) }
+  all
+}
+
 // Both have to be split at the same limit.
-pub inline fn joined(a: Split, b: Split) -> Split {
+inline fn joined(a: Split, b: Split) -> Split {
   Split { count: a.count + b.count, lower: max(a.lower, b.lower), upper: min(a.upper, b.upper) }
 }

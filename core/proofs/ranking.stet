@@ -8,6 +8,38 @@ spec fn PackedInts.is_extreme(self, positions: [Int], end: End, found: Int?) -> 
     and every at in positions { not end.prefers(@value(at), value) }
 }
 
+// No selected value beats its own segment's answer, and each answer is a selected value.
+proof fn covering_segments(packed: PackedInts, selected: Selection, end: End, answers: [Int?]) {
+  spec bitmaps = selection.bitmaps_of(selected)
+
+  require selected.size == packed.size, answers.size == packed.segments.size
+  require every i, answer in answers {
+    extreme.is_found(packed.layout, packed.segments[i], bitmaps[i], end, answer)
+  }
+
+  claim every at in selected.members() {
+    answers[at / segments.full_size] is some(value) and not end.prefers(packed.value(at), value)
+  }
+
+  claim every i, answer in answers {
+    if answer is some(value) {
+      any at in selected.members() { packed.value(at) == value }
+    }
+  } by {
+    start = i * segments.full_size
+    prove every at in 0..bitmaps[i].size {
+      if bitmaps[i].contains(at) {
+        selected.members().has(start + at)
+          and packed.value(start + at) == storage.stored(packed.layout, packed.segments[i], at)
+      }
+    } by {
+      prove selected.contains(start + at)
+    }
+  }
+
+  selection.membership(selected)
+}
+
 spec fn PackedInts.count_below(self, positions: [Int], limit: Int) -> Int {
   positions.count(at => @value(at) < limit)
 }
@@ -121,6 +153,48 @@ proof fn counting_segment(
 
   if count == 0 { return }
   counting_segment(packed, selected, index, bound, count - 1)
+}
+
+// Whether each segment's split counts its selected values that are at most `bound`.
+spec fn PackedInts.are_counts(self, selected: Selection, splits: [Split], bound: Int) -> Bool {
+  bitmaps = selection.bitmaps_of(selected)
+  selected.size == @size and splits.size == @segments.size and every i in 0..splits.size {
+    splits[i].count == split.flags_at_most(@layout, @segments[i], bitmaps[i], bound).sum()
+  }
+}
+
+proof fn counting_segments(
+  packed: PackedInts,
+  selected: Selection,
+  splits: [Split],
+  bound: Int,
+  count: Int,
+) {
+  require packed.are_counts(selected, splits, bound), 0 <= count <= splits.size
+  decreases count
+
+  spec end = min(count * segments.full_size, packed.size)
+  claim splits[..count].sum(one => one.count) == packed.count_up_to(selected, end, bound)
+
+  if count == 0 { return }
+  counting_segments(packed, selected, splits, bound, count - 1)
+  counting_segment(
+    packed,
+    selected,
+    count - 1,
+    bound,
+    segments.spec_size_of(count - 1, packed.size),
+  )
+}
+
+// The segments' counts add up to the whole selection's.
+proof fn joining_splits(packed: PackedInts, selected: Selection, splits: [Split], bound: Int) {
+  require packed.are_counts(selected, splits, bound)
+
+  claim splits.sum(one => one.count) == packed.count_below(selected.members(), bound + 1)
+
+  counting_segments(packed, selected, splits, bound, splits.size)
+  counting_members(packed, selected, packed.size, bound)
 }
 
 proof fn counting_members(packed: PackedInts, selected: Selection, end: Int, bound: Int) {
