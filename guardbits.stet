@@ -3,7 +3,8 @@
 
 pub module
 
-part reports, core/breakdown, core/pair, core/proofs/breakdown, core/proofs/ranking, core/ranking
+part reports, core/breakdown, core/pair, core/ranking, core/top
+part core/proofs/breakdown, core/proofs/ranking
 
 import parallel
 import ./core/add

@@ -12,85 +12,65 @@ fn PackedInts.extreme_of(self, selected: Selection, end: End) -> Int? {
   extreme.among(answers, end)
 }
 
-// Halves the range that the answer is in, and keeps the positions whose values are in that half.
-// If that leaves no more than `few`, `search_few` finishes the job.
-fn PackedInts.search_rank(self, selected: Selection, rank: Int, few: Size = 0) -> Int {
+// A search for the value at a rank, which is from `low` to `high`. The candidates are the selected
+// positions whose values are in that range, and `count_below` of the others are under it.
+type Search { candidates: Selection, low: Int = 0, high: Int, count_below: Int = 0 }
+
+// The search for a rank or a percentile, which narrows all the way to one value.
+//
+// It goes without `search_few` on purpose, though that would be quicker here too. README.md
+// promises that a small top N takes at most about twice what the median does. If they shared
+// `search_cut`, the time that a top N spends on building its selection would break that promise.
+fn PackedInts.search_rank(self, selected: Selection, rank: Int) -> Int {
   require selected.size == @size, 0 <= rank < selected.count()
 
-  spec positions = selected.members()
-  claim @count_below(positions, result) <= rank < @count_below(positions, result + 1)
-
-  if selected.count() <= few { return @search_few(selected, rank) }
+  claim @has_rank(selected, rank, result, result)
 
   proof all_fit(self, selected)
-  var candidates = selected, low = 0, high = @layout.largest(), count_below = 0
-  while low < high {
-    invariant @is_narrowed(selected, candidates, low, high)
-    invariant count_below == @count_below(positions, low)
-    invariant count_below <= rank < @count_below(positions, high + 1)
+  var search = Search { candidates: selected, high: @layout.largest() }
+  while search.low < search.high {
+    invariant @is_search(search, selected, rank)
 
-    count_before = candidates.count()
-    middle = low + (high - low) / 2
-    lower = @between_within(candidates, low, middle)
-    proof counting_range(self, selected, lower, low, middle)
-    if rank < count_below + lower.count() {
-      (candidates, high) = (lower, middle)
-    } else {
-      count_below += lower.count()
-      (candidates, low) = (lower.complement().intersection(candidates), middle + 1)
-    }
-
-    if low < high and candidates.count() <= few {
-      found = @search_few(candidates, rank - count_below)
-      proof ranking_within(self, selected, candidates, low, high, found)
-      return found
-    }
-
-    // Values that are close together in wide lanes would otherwise take a scan for every bit.
-    if low < high and candidates.count() == count_before {
-      spec (wide_low, wide_high) = (low, high)
-      low = @extreme_of(candidates, :least) else panic("the answer is a candidate")
-      high = @extreme_of(candidates, :greatest) else panic("the answer is a candidate")
-      proof tightening(self, selected, candidates, wide_low, wide_high, low, high)
-    }
+    @narrow(edit search, rank, proof_only(selected))
   }
 
-  low
+  search.low
 }
 
-// Like `search_rank`, but it makes no selections, and reads each selected value again for each
-// half.
-fn PackedInts.search_few(self, selected: Selection, rank: Int) -> Int {
-  require selected.size == @size, 0 <= rank < selected.count()
+// Keeps the half of the range that the answer is in, and the candidates whose values are there.
+inline fn PackedInts.narrow(self, edit search: Search, rank: Int, selected: ProofOnly<Selection>) {
+  spec is_sound = @is_search(old search, selected, rank) and old search.low < old search.high
+  claim if is_sound { @is_search(search, selected, rank) }
 
-  spec positions = selected.members()
-  claim @count_below(positions, result) <= rank < @count_below(positions, result + 1)
-
-  proof all_fit(self, selected)
-  var low = 0, high = @layout.largest()
-  while low < high {
-    invariant @count_below(positions, low) <= rank < @count_below(positions, high + 1)
-
-    halves = @split_at(selected, low + (high - low) / 2)
-    if rank < halves.count { high = halves.lower } else { low = halves.upper }
+  count_before = search.candidates.count()
+  middle = search.low + (search.high - search.low) / 2
+  lower = @between_within(search.candidates, search.low, middle)
+  proof if is_sound { counting_range(self, selected, lower, search.low, middle) }
+  if rank < search.count_below + lower.count() {
+    search.candidates = lower
+    search.high = middle
+  } else {
+    search.count_below += lower.count()
+    search.candidates = lower.complement().intersection(search.candidates)
+    search.low = middle + 1
   }
 
-  low
+  // Values that are close together in wide lanes would otherwise take a scan for every bit.
+  if search.low < search.high and search.candidates.count() == count_before {
+    spec before = search
+    @tighten(edit search)
+    proof if is_sound {
+      tightening(
+        self, selected, search.candidates, before.low, before.high, search.low, search.high,
+      )
+    }
+  }
 }
 
-fn PackedInts.split_at(self, selected: Selection, limit: Int) -> Split {
-  require selected.size == @size, 0 <= limit < Int.max_value()
-
-  spec positions = selected.members()
-  claim @count_below(positions, result.lower + 1) == result.count
-  claim @count_below(positions, result.upper) == result.count
-
-  bitmaps = selection.bitmaps_of(selected)
-  splits = segments.map(@size, (i, _) => split.of_segment(@layout, @segments[i], bitmaps[i], limit))
-  joined = split.all_joined(splits)
-  proof joining_splits(self, selected, splits, joined.lower)
-  proof joining_splits(self, selected, splits, joined.upper - 1)
-  joined
+// Shrinks the range to the least and the greatest candidate.
+inline fn PackedInts.tighten(self, edit search: Search) {
+  search.low = @extreme_of(search.candidates, :least) else panic("the answer is a candidate")
+  search.high = @extreme_of(search.candidates, :greatest) else panic("the answer is a candidate")
 }
 
 fn PackedInts.between_within(self, selected: Selection, low: Int, high: Int) -> Selection {
@@ -105,37 +85,4 @@ fn PackedInts.between_within(self, selected: Selection, low: Int, high: Int) -> 
   kept =
     segments.map(@size, (i, _) => scan.between_within(@layout, @segments[i], bitmaps[i], low, high))
   selection.of_bitmaps(kept, @size)
-}
-
-// Up to one position in this many, `search_few` is the quicker search at any width.
-const positions_per_few = 1000
-
-// The positions of the `count` selected values that are nearest to one end of their sorted order.
-fn PackedInts.nearest_to(self, end: End, count: Int, selected: Selection) -> Selection {
-  require selected.size == @size, count >= 0
-
-  claim result.size == @size and result.members().size == min(count, selected.members().size)
-  claim @are_nearest(end, result, selected.members())
-
-  proof selection.membership(selected)
-  if count == 0 { return Selection.of(@size, []) }
-  if count >= selected.count() { return selected }
-
-  // Every value beyond the cut is taken, and the earliest of those at it make up the number.
-  rank = if end is :least { count - 1 } else { selected.count() - count }
-  cut = @search_rank(selected, rank, few: @size / positions_per_few)
-  largest = @layout.largest()
-  beyond = match end {
-    :least if cut > 0 => @between_within(selected, 0, cut - 1)
-    :greatest if cut < largest => @between_within(selected, cut + 1, largest)
-    else => Selection.of(@size, [])
-  }
-
-  tied = @between_within(selected, cut, cut)
-  proof counting_cut(self, end, selected, cut, beyond, tied)
-  spec (all_beyond, all_tied) = (beyond, tied)
-  winners = selection.earliest(tied, count - beyond.count())
-  nearest = beyond.union(winners)
-  proof cutting(self, end, selected, cut, all_beyond, all_tied, winners, nearest)
-  nearest
 }

@@ -57,6 +57,17 @@ spec fn PackedInts.is_narrowed(
   }
 }
 
+// Whether the selected value at a rank is from `low` to `high`.
+spec fn PackedInts.has_rank(self, selected: Selection, rank: Int, low: Int, high: Int) -> Bool {
+  @count_below(selected.members(), low) <= rank < @count_below(selected.members(), high + 1)
+}
+
+spec fn PackedInts.is_search(self, search: Search, selected: Selection, rank: Int) -> Bool {
+  @is_narrowed(selected, search.candidates, search.low, search.high)
+    and search.count_below == @count_below(selected.members(), search.low)
+    and @has_rank(selected, rank, search.low, search.high)
+}
+
 proof fn all_fit(packed: PackedInts, selected: Selection) {
   spec largest = packed.layout.largest()
   claim packed.is_narrowed(selected, selected, 0, largest)
