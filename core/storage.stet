@@ -128,10 +128,16 @@ pub fn rows_needed(layout: Layout, size: Size) -> Size {
   size.ceil_div(columns * groups_per_block(layout)) * layout.stride()
 }
 
-// The bytes that `size` values need. It's rounded up to blocks of eight words a row, whatever
-// `columns` is, so that tuning that doesn't change what users are told.
+const bytes_per_word = 8
+
+// README.md defines `byte_size()` as if a row had this many words. It isn't `columns`, so that
+// tuning the real rows doesn't change what users are told.
+const reported_columns = 8
+
+// The bytes that `size` values would take, in whole blocks of such rows.
 pub fn bytes_needed(layout: Layout, size: Size) -> Int {
-  size.ceil_div(8 * groups_per_block(layout)) * layout.stride() * 64
+  blocks = size.ceil_div(reported_columns * groups_per_block(layout))
+  blocks * layout.stride() * reported_columns * bytes_per_word
 }
 
 pub inline fn value_at(layout: Layout, rows: [Row], position: Offset) -> Value {
