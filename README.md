@@ -30,8 +30,8 @@ fn main() {
   Console.print("{later.to_list()}")  // [10, 23, 9, 23]
   Console.print("{later.matching(hours).count()}")  // 2
 
-  hours.push(100)
-  Console.print("{hours.width()}")  // 7, up from 5
+  hours.push(100)  // This needs more than the five bits that the lanes had.
+  Console.print("{hours.width()}")  // 7
 }
 ```
 
@@ -78,11 +78,18 @@ A `Selection` is a set of positions, at one bit each, and works with any array o
 `set_at` gives many rows the same value, and works on the packed words.
 
 ```stet
-var fares = PackedInts.of([40, 7, 25, 7, 90, 25, 25, 3])
-zones = PackedInts.of([2, 9, 2, 0, 9, 9, 2, 5])
+import local/guardbits { PackedInts }
 
-fares.set_at(fares.above(30), 30)  // [30, 7, 25, 7, 30, 25, 25, 3]
-fares.set_at(zones.equal_to(9), 0)  // [30, 0, 25, 7, 0, 0, 25, 3]
+fn main() {
+  var fares = PackedInts.of([40, 7, 25, 7, 90, 25, 25, 3])
+  zones = PackedInts.of([2, 9, 2, 0, 9, 9, 2, 5])
+
+  fares.set_at(fares.above(30), 30)
+  Console.print("{fares.to_list()}")  // [30, 7, 25, 7, 30, 25, 25, 3]
+
+  fares.set_at(zones.equal_to(9), 0)
+  Console.print("{fares.to_list()}")  // [30, 0, 25, 7, 0, 0, 25, 3]
+}
 ```
 
 The selection can come from any array of the same size, or be made by hand, and is left as it was.
@@ -95,14 +102,21 @@ size panics whatever the value.
 Each report takes a selection as its last argument, `within`. Without one, it covers the whole array.
 
 ```stet
-fares = PackedInts.of([40, 7, 25, 7, 90, 25, 25, 3])
-zones = PackedInts.of([2, 9, 2, 0, 9, 9, 2, 5])
-usual = fares.between(5, 50)
+import local/guardbits { PackedInts }
 
-if fares.percentile(50, 100, within: usual) is some(median) { Console.print("{median}") }  // 25
-Console.print("{fares.top(3, within: usual).positions()}")  // [0, 2, 5]
-for zone in fares.breakdown(zones, within: usual) {
-  Console.print("{zone.key}: {zone.total}")  // 0: 7, then 2: 90, then 9: 32
+fn main() {
+  fares = PackedInts.of([40, 7, 25, 7, 90, 25, 25, 3])
+  zones = PackedInts.of([2, 9, 2, 0, 9, 9, 2, 5])
+  usual = fares.between(5, 50)
+
+  if fares.percentile(50, 100, within: usual) is some(median) {
+    Console.print("{median}")  // 25
+  }
+
+  Console.print("{fares.top(3, within: usual).positions()}")  // [0, 2, 5]
+
+  totals = fares.breakdown(zones, within: usual).map(zone => (zone.key, zone.total))
+  Console.print("{totals}")  // [(0, 7), (2, 90), (9, 32)]
 }
 ```
 

@@ -6,21 +6,21 @@
 . "$package/test/support/careful.sh"
 . "$package/test/support/every_call.sh"
 
-# The first example is a whole program, and the others are only a main's lines.
-others=$(seq 2 "$(grep -c '^```stet' "$package/README.md")")
+# Each example is a whole program, so its main gets another name, and their imports are pooled.
+examples=$(for number in $readme_examples; do
+  readme_example "$number" | sed "s/^fn main/fn example_$number/"
+done)
 
 cat > src/main.stet <<END
 must only panic explicitly
 
 import ./careful
 import ./every_call
-$(readme_example 1 | sed 's/^fn main/fn example_1/')
-$(for number in $others; do
-  printf '\nfn example_%s() {\n%s\n}\n' "$number" "$(readme_example "$number" | sed 's/^./  &/')"
-done)
+$(printf '%s\n' "$examples" | grep '^import' | sort -u)
+$(printf '%s\n' "$examples" | grep -v '^import')
 
 fn main() {
-$(printf '  example_%s()\n' 1 $others)
+$(printf '  example_%s()\n' $readme_examples)
   every_call.run()
   packed = PackedInts.of([8, 3])
   _ = careful.run(packed, packed.above(5), 0)

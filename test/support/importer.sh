@@ -11,6 +11,9 @@ stet new . tool empty
 stet add "$package" local/guardbits
 rm -f src/main.tests
 
+# The numbers of README.md's examples.
+readme_examples=$(seq "$(grep -c '^```stet' "$package/README.md")")
+
 # Prints the code of README.md's example with this number, counting from 1.
 readme_example() {
   awk -v wanted="$1" '/^```/ { on = /stet/ && ++seen == wanted; next } on' "$package/README.md"
