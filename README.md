@@ -134,93 +134,33 @@ a rank outside the selected values. `keys` is an array of the same size, and of 
 Your own `export fn` can return a breakdown to another language, such as Python, just as it is. To
 pass an array or a selection, keep it in a private field of your own type.
 
-## Speed
+## Speed and memory
 
-These times are for ten million five-bit values, which take 8 MB packed and 80 MB as a `List<Int>`,
-on an x86-64 server with AVX-512.
+Ten million five-bit values take 8 MB packed, and 80 MB as a `List<Int>`. On one core of an x86-64
+server with AVX-512, comparing, adding and totaling them is over ten times as fast as a loop over the
+list. [bench/README.md](bench/README.md) has all the measurements, and says how to repeat them.
 
-| | A loop over a `List<Int>` | Packed, on one core | On four cores |
-|-|-:|-:|-:|
-| Count the values in a range | 6.2 ms | 0.36 ms | 0.12 ms |
-| Count the equal pairs in two arrays | 9.4 ms | 0.65 ms | 0.22 ms |
-| Select from one array, and total another | 10 ms | 0.74 ms | 0.27 ms |
-| Add two arrays | 23 ms | 1.0 ms | 0.36 ms |
-
-Packing them takes 15 ms, or 80 ms by `push`, and widening them takes 0.6 ms. The gain shrinks as
-lanes widen, and from 32 bits on, a word holds only one value. To time it yourself:
-
-    stet build bench/main.stet -o tmp/bench && tmp/bench
-
-bench/table.stet loads ten million rows into six columns, which take 50 MB, and makes 6,000 mixed
-requests. That takes about 3.8 s on four cores and 13 s on one, mostly in waiting for memory.
-
-bench/reports.stet times the reports on a random half of ten million rows. The plain loops are given
-the selected positions as a list. These are medians of three runs, on a machine whose times vary by
-about half.
-
-| | Over a `List<Int>` | Packed, on one core | On four cores |
-|-|-:|-:|-:|
-| The least, of five-bit values | 14 ms | 0.37 ms | 0.13 ms |
-| The median (plain: `select_nth`) | 56 ms | 2.5 ms | 1.0 ms |
-| The top 100 (plain: a heap) | 13 ms | 4.4 ms | 1.7 ms |
-| The least, of 40-bit values | 13 ms | 10 ms | 2.5 ms |
-| Their median | 45 ms | 70 ms | 19 ms |
-| Their top 100 | 12 ms | 92 ms | 23 ms |
-| A breakdown by the keys 0 to 4,999 (plain: a table) | 23 ms | 27 ms | 12 ms |
-| By 5,000 keys that are far apart (plain: a Map) | 41 ms | 120 ms | 47 ms |
-| By keys that all differ (plain: a Map) | 1,200 ms | 520 ms | 400 ms |
-
-A rank, a percentile or a top N scans the packed values several times, with a few bits of scratch
-memory for each position, so wide lanes can lose to a plain list.
-
-bench/zones.stet times a small selection of ten million 40-bit values, as medians of three runs. A
-bottom N takes about as long as a top N.
-
-| | On one core | On four cores |
-|-|-:|-:|
-| The top 1 of two rows | 0.52 ms | 0.17 ms |
-| Their median | 0.65 ms | 0.48 ms |
-| The top 3 of 2,003 rows | 1.6 ms | 0.39 ms |
-| Their median | 5.3 ms | 2.3 ms |
-| Listing and sorting them by hand | 0.73 ms | 0.24 ms |
-| The top 3 of 20,000 rows | 5.4 ms | 1.3 ms |
-| Their median | 5.3 ms | 2.2 ms |
+Packing doesn't always win:
+- **The gain shrinks as lanes widen.** From 32 bits on, a word holds only one value.
+- **On wide lanes, a rank, a percentile or a top N can lose to a plain list.** Each scans the packed
+  values several times, with a few bits of scratch memory for each position. On one core, the top 100
+  of five million 40-bit values take 92 ms, and a heap over a list takes 12 ms.
+- **Sorting a small selection by hand can beat `top`.** For 2,003 of ten million rows, it's about
+  twice as fast.
+- **A breakdown can lose to a plain table or Map.** With 5,000 keys that are far apart, it takes three
+  times as long on one core.
+- **On wide lanes, `set_at` can lose to calling `set` for each position.** It rewrites a block of up
+  to 1,024 values at a time, and skips most of those that have nothing selected. So it's the slower
+  for a selection with about one position in each block.
 
 With up to one row in 1,000 selected, a top or bottom N takes no more than about twice what the
 median does, however the values are spread. In a larger selection it can take several times as long,
-if more rows than that are tied at the cut.
+if more rows than that are tied for the last place.
 
 A breakdown's memory depends on how many keys it finds, how far apart they are and how many cores it
 uses. On ten million rows, the limit is **25 MB for each core, plus 600 bytes for each key on each
 core.** That second part is never more than 1 GB in all. On a hundred million rows, with up to
-260,000 keys, allow half as much again. These are measured peaks for all of ten million rows:
-
-| Keys | On one core | On four cores |
-|-|-:|-:|
-| 0 and 1 | 1.2 MB | 1.4 MB |
-| 0 and 262,000 | 14 MB | 57 MB |
-| 0 and 2^50 | 10 MB | 37 MB |
-| 5,000 that are far apart | 13 MB | 43 MB |
-| 0 to 262,143 | 130 MB | 250 MB |
-| All different, where half the memory is the answer | 970 MB | 970 MB |
-
-bench/setting.stet times `set_at` on ten million rows, beside listing the selected positions and
-calling `set` for each. These are medians of three runs too.
-
-| | Setting each, on four cores | `set_at`, on one core | On four cores |
-|-|-:|-:|-:|
-| A random half of five-bit values | 45 ms | 0.35 ms | 0.16 ms |
-| The same, to a value that needs six bits | | 2.1 ms | 1.1 ms |
-| One in 1,000 of them | 0.46 ms | 0.39 ms | 0.13 ms |
-| A random half of 40-bit values | 64 ms | 9.0 ms | 4.4 ms |
-| One in 1,000 of them | 0.76 ms | 6.1 ms | 4.2 ms |
-| One in 100,000 of them | 0.24 ms | 0.21 ms | 0.09 ms |
-
-`set_at` rewrites a block of up to 1,024 values at a time, and skips most of those that have nothing
-selected. So on wide lanes, a selection with about one position in each block is slower than `set`.
-
-core/word.stet has the arithmetic on one word, core/storage.stet describes where each value lies,
-and core/segments.stet shares the work among the cores.
+260,000 keys, allow half as much again.
 
 ## What's proved
 
