@@ -1,8 +1,12 @@
 # guardbits
 
-A Stet package that packs small integers many to a word, and compares, adds and totals them without
-unpacking them. Each value has a *lane* of bits, with a guard bit above it that catches carries and
-borrows, so one subtraction compares a whole word. Five-bit values go ten to a word.
+guardbits is a Stet package for programs that keep millions of small integers, such as a table's
+hours, zones or fares, and need to filter, total and report on them quickly in little memory.
+
+It packs the values many to a word, and works on them without unpacking them. Each value has a *lane*
+of bits, with a guard bit above it that catches carries and borrows, so one subtraction compares a
+whole word. Five-bit values go ten to a word. The answers are [proved](#whats-proved) to be those
+that a plain list would give.
 
 An array holds any Int from 0 up. It picks its lane width from the data, and repacks when a new
 value outgrows it.
@@ -14,6 +18,9 @@ The package has only been run on x86-64.
 Add it to your project, where DIR is this folder:
 
     stet add DIR local/guardbits
+
+Then pack each column into a `PackedInts`. Testing one gives a selection of its positions, which you
+can use on any other. To try that, save this as src/main.stet, and run `stet run`:
 
 ```stet
 import local/guardbits { PackedInts }
@@ -134,34 +141,6 @@ a rank outside the selected values. `keys` is an array of the same size, and of 
 Your own `export fn` can return a breakdown to another language, such as Python, just as it is. To
 pass an array or a selection, keep it in a private field of your own type.
 
-## Speed and memory
-
-Ten million five-bit values take 8 MB packed, and 80 MB as a `List<Int>`. On one core of an x86-64
-server with AVX-512, comparing, adding and totaling them is over ten times as fast as a loop over the
-list. [bench/README.md](bench/README.md) has all the measurements, and says how to repeat them.
-
-Packing doesn't always win:
-- **The gain shrinks as lanes widen.** From 32 bits on, a word holds only one value.
-- **On wide lanes, a rank, a percentile or a top N can lose to a plain list.** Each scans the packed
-  values several times, with a few bits of scratch memory for each position. On one core, the top 100
-  of five million 40-bit values take 92 ms, and a heap over a list takes 12 ms.
-- **Sorting a small selection by hand can beat `top`.** For 2,003 of ten million rows, it's about
-  twice as fast.
-- **A breakdown can lose to a plain table or Map.** With 5,000 keys that are far apart, it takes three
-  times as long on one core.
-- **On wide lanes, `set_at` can lose to calling `set` for each position.** It rewrites a block of up
-  to 1,024 values at a time, and skips most of those that have nothing selected. So it's the slower
-  for a selection with about one position in each block.
-
-With up to one row in 1,000 selected, a top or bottom N takes no more than about twice what the
-median does, however the values are spread. In a larger selection it can take several times as long,
-if more rows than that are tied for the last place.
-
-A breakdown's memory depends on how many keys it finds, how far apart they are and how many cores it
-uses. On ten million rows, the limit is **25 MB for each core, plus 600 bytes for each key on each
-core.** That second part is never more than 1 GB in all. On a hundred million rows, with up to
-260,000 keys, allow half as much again.
-
 ## What's proved
 
 These are proved of the code that you run, for every size, every width or pair of widths, and all
@@ -194,27 +173,11 @@ values. They say what a call does if it returns, and not that it will.
   up to the selection's own.
 
 It's also proved that `get` never panics, and that only a caller's mistake can make `Selection.of`,
-`has`, `count`, `intersection`, `union` or `complement` panic. So you can call those under
-`must not panic`, but you can't store, compare, add, total, list or report on values there. The rest
-of your program can.
+`has`, `count`, `intersection`, `union` or `complement` panic.
 
-Under `must only panic explicitly` you can make any call, and the examples above are released as
-they are. Your program has to prove that it makes no caller's mistake, which the claims do for sizes
-that it can see. A function that's given two arrays has to `require a.size == b.size`.
-
-The claims are at the top of each call, in guardbits.stet, reports.stet and core/selection.stet.
-proved.stet says most of them again with only a user's calls, and the lemmas are in core/proofs/. The
+The claims are at the top of each call, in guardbits.stet, reports.stet and core/selection.stet. The
 proofs assume the claims of Stet's standard library, that memory and time don't run out, and that a
 parallel loop gives a plain loop's result.
-
-Your program only proves these claims again if it relies on them, in its own claims or by either
-`must` line. That takes one or two minutes on four cores, the first time. To prove two selections
-equal, write `proof a.equality(b)`.
-
-`stet test --scripts` checks that an importer can rely on the claims about sums and equal
-selections, and can use both `must` lines. The scripts in slow/ check that for every call. They're
-too slow for the gate, so run each by hand, as in `sh slow/every_claim.sh`, after changing a claim or a
-proof.
 
 ## What's only tested, or checked at run time
 
@@ -227,4 +190,90 @@ proof.
 - **`byte_size()`** and the wording of a failure are only tested.
 - **A small top N's time beside its median's,** and **a breakdown's limit on memory,** are only
   tested, on ten million rows.
+- **That a program which imports the package can be released,** as the next section says, is only
+  tested, on sample programs.
 - **Other speeds and memory** are only measured, by bench/ and by hand.
+
+## Using the proofs in your program
+
+- **Under `must not panic`,** you can make the calls that are proved above not to panic. You can't
+  store, compare, add, total, list or report on values there, but the rest of your program can.
+- **Under `must only panic explicitly`,** you can make any call, and the examples above are released
+  as they are. Your program has to prove that it makes no caller's mistake, which the claims do for
+  sizes that it can see. A function that's given two arrays has to `require a.size == b.size`.
+- **Your own claims** can rely on the package's. To prove two selections equal, write
+  `proof a.equality(b)`.
+
+Your program only proves the package's claims again if it relies on them, in its own claims or by
+either `must` line. That takes one or two minutes on four cores, the first time.
+
+## Speed and memory
+
+Ten million five-bit values take 8 MB packed, and 80 MB as a `List<Int>`. On one core of an x86-64
+server with AVX-512, comparing, adding and totaling them is over ten times as fast as a loop over the
+list. [bench/README.md](bench/README.md) has all the measurements, and says how to repeat them.
+
+Packing doesn't always win:
+- **The gain shrinks as lanes widen.** From 32 bits on, a word holds only one value.
+- **On wide lanes, a rank, a percentile or a top N can lose to a plain list.** Each scans the packed
+  values several times, with a few bits of scratch memory for each position. On one core, the top 100
+  of five million 40-bit values take 92 ms, and a heap over a list takes 12 ms.
+- **Sorting a small selection by hand can beat `top`.** For 2,003 of ten million rows, it's about
+  twice as fast.
+- **A breakdown can lose to a plain table or Map.** With 5,000 keys that are far apart, it takes three
+  times as long on one core.
+- **On wide lanes, `set_at` can lose to calling `set` for each position.** It rewrites a block of up
+  to 1,024 values at a time, and skips most of those that have nothing selected. So it's the slower
+  for a selection with about one position in each block.
+
+With up to one row in 1,000 selected, a top or bottom N takes no more than about twice what the
+median does, however the values are spread. In a larger selection it can take several times as long,
+if more rows than that are tied for the last place.
+
+A breakdown's memory depends on how many keys it finds, how far apart they are and how many cores it
+uses. On ten million rows, the limit is **25 MB for each core, plus 600 bytes for each key on each
+core.** That second part is never more than 1 GB in all. On a hundred million rows, with up to
+260,000 keys, allow half as much again.
+
+## Changing the package
+
+The rest of this page is for whoever works on the package itself. NOTES.md has the rules that a change
+has to keep.
+
+### The code
+
+An array is cut into *segments* of 262,144 values, and a selection has a *bitmap* for each. In core/,
+a *row* is sixteen words, and not a table's row, which is a *position*. Start with core/word.stet and
+core/storage.stet, which also explains *groups* and *blocks*.
+
+| Where | What it does |
+|-|-|
+| guardbits.stet, reports.stet, core/selection.stet | They declare the public calls, with their claims. |
+| core/word, storage, segments | They do one word's arithmetic, place each value, and share work among the cores. |
+| core/bitmap, core/bitmap/ | They hold one segment's selected positions, and go through them. |
+| core/scan, gather | They test lanes, and gather the answers into a bitmap. |
+| core/masking | It turns a bitmap back into masks for lanes. |
+| core/total, run, extreme, overwrite | They total the selected lanes, find the least or greatest, or set them. |
+| core/widen, reader, pair, add | They repack an array, or line two up to match or add them. |
+| core/ranking, top, split | They search for a rank, and for a top or bottom N. |
+| core/breakdown, grouping, summary | They summarize values by key. |
+| core/proofs/ | It has the lemmas. proofs/found/ is Stet's own record of long searches, which you commit. |
+| proved.stet | It states most of the claims again, with only a user's calls. |
+
+### The checks
+
+Every change has to pass the *gate*, which is `stet prove --thorough` and then
+`stet test --thorough --scripts`. There's a test/ beside tests/ because Stet only runs scripts from a
+folder of that name.
+
+| Where | What it holds | When it runs |
+|-|-|-|
+| tests/ | Tests of the public calls, mostly against plain lists. Their inputs are in samples.tests. A few more tests lie beside their code, in core/ and demo/. | In `stet test`. |
+| test/ | Scripts that need a built program, for ten million values, several cores, time and memory, or that make a program which imports the package. Their helpers are in test/support/. | In `stet test --scripts`. |
+| slow/ | Scripts that try every call and claim from an importing program. Each can take over a minute with an empty cache. | By hand. |
+| bench/ | Programs that measure speed, and check nothing. | By hand, before and after you change a hot loop. |
+
+Run slow/ after you change a claim, a `require`, a proof step, a public call or one of this page's
+examples, and after `stet prove --prune`:
+
+    for script in slow/*.sh; do sh "$script" || break; done
