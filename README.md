@@ -277,3 +277,22 @@ Run slow/ after you change a claim, a `require`, a proof step, a public call or 
 examples, and after `stet prove --prune`:
 
     for script in slow/*.sh; do sh "$script" || break; done
+
+### What importers' proofs need
+
+An importer that relies on the claims proves them again, without the saved proofs and with less taken
+for granted. So a change can pass `stet prove` here and still stop their release. Keep to these rules:
+
+- **Put no `proved require` on a `pub fn`, even in core/.** Every importer's release would then prove
+  the whole package again. That's why `selection.of_bitmaps` checks its sizes at run time.
+  test/importing.sh catches this.
+- **Let a `proved require` call only spec functions, however indirectly.** Its proof would otherwise
+  assume that the ordinary code returns, and neither `must` line accepts such a proof. That's why
+  `extend_segment` doesn't call `Layout.largest`, and `is_clean` doesn't call `Layout.ones`.
+  test/must_lines.sh catches this.
+- **Keep the proof steps that only an importer needs.** Those in `Selection.count` show
+  `must not panic` that a sum can't overflow, and the one in `Pair.has_carry` serves claims about
+  sums. Each has a comment, which stops `stet prove --prune` from removing it. test/must_lines.sh and
+  test/relying.sh catch their loss.
+- **Make a lemma a method of a public type if importers should call it,** as `Selection.equality` is.
+  They can't import the modules in core/.

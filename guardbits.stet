@@ -311,7 +311,7 @@ inline fn PackedInts.widen_to(edit self, needed: Layout) {
 
 // Adds values that fit the lanes, and all belong in one segment.
 inline fn PackedInts.extend_segment(edit self, values: [Int]) {
-  // A `proved require` can only call spec functions, or no importer's `must` line could rely on it.
+  // This calls only spec functions. See "What importers' proofs need" in README.md.
   spec do_fit = 0 < values.size <= segments.full_size - old @size % segments.full_size
     and (every value in values { 0 <= value <= word.value_mask(old @layout) })
   proved require do_fit

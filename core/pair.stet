@@ -46,8 +46,8 @@ fn Pair.has_carry(self) -> Bool {
     answers = parallel.filled_by(end - start, i => @has_carry_in(start + i))
     if answers.has(true) { return true }
 
-    // Each position is covered by its segment's answer. Only an importer's proof needs this step,
-    // so put it back if `stet prove --prune` removes it.
+    // Each position is covered by its segment's answer.
+    // Keep this step. See "What importers' proofs need" in README.md.
     prove every at in start * segments.full_size..end * segments.full_size {
       not @carries_at(at)
     } by {

@@ -47,7 +47,7 @@ pub fn Selection.of(size: Size, positions: [Int]) -> Selection {
 // Makes a selection from a bitmap for each segment. This and the other plain functions aren't
 // methods, since the package's users could call those.
 pub inline fn of_bitmaps(take bitmaps: List<Bitmap>, size: Size) -> Selection {
-  // As a `proved require`, this would make each importer's release prove the whole package again.
+  // These mustn't be `proved require`. See "What importers' proofs need" in README.md.
   require bitmaps.size == size.ceil_div(segments.full_size)
   require every i, bitmap in bitmaps { bitmap.size == segments.size_of(i, size) }
 
@@ -74,9 +74,10 @@ pub fn Selection.count(self) -> Int {
   claim never panics
   claim result == @members().size
 
-  // The sum can't overflow. Only an importer's `must not panic` needs to be told, so put these
-  // steps back if `stet prove --prune` removes them.
+  // Keep both steps. See "What importers' proofs need" in README.md.
   proof counting(self, @bitmaps.size)
+
+  // The sum can't overflow.
   prove @bitmaps.sum(bitmap => bitmap.count) <= @size
   @bitmaps.sum(bitmap => bitmap.count)
 }

@@ -23,9 +23,7 @@ pub spec fn is_guard_set(layout: Layout, packed: u64, shift: Shift) -> Bool {
 
 // `storing` shows that this rules out no word that can be made by storing values in a word of 0.
 //
-// It mustn't call ordinary code, even `Layout.ones`. It's part of some `proved require` lines,
-// whose proofs would then assume that the code returns, and an importer's `must` line accepts no
-// such proof.
+// It mustn't call even `Layout.ones`. See "What importers' proofs need" in README.md.
 pub spec fn is_clean(layout: Layout, packed: u64) -> Bool {
   opaque
 
