@@ -74,11 +74,13 @@ simd fn greatest_of(layout: Layout, rows: [Row], selected: Bitmap, is_flipped: B
   flips = flips_for(layout, is_flipped)
   var greatest = zero_row, block = Block {}
   while block.start < rows.size {
+    // The row and the group keep in step.
     invariant is_block(layout, block)
     invariant if is_sound {
       block.start <= rows.size and has_best(layout, scores, greatest, block.start)
     }
 
+    // The segment has all of this block.
     proof storage.next_block(layout, selected.size, block.start)
     var masker = Masker.new(layout, selected, block)
     for index in block.start..block.end(layout) {

@@ -53,8 +53,6 @@ pub proof fn blankness(masker: Masker, layout: Layout, selected: Bitmap, block: 
     every shift in 0..64 {
       if starts_lane(layout, shift) { not selected.contains(position_of(layout, index, k, shift)) }
     }
-  } by {
-    prove not has_bit(zero_row[k], index - first + shift)
   }
 
   storage.row_in_block(layout, first, index - first)

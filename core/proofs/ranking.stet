@@ -32,8 +32,6 @@ proof fn covering_segments(packed: PackedInts, selected: Selection, end: End, an
         selected.members().has(start + at)
           and packed.value(start + at) == storage.stored(packed.layout, packed.segments[i], at)
       }
-    } by {
-      prove selected.contains(start + at)
     }
   }
 
